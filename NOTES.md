@@ -1,0 +1,26 @@
+# Notes
+
+## Open questions
+The brief is silent on these. Each says what the program does until the owner decides.
+
+- **Which counts when a body replies twice on one day?** The one that was recorded last. Replies have a date and no time.
+- **May residents see the runaround?** They see what each body has said, and that the parish has asked, since that's why they're given no contact. The desk, which sorts it all into work to do, is for the council.
+- **Do residents need accounts?** No. Nobody can join by themselves, and everyone who is signed in is a councillor or a clerk.
+
+## Rules that always hold
+| Who | May see | May do |
+|-|-|-|
+| A resident, who doesn't sign in | The directory, each body's replies, and the contact who alone has accepted a job | Nothing else |
+| A councillor | All of that, and working notes, struck entries, who recorded what, every body's details and the desk | Add things and bodies, and correct those that they added. Record replies, enquiries and notes, and strike their own |
+| The clerk | All of that, and everyone's account | All of that, for anyone's entry. Invite and disable people, take a thing out of the directory, remove an unused body and set the parish's details |
+
+1. Only each body's latest dated reply counts, whatever order the replies were recorded in. A struck reply never counts.
+2. A contact is shown as responsible only when its body alone accepts the job.
+3. Nothing that a visitor is sent depends on a working note.
+4. Only the clerk can strike someone else's entry.
+5. Nobody can record or strike an entry in someone else's name.
+6. A reply or an enquiry is never reworded or erased. It can only be struck, once, and then stays on the council's record.
+7. Nothing is dated after today in England, so a slip of the year can't outrank every later reply.
+8. Every entry is about a listed thing and listed bodies, and no body refers the parish to itself.
+9. No body is listed twice under one name, so its replies can't be split between two.
+10. Only the clerk, or whoever added a thing or a body, can change its details.
