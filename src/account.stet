@@ -1,39 +1,27 @@
-// Joining, signing in, and a user's own account.
-import calls
+// Signing in, and a user's own account.
+import calls { Edit }
 import server/backend { Password, Session, User }
-import ../share/joining { anyone_may_join }
-import ./account_mail
-import ./records
+import ./records { Name }
 import ./roles { Role }
 import ./state { database, State }
 
-pub type UserName = records.Name
+pub data Me { name: Text, role: Role }
 
 pub fn name_of(db: State, user_id: Str) -> Text { db.names.get(user_id) else "" }
 
-export query my_name(user: User, db: State) -> Text { name_of(db, user.id) }
+// Gives none to a visitor.
+export query me(user: User?, db: State) -> Me? by anyone {
+  user.map(known => Me { name: name_of(db, known.id), role: roles.with_rank(known.role) })
+}
 
-export query is_staff(user: User) -> Bool { user.role >= Role.staff.rank() }
-export query is_admin(user: User) -> Bool { user.role >= Role.admin.rank() }
+export query my_name(user: User, db: State) -> Name {
+  db.names.get(user.id) else panic("every account is added with a name")
+}
 
-// The page calls this twice: the first call mails a code, and the second brings it. Without that, a
-// stranger could take someone's address, and be given their records by staff who go by it. The
-// function that's passed last runs in the transaction that adds the user. It can refuse them or
-// save rows.
-export mutation join(
-  edit session: Session,
-  name: UserName,
-  email: Text,
-  password: Password,
-  code: Text?,
-) by anyone {
-  safe to repeat
-
-  if not anyone_may_join { fail calls.forbidden("You need an invitation to join.") }
-  account_mail.check_can_send()
-  backend.sign_up_with_code(edit session, email, password, code, database, (draft, user) => {
-    draft.state.names.insert(user.id, name)
-  })
+export mutation rename(user: User, edit db: State, name: Edit<Name>) -> Name {
+  new_name = name.over(my_name(user, db))
+  db.names.put(user.id, new_name)
+  new_name
 }
 
 export mutation sign_in(edit session: Session, email: Text, password: Password) by anyone {

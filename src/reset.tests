@@ -1,11 +1,12 @@
 import test_tabs { open_tab }
 import server/scenarios { anonymous, checkpoint }
-import ./account { joined, mailed_code, sign_in_by_form }
+import ./account { mailed_code, sign_in_by_form }
 import ./main { play }
+import ./people { councillor }
 
 test "a mailed link replaces a forgotten password, and works once" with scenarios, test_tabs {
   play(() => {
-    (old_session, tab, since) = (joined("ann"), open_tab("/account"), checkpoint())
+    (old_session, tab, since) = (councillor("ann"), open_tab("/account"), checkpoint())
     tab.click("Forgot your password?")
     tab.type("Email", "ann@example.com")
     tab.click("Send a link")
@@ -15,7 +16,6 @@ test "a mailed link replaces a forgotten password, and works once" with scenario
     tab.type("Password", "another-password")
     tab.click("Set password")
     tab.click("Sign in with it")
-    tab.visit("/account")
     sign_in_by_form(tab, "ann", "another-password")
     expect tab.is_visible("Your account")
     expect old_session.send(Server.account.my_name()) fails e and e.kind is :signed_out

@@ -1,8 +1,8 @@
 // The first screen, where a resident looks something up.
 import ../../src/directory
-import ./layout { Layout }
+import ./layout { Shell }
 
-view DirectoryScreen() at "/" in Layout {
+view DirectoryScreen() at "/" in Shell {
   live listings = await Server.directory.list()
 
   <h1>"Whose job is it?"</h1>

@@ -1,20 +1,78 @@
-// What the screens share.
+// The frames around the screens.
+import avatar { Avatar }
+import icons { Icon }
+import router
+import widgets/dialog
+import widgets/menus
+import widgets/toasts
+import ../../src/account { Me }
 import ./sign_in { SignInAgain }
 
-// Goes around every screen.
-pub view Layout(children: view()) {
+view Layout(children: view()) {
   <title>"Whose Job Is It"</title>
   if Server.session_ended { <SignInAgain/> }
 
-  // Put any header in here too. An invisible screen keeps its typing and its scroll position.
-  <div class.signed-out={Server.session_ended}>
-    <main class="flow narrow">children()</main>
-  </div>
+  // An invisible screen keeps its typing and its scroll position.
+  <div class.signed-out={Server.session_ended}>children()</div>
+  <dialog.ConfirmDialog/>
+  <toasts.ToastList/>
 
   // The last title wins, and the screen's may be private.
   if Server.session_ended { <title>"Sign in again"</title> }
 }
 
-// An input and its label. If what's typed is refused, Stet puts the reason after the label, inside
-// the div.
-pub view Field(label: Str, ...input) {<div><label>{label} <input .../></label></div>}
+// Goes around the screens that have to be drawn even when the server refuses or can't be reached.
+pub view Doorstep(children: view()) in Layout {
+  <div class="shell">
+    <header><Brand/></header>
+    <main class="flow narrow">children()</main>
+  </div>
+}
+
+pub view Shell(children: view()) in Layout {
+  live me = await Server.account.me()
+
+  task live { await Server.follow_changes() }
+
+  <div class="shell">
+    <header>
+      <Brand/>
+      if @me is some(me) {
+        <CouncilNav is_clerk={me.role is :clerk}/>
+        <AccountMenu me={me}/>
+      } else {
+        <a class="button ghost end" href="/account">"Council sign-in"</a>
+      }
+    </header>
+    <main class="flow">children()</main>
+  </div>
+}
+
+view Brand() {
+  <a class="brand" href="/"><Icon name={icons.signpost}/>"Whose Job Is It"</a>
+}
+
+view CouncilNav(is_clerk: Bool) {
+  live section = router.segments().first() else ""
+
+  <nav>
+    <a href="/" aria-current={if @section is "" | "things" { "page" }}>
+      <Icon name={icons.book_open}/>"Directory"
+    </a>
+    if is_clerk {
+      <a href="/people" aria-current={if @section == "people" { "page" }}>
+        <Icon name={icons.users}/>"People"
+      </a>
+    }
+  </nav>
+}
+
+view AccountMenu(me: Me) {
+  <menus.Menu class="ghost end" aria-label="Account menu">
+    view label() {
+      <Avatar name={me.name}/> <span class="wide-only">{me.name}</span>
+    }
+    <menus.MenuLink href="/account">"Your account"</menus.MenuLink>
+    <menus.MenuItem on.click={Server.sign_out("/")}>"Sign out"</menus.MenuItem>
+  </menus.Menu>
+}
