@@ -23,3 +23,6 @@ main { overflow-wrap: anywhere }
 .sign-in-again[open] { display: grid; gap: 1rem }
 .sign-in-again > .row { order: -1 }
 .sign-in-again::backdrop { background: var(--background) }
+
+.form-dialog { width: 36rem }
+.form-dialog > h2 { margin-bottom: 1rem }

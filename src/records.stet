@@ -1,4 +1,6 @@
 // The rows that the server saves. A form shows the message that follows each `where`.
+import unicode
+import server/store
 import ../share/kinds { Kind }
 
 pub type Name = Text
@@ -13,4 +15,17 @@ pub type ThingId = distinct Int
 
 pub data ThingDetails { name: Name, kind: Kind, place: Line = "" }
 
+// Two things with the same identity are one, however their words were typed.
+pub fn ThingDetails.identity(self) -> (Text, Text) {
+  (unicode.name_key(@name), unicode.name_key(@place))
+}
+
 pub data Thing { details: ThingDetails, author_id: Text }
+
+pub data ThingIndexes { identity: store.Index<(Text, Text)> }
+
+pub ThingIndexes is store.Indexes<ThingId, Thing> {
+  fn add_keys(edit self, _id: ThingId, thing: Thing) {
+    @identity.add_unique(thing.details.identity())
+  }
+}

@@ -3,13 +3,14 @@
 import server/members
 import server/saved_state
 import server/store
-import ./records { Name, Thing, ThingId }
+import ./records { Name, Thing, ThingId, ThingIndexes }
 import ./roles { Role }
+import ./rules { Author }
 
 pub type State {
   // By user id. Show these to others, and not email addresses.
   pub names: store.Table<Text, Name> = store.Table(),
-  pub things: store.Table<ThingId, Thing> = store.Table(),
+  pub things: store.Table<ThingId, Thing, store.InMemory, ThingIndexes> = store.Table(),
 }
 
 pub State is store.Tables
@@ -31,20 +32,18 @@ pub State is saved_state.Stored {
   keeps_jobs = true
   staff_role = Role.clerk.rank()  // The lowest rank for an export that takes `Staff`.
 
-  // This runs after every change, whichever mutation, job or sign-up made it. If a rule is broken,
-  // nothing is saved. To add a rule, copy one of these, and test it in state.tests.
+  // This runs after every change. If a rule is broken, nothing is saved.
   fn rules(before: State, after: State, edit tx: saved_state.Tx) {
-    // A new table won't compile until it's listed here. Give it a rule, or write `name: _`.
     State { names, things } = after
+    author = Author { id: tx.user_id, is_clerk: tx.role >= Role.clerk.rank() }
 
-    only_own_name = names.all_changes(before.names, (member_id, _, _) => member_id == tx.user_id)
+    own_name = names.all_changes(before.names, (id, _, _) => author.may_change(id))
+    tx.guard_rule("only the clerk can set someone else's name", own_name)
+
+    own_things = things.all_changes(before.things, (_, was, now) => author.may_save_thing(was, now))
     tx.guard_rule(
-      "only the clerk can set someone else's name",
-      only_own_name or tx.role >= Role.clerk.rank(),
+      "only the clerk can change someone else's thing, and nobody can remove one",
+      own_things,
     )
-
-    is_author =
-      things.all_new_values(before.things, thing => thing.author_id, id => id == tx.user_id)
-    tx.guard_rule("nobody adds a thing in someone else's name", is_author)
   }
 }

@@ -7,6 +7,7 @@ import ./directory_screen
 import ./people_screen
 import ./reset_screens
 import ./sign_in { SignInForm }
+import ./thing_screen
 
 const config = site.Config {}
 

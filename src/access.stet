@@ -1,0 +1,29 @@
+// Who may see and do what. Queries and mutations get their rows from these functions, and don't
+// test the user themselves. The page is sent the same answers, so it offers only what's allowed.
+import calls
+import server/backend { User }
+import ./records { Thing, ThingId }
+import ./roles { Role }
+import ./state { State }
+
+// Whether the user may strike or correct something that `author_id` recorded.
+pub fn may_change(user: User, author_id: Str) -> Bool {
+  claim result == (user.id == author_id or user.role >= Role.clerk.rank())
+
+  user.id == author_id or roles.with_rank(user.role) is :clerk
+}
+
+// ## Things
+
+pub fn thing(db: State, id: ThingId) -> Thing {
+  db.things.get(id) else fail calls.not_found("That isn't in the directory.")
+}
+
+pub fn thing_to_correct(db: State, user: User, id: ThingId) -> Thing {
+  saved = thing(db, id)
+  if not may_change(user, saved.author_id) {
+    fail calls.forbidden("Only the clerk, or whoever added this, can change its details.")
+  }
+
+  saved
+}

@@ -1,0 +1,14 @@
+// How one row may change. `State.rules` puts every change to these tests. `was` is none for a row
+// that's being added, and `now` is none for one that's being removed.
+import ./records { Thing }
+
+// Whoever is making a change.
+pub data Author { id: Text, is_clerk: Bool }
+
+pub fn Author.may_change(self, owner_id: Str) -> Bool { @is_clerk or @id == owner_id }
+
+pub fn Author.may_save_thing(self, was: Thing?, now: Thing?) -> Bool {
+  thing = now else return false
+  earlier = was else return thing.author_id == @id
+  thing.author_id == earlier.author_id and @may_change(earlier.author_id)
+}
