@@ -26,3 +26,5 @@ main { overflow-wrap: anywhere }
 
 .form-dialog { width: 36rem }
 .form-dialog > h2 { margin-bottom: 1rem }
+.field-pairs { display: grid; grid-template-columns: repeat(auto-fit, minmax(13rem, 1fr)); gap: 0.75rem 1rem }
+.two-lines small { display: block; color: var(--muted-foreground); font-weight: 400 }

@@ -2,7 +2,7 @@
 // test the user themselves. The page is sent the same answers, so it offers only what's allowed.
 import calls
 import server/backend { User }
-import ./records { Thing, ThingId }
+import ./records { Body, BodyId, Thing, ThingId }
 import ./roles { Role }
 import ./state { State }
 
@@ -13,6 +13,12 @@ pub fn may_change(user: User, author_id: Str) -> Bool {
   user.id == author_id or roles.with_rank(user.role) is :clerk
 }
 
+fn check_may_correct(user: User, author_id: Str) {
+  if not may_change(user, author_id) {
+    fail calls.forbidden("Only the clerk, or whoever added this, can change its details.")
+  }
+}
+
 // ## Things
 
 pub fn thing(db: State, id: ThingId) -> Thing {
@@ -21,9 +27,14 @@ pub fn thing(db: State, id: ThingId) -> Thing {
 
 pub fn thing_to_correct(db: State, user: User, id: ThingId) -> Thing {
   saved = thing(db, id)
-  if not may_change(user, saved.author_id) {
-    fail calls.forbidden("Only the clerk, or whoever added this, can change its details.")
-  }
+  check_may_correct(user, saved.author_id)
+  saved
+}
 
+// ## Bodies
+
+pub fn body_to_correct(db: State, user: User, id: BodyId) -> Body {
+  saved = db.bodies.get(id) else fail calls.not_found("That body has been removed.")
+  check_may_correct(user, saved.author_id)
   saved
 }

@@ -1,9 +1,13 @@
+import calls { Edit }
 import server/access_test { Customer }
-import server/scenarios { anonymous }
+import server/scenarios { TestClient, anonymous }
 import server/two_worlds
 import ./account { signed_in }
+import ./helpers { add_body }
 import ./main { play }
 import ./people { councillor, invited }
+import ./records { BodyDetails }
+import ./bodies
 
 // This finds each export by itself, and fails if a councillor can use what's only for the clerk, or
 // see or change what's another's, unless that's listed here.
@@ -12,7 +16,10 @@ test "each route keeps users apart" with scenarios {
   access_test.run(play, set_up_users, [
     :shared("/_calls/reset/*"),
     :shared("/_calls/directory/*"),
-    :shared("/_calls/things/add"),  // A refusal names the listing that's already there.
+    :shared("/_calls/bodies/list"),
+
+    // These refuse a name that's taken, and say what has it.
+    :shared("/_calls/things/add /_calls/bodies/add"),
   ])
 }
 
@@ -35,6 +42,7 @@ test "only the clerk can tell what a councillor's email address is" with scenari
 fn set_up_users(name: Str) -> Customer {
   (user, signed_out, clerk) = (councillor(name), councillor("old-{name}"), signed_in("clerk"))
   expect signed_out.post("/_calls/sign_out", "").status() == 204
+  keep_a_record(user, name)
   (leaver, leaver_id) = invited("left-{name}", :clerk)
   Customer {
     people: [user],
@@ -43,4 +51,11 @@ fn set_up_users(name: Str) -> Customer {
     refused: [(signed_out, "/_calls/account/my_name")],
     leavers: [(leaver, clerk.new_call(Server.people.set_disabled(leaver_id, true)))],
   }
+}
+
+// The test finds its requests from these.
+fn keep_a_record(user: TestClient, name: Str) {
+  body = add_body(user, "{name} council")
+  was = BodyDetails { name: "{name} council" }
+  _ = user.send(Server.bodies.correct(body, Edit.of(was, BodyDetails { name: "{name} county" })))
 }

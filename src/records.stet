@@ -1,6 +1,7 @@
 // The rows that the server saves. A form shows the message that follows each `where`.
 import unicode
 import server/store
+import ../share/contacts { Contact }
 import ../share/kinds { Kind }
 
 pub type Name = Text
@@ -27,5 +28,21 @@ pub data ThingIndexes { identity: store.Index<(Text, Text)> }
 pub ThingIndexes is store.Indexes<ThingId, Thing> {
   fn add_keys(edit self, _id: ThingId, thing: Thing) {
     @identity.add_unique(thing.details.identity())
+  }
+}
+
+// ## Bodies
+
+pub type BodyId = distinct Int
+
+pub data BodyDetails { name: Name, contact: Contact = Contact {} }
+
+pub data Body { details: BodyDetails, author_id: Text }
+
+pub data BodyIndexes { name: store.Index<Text> }
+
+pub BodyIndexes is store.Indexes<BodyId, Body> {
+  fn add_keys(edit self, _id: BodyId, body: Body) {
+    @name.add_unique(unicode.name_key(body.details.name))
   }
 }

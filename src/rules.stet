@@ -1,6 +1,6 @@
 // How one row may change. `State.rules` puts every change to these tests. `was` is none for a row
 // that's being added, and `now` is none for one that's being removed.
-import ./records { Thing }
+import ./records { Body, Thing }
 
 // Whoever is making a change.
 pub data Author { id: Text, is_clerk: Bool }
@@ -11,4 +11,10 @@ pub fn Author.may_save_thing(self, was: Thing?, now: Thing?) -> Bool {
   thing = now else return false
   earlier = was else return thing.author_id == @id
   thing.author_id == earlier.author_id and @may_change(earlier.author_id)
+}
+
+pub fn Author.may_save_body(self, was: Body?, now: Body?) -> Bool {
+  body = now else return @is_clerk
+  earlier = was else return body.author_id == @id
+  body.author_id == earlier.author_id and @may_change(earlier.author_id)
 }

@@ -3,7 +3,7 @@
 import server/members
 import server/saved_state
 import server/store
-import ./records { Name, Thing, ThingId, ThingIndexes }
+import ./records { Body, BodyId, BodyIndexes, Name, Thing, ThingId, ThingIndexes }
 import ./roles { Role }
 import ./rules { Author }
 
@@ -11,6 +11,8 @@ pub type State {
   // By user id. Show these to others, and not email addresses.
   pub names: store.Table<Text, Name> = store.Table(),
   pub things: store.Table<ThingId, Thing, store.InMemory, ThingIndexes> = store.Table(),
+  pub bodies: store.Table<BodyId, Body, store.InMemory, BodyIndexes> = store.Table(),
+  pub bodies_added: Int = 0,  // so that a removed body's id isn't used again
 }
 
 pub State is store.Tables
@@ -34,7 +36,7 @@ pub State is saved_state.Stored {
 
   // This runs after every change. If a rule is broken, nothing is saved.
   fn rules(before: State, after: State, edit tx: saved_state.Tx) {
-    State { names, things } = after
+    State { names, things, bodies, bodies_added: _ } = after
     author = Author { id: tx.user_id, is_clerk: tx.role >= Role.clerk.rank() }
 
     own_name = names.all_changes(before.names, (id, _, _) => author.may_change(id))
@@ -45,5 +47,8 @@ pub State is saved_state.Stored {
       "only the clerk can change someone else's thing, and nobody can remove one",
       own_things,
     )
+
+    own_bodies = bodies.all_changes(before.bodies, (_, was, now) => author.may_save_body(was, now))
+    tx.guard_rule("only the clerk can change someone else's body", own_bodies)
   }
 }

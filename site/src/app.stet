@@ -3,6 +3,7 @@ import calls { CallError }
 import site
 import ./layout { Doorstep }
 import ./account_screen
+import ./bodies_screen
 import ./directory_screen
 import ./people_screen
 import ./reset_screens

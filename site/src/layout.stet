@@ -59,6 +59,9 @@ view CouncilNav(is_clerk: Bool) {
     <a href="/" aria-current={if @section is "" | "things" { "page" }}>
       <Icon name={icons.book_open}/>"Directory"
     </a>
+    <a href="/bodies" aria-current={if @section == "bodies" { "page" }}>
+      <Icon name={icons.landmark}/>"Bodies"
+    </a>
     if is_clerk {
       <a href="/people" aria-current={if @section == "people" { "page" }}>
         <Icon name={icons.users}/>"People"

@@ -1,0 +1,38 @@
+// How to reach a body. Any part may be blank.
+import email { Email }
+
+pub type Team = Text where it.char_count() <= 100, "Keep this to 100 characters."
+
+pub type Phone = Text
+  where it.is_blank() or is_phone_number(it), "Enter one phone number, such as 01632 960123."
+
+pub type EmailAddress = Text
+  where it.is_blank() or Email.read(it.trim()) is not none,
+    "Enter one email address, such as roads@example.gov.uk."
+
+pub type Website = Text
+  where it.is_blank() or is_web_address(it.trim()), "Enter an address that begins with https://."
+
+pub data Contact {
+  team: Team = "",
+  phone: Phone = "",
+  email: EmailAddress = "",
+  website: Website = "",
+}
+
+// Three digits are enough, as in 101 or 105.
+fn is_phone_number(text: Str) -> Bool {
+  text.size <= 30
+    and text.bytes.count(byte => byte.is_digit()) >= 3
+    and text.bytes.all(byte => byte is '0'..='9' | ' ' | '+' | '-' | '(' | ')')
+}
+
+fn is_web_address(text: Str) -> Bool {
+  rest = text.strip_prefix("https://") else text.strip_prefix("http://") else return false
+  rest.size <= 500 and rest.has('.') and not rest.has(' ')
+}
+
+expect is_phone_number(each("105", "01632 960123", "+44 (0)1632 960-123"))
+expect not is_phone_number(each("12", "ring Dave", "01632 960123 or 960124"))
+expect is_web_address(each("https://example.gov.uk/report?a=1", "http://example.org"))
+expect not is_web_address(each("javascript:alert(1.0)", "example.org", "https://", "https://a b.c"))
