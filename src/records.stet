@@ -1,4 +1,5 @@
 // The rows that the server saves. A form shows the message that follows each `where`.
+import time
 import unicode
 import server/store
 import ../share/contacts { Contact }
@@ -8,6 +9,8 @@ pub type Name = Text
   where not it.is_blank() and it.char_count() <= 100, "Enter a name of up to 100 characters."
 
 pub type Line = Text where it.char_count() <= 200, "Keep this to 200 characters."
+
+pub type Words = Text where it.char_count() <= 2_000, "Keep this to 2,000 characters."
 
 // ## Things
 
@@ -46,3 +49,23 @@ pub BodyIndexes is store.Indexes<BodyId, Body> {
     @name.add_unique(unicode.name_key(body.details.name))
   }
 }
+
+// ## Entries
+
+// The parish has `asked` a body, or the body has replied in one of three ways. An acceptance may
+// give a closer contact than the address book has.
+pub type Event = asked | accepted(Contact) | declined | referred(BodyId)
+
+// One letter, email or call about a thing, between the parish and a body.
+pub data Exchange {
+  body: BodyId,
+  date: time.Date,
+  event: Event,
+  words: Words = "",
+  reference: Line = "",
+}
+
+pub data Strike { author_id: Text, at: Moment, reason: Line }
+
+// An exchange, as a councillor recorded it.
+pub data Entry { exchange: Exchange, author_id: Text, recorded_at: Moment, strike: Strike? = none }
