@@ -1,0 +1,128 @@
+// Follows a thing's replies from body to body, to find where the parish is being sent.
+import time
+import ./records { BodyId, Entry }
+import ./verdict { counts }
+
+// Where each body's latest reply points, for those that point anywhere.
+pub type Referrals = Map<BodyId, BodyId>
+
+pub fn referrals(entries: [Entry]) -> Referrals {
+  claim every from, to in result {
+    any at, entry in entries {
+      counts(entries, at) and entry.exchange.body == from and entry.exchange.event == :referred(to)
+    }
+  }
+
+  claim every at, entry in entries {
+    if counts(entries, at) and entry.exchange.event is :referred(to) {
+      result.get(entry.exchange.body) == to
+    }
+  }
+
+  latest = verdict.latest_replies(entries)
+  var found = Referrals()
+  for body, at in latest {
+    invariant every done, reply in latest {
+      if not _rest.has(done) and entries[reply].exchange.event is :referred(to) {
+        found.get(done) == to
+      }
+    }
+
+    if entries[at].exchange.event is :referred(to) { found[body] = to }
+  }
+
+  found
+}
+
+// Each body points to the next, and the last points back to the first.
+spec fn is_circle(pointing: Referrals, bodies: [BodyId]) -> Bool {
+  bodies.size > 0
+    and pointing.get(bodies[bodies.size - 1]) == bodies[0]
+    and every i in 1..bodies.size { pointing.get(bodies[i - 1]) == bodies[i] }
+}
+
+// A body that only points into a circle isn't part of it.
+pub fn circles(pointing: Referrals) -> List<List<BodyId>> {
+  claim every circle in result { is_circle(pointing, circle) }
+
+  var found = List<List<BodyId>>()
+  for body, _ in pointing {
+    if found.any(circle => circle.has(body)) { continue }
+    if circle_through(pointing, body) is some(circle) { found.push(circle) }
+  }
+
+  found
+}
+
+fn circle_through(pointing: Referrals, start: BodyId) -> List<BodyId>? {
+  claim if result is some(circle) { is_circle(pointing, circle) }
+
+  var path: List<BodyId> = [start]
+  loop {
+    next = try pointing.get(path[path.size - 1])
+    if next == start { return path }
+    if path.has(next) { return none }
+    path.push(next)
+  }
+}
+
+// A body that has replied must have been asked, even if nobody recorded the asking.
+pub fn has_been_asked(entries: [Entry], body: BodyId) -> Bool {
+  entries.any(entry => entry.strike is none and entry.exchange.body == body)
+}
+
+// The bodies that the parish has been told to ask, and hasn't.
+pub fn unasked(entries: [Entry]) -> List<BodyId> {
+  claim every body in result {
+    every entry in entries { entry.exchange.body != body or entry.strike is not none }
+  }
+
+  claim every at, entry in entries {
+    if counts(entries, at) and entry.exchange.event is :referred(to) {
+      result.has(to) or any other in entries { other.exchange.body == to and other.strike is none }
+    }
+  }
+
+  var found = List<BodyId>()
+  for _, to in referrals(entries) {
+    if not has_been_asked(entries, to) and not found.has(to) { found.push(to) }
+  }
+
+  found
+}
+
+// The bodies that haven't replied since they were last asked, and when that was.
+pub fn awaited(entries: [Entry]) -> Map<BodyId, time.Date> {
+  replies = verdict.latest_replies(entries)
+  var found = Map<BodyId, time.Date>()
+  for at, entry in entries {
+    (body, date) = (entry.exchange.body, entry.exchange.date)
+    if entry.strike is not none or entry.exchange.event is not :asked { continue }
+    is_answered =
+      replies.get(body) is some(reply) and (entries[reply].exchange.date, reply) > (date, at)
+    if not is_answered and date >= (found.get(body) else date) { found[body] = date }
+  }
+
+  found
+}
+
+// Where a thing stands. Several of these may be true, and then it's the first.
+pub type Status =
+  | settled        // One body alone accepts the job.
+  | claimed_twice  // Or more than twice.
+  | circle
+  | to_ask  // A reply points to a body that nobody has asked.
+  | waiting
+  | dead_end  // Everyone has replied, and nobody accepts.
+  | not_started
+
+pub fn status(entries: [Entry]) -> Status {
+  claim (result is :settled) == (verdict.sole_acceptance(entries) is not none)
+
+  if verdict.sole_acceptance(entries) is not none { return :settled }
+  if not verdict.acceptances(entries).is_empty() { return :claimed_twice }
+  if not circles(referrals(entries)).is_empty() { return :circle }
+  if not unasked(entries).is_empty() { return :to_ask }
+  if not awaited(entries).is_empty() { return :waiting }
+  if entries.any(entry => entry.strike is none) { :dead_end } else { :not_started }
+}
