@@ -2,7 +2,7 @@
 // test the user themselves. The page is sent the same answers, so it offers only what's allowed.
 import calls
 import server/backend { User }
-import ./records { Body, BodyId, Thing, ThingId }
+import ./records { Body, BodyId, Entry, Thing, ThingId }
 import ./roles { Role }
 import ./state { State }
 
@@ -36,5 +36,17 @@ pub fn thing_to_correct(db: State, user: User, id: ThingId) -> Thing {
 pub fn body_to_correct(db: State, user: User, id: BodyId) -> Body {
   saved = db.bodies.get(id) else fail calls.not_found("That body has been removed.")
   check_may_correct(user, saved.author_id)
+  saved
+}
+
+// ## Entries
+
+pub fn entry_to_strike(db: State, user: User, thing_id: ThingId, position: Int) -> Entry {
+  saved = db.entries.get((thing_id, position)) else fail calls.not_found("There's no such entry.")
+  if not may_change(user, saved.author_id) {
+    fail calls.forbidden("Only the clerk can strike someone else's entry.")
+  }
+
+  if saved.strike is not none { fail calls.invalid("That entry has already been struck.") }
   saved
 }

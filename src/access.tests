@@ -3,11 +3,12 @@ import server/access_test { Customer }
 import server/scenarios { TestClient, anonymous }
 import server/two_worlds
 import ./account { signed_in }
-import ./helpers { add_body }
+import ./helpers { add_body, add_thing, reply }
 import ./main { play }
 import ./people { councillor, invited }
 import ./records { BodyDetails }
 import ./bodies
+import ./entries
 
 // This finds each export by itself, and fails if a councillor can use what's only for the clerk, or
 // see or change what's another's, unless that's listed here.
@@ -17,6 +18,7 @@ test "each route keeps users apart" with scenarios {
     :shared("/_calls/reset/*"),
     :shared("/_calls/directory/*"),
     :shared("/_calls/bodies/list"),
+    :shared("/_calls/entries/record"),
 
     // These refuse a name that's taken, and say what has it.
     :shared("/_calls/things/add /_calls/bodies/add"),
@@ -58,4 +60,7 @@ fn keep_a_record(user: TestClient, name: Str) {
   body = add_body(user, "{name} council")
   was = BodyDetails { name: "{name} council" }
   _ = user.send(Server.bodies.correct(body, Edit.of(was, BodyDetails { name: "{name} county" })))
+  lamp = add_thing(user, "{name} lamp")
+  for day in ["2027-02-01", "2027-02-02"] { _ = user.send(reply(lamp, body, day, :declined)) }
+  user.send(Server.entries.strike(lamp, 0, "{name} slip"))
 }

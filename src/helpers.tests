@@ -1,9 +1,12 @@
 // Short ways for a scene to fill the parish's record.
+import calls { ExportCall }
+import time
 import server/scenarios { TestClient }
 import ../share/contacts { Contact }
 import ../share/kinds { Kind }
 import ./bodies
-import ./records { BodyDetails, BodyId, ThingDetails, ThingId }
+import ./entries { Recorded }
+import ./records { BodyDetails, BodyId, Event, Exchange, ThingDetails, ThingId }
 import ./things
 
 pub fn add_thing(client: TestClient, name: Str, kind: Kind = :lamp, place: Str = "") -> ThingId {
@@ -12,4 +15,16 @@ pub fn add_thing(client: TestClient, name: Str, kind: Kind = :lamp, place: Str =
 
 pub fn add_body(client: TestClient, name: Str, phone: Str = "") -> BodyId {
   client.send(Server.bodies.add(BodyDetails { name, contact: Contact { phone } }))
+}
+
+// The call that records a reply or an enquiry. `day` is written as 2027-02-01.
+pub fn reply(
+  thing: ThingId,
+  body: BodyId,
+  day: Str,
+  event: Event,
+  words: Str = "",
+) -> ExportCall<Recorded> {
+  date = time.Date.parse(day) else panic("that isn't a date")
+  Server.entries.record(thing, Exchange { body, date, event, words })
 }

@@ -65,7 +65,25 @@ pub data Exchange {
   reference: Line = "",
 }
 
+// Every body that it names.
+pub fn Exchange.bodies(self) -> List<BodyId> {
+  if @event is :referred(to) { [@body, to] } else { [@body] }
+}
+
 pub data Strike { author_id: Text, at: Moment, reason: Line }
 
 // An exchange, as a councillor recorded it.
 pub data Entry { exchange: Exchange, author_id: Text, recorded_at: Moment, strike: Strike? = none }
+  where exchange.event != :referred(exchange.body)
+
+// The thing, and the entry's position among that thing's, from 0.
+pub type EntryKey = (ThingId, Int)
+
+pub data EntryIndexes { body: store.Index<BodyId> }
+
+pub EntryIndexes is store.Indexes<EntryKey, Entry> {
+  fn add_keys(edit self, _key: EntryKey, entry: Entry) {
+    @body.add(entry.exchange.body)
+    if entry.exchange.event is :referred(to) { @body.add(to) }
+  }
+}

@@ -5,6 +5,7 @@ import ./account
 import ./account_mail
 import ./bodies
 import ./directory
+import ./entries
 import ./people
 import ./reset
 import ./state { database }
@@ -22,6 +23,7 @@ pub fn add(edit router: backend.Router) {
   account.add_routes(edit router)
   bodies.add_routes(edit router)
   directory.add_routes(edit router)
+  entries.add_routes(edit router)
   people.add_routes(edit router)
   reset.add_routes(edit router)
   things.add_routes(edit router)

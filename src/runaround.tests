@@ -54,7 +54,9 @@ test "the wait is from the latest enquiry, and only a reply since then ends it" 
 
 type Few = Int where 1 <= it <= 4
 type Move = asks | accepts | declines | refers(Few)
+
 data Step { body: Few, day: Few, move: Move, is_struck: Bool }
+  where move != :refers(body)  // The server refuses such a reply.
 
 fn entry_for(step: Step) -> Entry {
   event: Event = match step.move {

@@ -3,7 +3,10 @@
 import server/members
 import server/saved_state
 import server/store
-import ./records { Body, BodyId, BodyIndexes, Name, Thing, ThingId, ThingIndexes }
+import ./calendar
+import ./records {
+  Body, BodyId, BodyIndexes, Entry, EntryIndexes, EntryKey, Name, Thing, ThingId, ThingIndexes,
+}
 import ./roles { Role }
 import ./rules { Author }
 
@@ -13,9 +16,15 @@ pub type State {
   pub things: store.Table<ThingId, Thing, store.InMemory, ThingIndexes> = store.Table(),
   pub bodies: store.Table<BodyId, Body, store.InMemory, BodyIndexes> = store.Table(),
   pub bodies_added: Int = 0,  // so that a removed body's id isn't used again
+  pub entries: store.Table<EntryKey, Entry, store.InMemory, EntryIndexes> = store.Table(),
 }
 
 pub State is store.Tables
+
+// A thing's entries, in the order that they were recorded.
+pub fn State.entries_of(self, thing: ThingId) -> List<Entry> {
+  @entries.all().under(thing).values()
+}
 
 pub const database = saved_state.Database<State>.new()
 
@@ -36,7 +45,7 @@ pub State is saved_state.Stored {
 
   // This runs after every change. If a rule is broken, nothing is saved.
   fn rules(before: State, after: State, edit tx: saved_state.Tx) {
-    State { names, things, bodies, bodies_added: _ } = after
+    State { names, things, bodies, bodies_added: _, entries } = after
     author = Author { id: tx.user_id, is_clerk: tx.role >= Role.clerk.rank() }
 
     own_name = names.all_changes(before.names, (id, _, _) => author.may_change(id))
@@ -50,5 +59,40 @@ pub State is saved_state.Stored {
 
     own_bodies = bodies.all_changes(before.bodies, (_, was, now) => author.may_save_body(was, now))
     tx.guard_rule("only the clerk can change someone else's body", own_bodies)
+
+    own_entries =
+      entries.all_changes(before.entries, (_, was, now) => author.may_save_entry(was, now))
+    tx.guard_rule(
+      "entries are in their author's name, and only the clerk strikes someone else's",
+      own_entries,
+    )
+
+    only_struck = entries.all_changes(before.entries, (_, was, now) => rules.keeps_record(was, now))
+    tx.guard_rule("an entry is never reworded or erased, and is struck only once", only_struck)
+
+    not_ahead = entries.all_new_values(
+      before.entries,
+      entry => entry.exchange.date,
+      date => date <= calendar.today(tx.now),
+    )
+    tx.guard_rule("nothing is dated after today", not_ahead)
+  }
+
+  // A new release also tests these on the rows that it starts with.
+  fn invariants(before: State, after: State, edit checks: saved_state.Checks) {
+    State { things, bodies, entries, .. } = after
+
+    all_listed = entries.all_changes(before.entries, ((thing, _), _, now) => {
+      entry = now else return true
+      things.has(thing) and entry.exchange.bodies().all(body => bodies.has(body))
+    })
+
+    checks.guard_rule("an entry is about a listed thing and listed bodies", all_listed)
+
+    none_missed = bodies.all_changes(before.bodies, (id, _, _) => {
+      bodies.has(id) or entries.count_by(it => it.body, id) == 0
+    })
+
+    checks.guard_rule("a body that an entry names isn't removed", none_missed)
   }
 }

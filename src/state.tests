@@ -1,8 +1,10 @@
 // These tests break each rule in `State.rules` on purpose. The mutations never do, so nothing else
 // would notice if a rule were weakened or removed. The same works for a rule that you add.
 
-import ./records { BodyDetails, ThingDetails }
+import ./records { BodyDetails, Strike, ThingDetails }
+import ./verdict { ours, said }
 
+const councillor = Role.councillor.rank()
 const clerk = Role.clerk.rank()
 const lamp = ThingId(1)
 const county = BodyId(1)
@@ -14,13 +16,21 @@ fn lamp_of(author_id: Str, name: Str = "Lamp") -> Thing {
 
 fn body_of(author_id: Str, name: Str) -> Body { Body { details: BodyDetails { name }, author_id } }
 
-// Returns whether the rules let `user_id` make this edit, starting from a State that's all Ann's.
+fn struck_by(author_id: Str, reason: Str = "") -> Entry {
+  Entry { ..said(1, 5, ours), strike: Strike { author_id, at: Moment.epoch(), reason } }
+}
+
+// Returns whether the rules let `user_id` make this edit on 10 January, to a State that's all
+// Ann's.
 fn is_allowed(user_id: Str, role: Int = 0, make_edit: fn(edit State)) -> Bool {
   var before = State {}
   before.things.insert(lamp, lamp_of("ann"))
   before.bodies.insert(county, body_of("ann", "County"))
   before.bodies.insert(district, body_of("ann", "District"))
-  var after = copy before, tx = saved_state.fake_tx(user_id, Moment.epoch(), role)
+  before.entries.insert((lamp, 0), said(1, 5, ours))
+  before.entries.insert((lamp, 1), struck_by("ann"))
+  var after = copy before
+  var tx = saved_state.fake_tx(user_id, said(1, 10, ours).exchange.date.start_of_day(), role)
   make_edit(edit after)
   saved_state.run_rules(before, after, edit tx)
   tx.broken_rule is none  // It's an Error, whose text() is the rule's message, or else its name.
@@ -42,8 +52,12 @@ test "only the clerk can change someone else's thing, and nobody can remove one"
   expect is_allowed("ann", current => current.things.put(lamp, renamed))
   expect is_allowed("cy", clerk, current => current.things.put(lamp, renamed))
   expect not is_allowed("bo", current => current.things.put(lamp, renamed))
-  expect not is_allowed("bo", each(0, clerk), current => current.things.put(lamp, lamp_of("bo")))
-  expect not is_allowed("ann", each(0, clerk), current => current.things.remove(lamp))
+  expect not is_allowed(
+    "bo",
+    each(councillor, clerk),
+    current => current.things.put(lamp, lamp_of("bo")),
+  )
+  expect not is_allowed("ann", each(councillor, clerk), current => current.things.remove(lamp))
 }
 
 test "only the clerk can change someone else's body" {
@@ -53,4 +67,40 @@ test "only the clerk can change someone else's body" {
   expect is_allowed("cy", clerk, current => current.bodies.put(district, renamed))
   expect not is_allowed("bo", current => current.bodies.put(district, body_of("bo", "District")))
   expect not is_allowed("ann", current => current.bodies.remove(district))
+}
+
+fn may_put(user_id: Str, role: Int, position: Int, entry: Entry) -> Bool {
+  is_allowed(user_id, role, current => current.entries.put((lamp, position), entry))
+}
+
+test "entries are in their author's name, and only the clerk strikes someone else's" {
+  expect may_put("ann", councillor, 2, said(1, 6, ours))
+  expect not may_put("bo", each(councillor, clerk), 2, said(1, 6, ours))
+  expect not may_put("ann", councillor, 2, struck_by("bo"))
+
+  expect may_put("ann", councillor, 0, struck_by("ann"))
+    and may_put("cy", clerk, 0, struck_by("cy"))
+  expect not may_put("bo", councillor, 0, struck_by(each("bo", "ann")))
+  expect not may_put("cy", clerk, 0, struck_by("ann"))
+}
+
+test "an entry is never reworded or erased, and is struck only once" {
+  reworded = Entry { ..struck_by("ann"), exchange: said(1, 5, :declined).exchange }
+  expect not may_put("ann", clerk, 0, reworded)
+  expect not may_put("ann", clerk, 0, Entry { ..struck_by("ann"), author_id: "bo" })
+  expect not may_put("ann", clerk, 1, each(said(1, 5, ours), struck_by("ann", "A new reason")))
+  expect not is_allowed("ann", clerk, current => current.entries.remove((lamp, each(0, 1))))
+}
+
+test "nothing is dated after today" {
+  expect may_put("ann", councillor, 2, said(1, 10, ours))
+    and not may_put("ann", councillor, 2, said(1, 11, ours))
+}
+
+test "an entry is about a listed thing and listed bodies" {
+  expect may_put("ann", councillor, 2, said(1, 6, :referred(district)))
+  expect not may_put("ann", councillor, 2, each(said(9, 6, ours), said(1, 6, :referred(BodyId(9)))))
+  expect not is_allowed("ann", current => current.entries.put((ThingId(9), 0), said(1, 6, ours)))
+  expect is_allowed("cy", clerk, current => current.bodies.remove(district))
+  expect not is_allowed("cy", clerk, current => current.bodies.remove(county))
 }

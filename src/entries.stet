@@ -1,0 +1,63 @@
+// Recording what a body was asked and what it replied, and striking a mistake.
+import calls
+import server/backend { Tx, User }
+import ./access
+import ./calendar
+import ./records { Entry, Exchange, Line, Strike, ThingId }
+import ./state { State }
+import ./verdict
+
+// A reply is `outdated` if the same body's later one was already on record.
+pub type Recorded = current | outdated
+
+// Parish councils began in 1894, so an earlier year is a slip, such as 0027 for 2027.
+const first_year = 1894
+
+export mutation record(
+  user: User,
+  edit db: State,
+  edit tx: Tx,
+  thing: ThingId,
+  exchange: Exchange,
+) -> Recorded {
+  _ = access.thing(db, thing)
+  check(db, exchange, tx.now)
+  position = db.entries.count_under(thing)
+  db.entries.insert((thing, position), Entry { exchange, author_id: user.id, recorded_at: tx.now })
+
+  counting = verdict.latest_replies(db.entries_of(thing)).get(exchange.body)
+  if exchange.event is :asked or counting == position { :current } else { :outdated }
+}
+
+fn check(db: State, exchange: Exchange, now: Moment) {
+  if exchange.date > calendar.today(now) {
+    fail calls.invalid("That day hasn't come yet. Use the date on the letter.", field: "date")
+  }
+
+  if exchange.date.year < first_year { fail calls.invalid("Check the year.", field: "date") }
+
+  if not exchange.bodies().all(body => db.bodies.has(body)) {
+    fail calls.invalid("That body is no longer listed. Choose another.")
+  }
+
+  if exchange.event == :referred(exchange.body) {
+    fail calls.invalid(
+      "A body can't point to itself. If it named another of its own teams, record that team's reply when it comes."
+    )
+  }
+}
+
+// An entry never changes except by being struck, so a screen that's behind can't mislead anyone
+// about what they're striking.
+export mutation strike(
+  user: User,
+  edit db: State,
+  edit tx: Tx,
+  thing: ThingId,
+  position: Int,
+  reason: Line,
+) {
+  var entry = access.entry_to_strike(db, user, thing, position)
+  entry.strike = Strike { author_id: user.id, at: tx.now, reason }
+  db.entries.put((thing, position), entry)
+}
