@@ -20,6 +20,21 @@ pub data Contact {
   website: Website = "",
 }
 
+// Fills in what's blank from `usual`.
+pub fn Contact.over(self, usual: Contact) -> Contact {
+  Contact {
+    team: if @team.is_blank() { usual.team } else { @team },
+    phone: if @phone.is_blank() { usual.phone } else { @phone },
+    email: if @email.is_blank() { usual.email } else { @email },
+    website: if @website.is_blank() { usual.website } else { @website },
+  }
+}
+
+// The one way of getting in touch to show where there's only room for one.
+pub fn Contact.quickest(self) -> Text {
+  if not @phone.is_blank() { @phone } else if not @email.is_blank() { @email } else { @website }
+}
+
 // Three digits are enough, as in 101 or 105.
 fn is_phone_number(text: Str) -> Bool {
   text.size <= 30

@@ -9,7 +9,7 @@
 }
 
 h1 { font-size: 2rem; line-height: 1.15 }
-h2 { font-size: 1.3rem }
+h2 { font-family: var(--font-heading); font-size: 1.35rem }
 main { overflow-wrap: anywhere }
 
 .shell > header .brand { font-family: var(--font-heading); font-size: 1.2rem }
@@ -28,3 +28,17 @@ main { overflow-wrap: anywhere }
 .form-dialog > h2 { margin-bottom: 1rem }
 .field-pairs { display: grid; grid-template-columns: repeat(auto-fit, minmax(13rem, 1fr)); gap: 0.75rem 1rem }
 .two-lines small { display: block; color: var(--muted-foreground); font-weight: 400 }
+
+.kind-icon {
+  display: grid;
+  flex: none;
+  place-items: center;
+  width: 2.5rem;
+  height: 2.5rem;
+  border-radius: 50%;
+  background: var(--selected);
+  color: var(--primary-text);
+}
+.kind-icon svg { width: 1.25rem; height: 1.25rem }
+
+@media print { .no-print { display: none } }

@@ -1,5 +1,7 @@
 // Scenes run the real main on a simulated network, disk and clock.
-import server/scenarios
+import server/scenarios { anonymous, kill, start }
+import ./directory
+import ./village { village }
 
 // Starts the server and runs a scene. Put any settings that the server needs here, as in "LIMIT=5".
 pub fn play(scene: fn()) {
@@ -12,4 +14,14 @@ pub fn play(scene: fn()) {
   ]
 
   scenarios.run(main, settings: settings, scene)
+}
+
+test "the directory is the same after the server is killed" with scenarios {
+  play(() => {
+    _ = village()
+    listed = anonymous().send(Server.directory.list())
+    kill()
+    start([])
+    expect anonymous().send(Server.directory.list()) == listed and listed.size == 8
+  })
 }

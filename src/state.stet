@@ -5,7 +5,8 @@ import server/saved_state
 import server/store
 import ./calendar
 import ./records {
-  Body, BodyId, BodyIndexes, Entry, EntryIndexes, EntryKey, Name, Thing, ThingId, ThingIndexes,
+  Body, BodyDetails, BodyId, BodyIndexes, Entry, EntryIndexes, EntryKey, Name, Thing, ThingId,
+  ThingIndexes,
 }
 import ./roles { Role }
 import ./rules { Author }
@@ -24,6 +25,11 @@ pub State is store.Tables
 // A thing's entries, in the order that they were recorded.
 pub fn State.entries_of(self, thing: ThingId) -> List<Entry> {
   @entries.all().under(thing).values()
+}
+
+// For a body that an entry names, which `invariants` keeps listed.
+pub fn State.body(self, id: BodyId) -> BodyDetails {
+  @bodies.get(id)?.details else panic("an entry names a body that isn't listed")
 }
 
 pub const database = saved_state.Database<State>.new()

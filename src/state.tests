@@ -1,7 +1,7 @@
 // These tests break each rule in `State.rules` on purpose. The mutations never do, so nothing else
 // would notice if a rule were weakened or removed. The same works for a rule that you add.
 
-import ./records { BodyDetails, Strike, ThingDetails }
+import ./records { Strike, ThingDetails }
 import ./verdict { ours, said }
 
 const councillor = Role.councillor.rank()

@@ -1,28 +1,97 @@
 // The first screen, where a resident looks something up.
 import icons { Icon }
+import text_search
+import ../../share/kinds { Kind }
 import ../../src/account
 import ../../src/directory
+import ../../src/listings { Listing }
 import ./layout { Shell }
 import ./thing_forms { NewThingDialog }
+import ./wording { KindIcon, StatusBadge }
 
-view DirectoryScreen() at "/" in Shell {
+view DirectoryScreen(edit search: Text = "", edit kind: Kind? = none) at "/" in Shell {
   live me = await Server.account.me()
   live listings = await Server.directory.list()
+  live shown =
+    @listings.filter(it => (@kind is none or it.details.kind == @kind) and matches(it, @search))
   var is_adding = false
 
-  <header>
+  <div class="hero">
     <h1>"Whose job is it?"</h1>
+    <p>
+      "Who looks after each lamp, hedge and drain, going by what the authorities have told the parish."
+    </p>
+    <input type="search" class="search" aria-label="Search" placeholder="A thing, a road or a body" value={edit @search}/>
+    <KindFilter listings={@listings} chosen={edit @kind}/>
+  </div>
+  <div class="row">
+    <p role="status" class="muted">{summary(@shown)}</p>
+    <button class="ghost end no-print wide-only" on.click={Window.print()}>
+      <Icon name={icons.printer}/>"Print for the noticeboard"
+    </button>
     if @me is not none {
-      <button class="primary" on.click={@is_adding = true}>
+      <button class="primary no-print" on.click={@is_adding = true}>
         <Icon name={icons.plus}/>"Add a thing"
       </button>
     }
-  </header>
-  if @listings.is_empty() { <p class="empty">"Nothing has been listed yet."</p> }
-  <ul class="list">
-    for listing in @listings {
-      <li><a href="/things/{Int(listing.id)}">{listing.details.name}</a></li>
-    }
+  </div>
+  if @listings.is_empty() {
+    <p class="empty">"Nothing has been listed yet."</p>
+  } else if @shown.is_empty() {
+    <p class="empty">"Nothing matches. Try just the name of the road."</p>
+  }
+  <ul class="listings">
+    for listing in @shown { <ListingCard listing={listing}/> }
   </ul>
   if @is_adding { <NewThingDialog on.close={@is_adding = false}/> }
+}
+
+// Each word may match a different part, as in "mill lane drain".
+fn matches(listing: Listing, search: Str) -> Bool {
+  details = listing.details
+  text = "{details.name} {details.place} {details.kind.label} {listing.responsible?.name else ""}"
+  search.words().list().all(word => text_search.contains(text, word))
+}
+
+fn summary(shown: [Listing]) -> Text {
+  settled = shown.count(listing => listing.responsible is not none)
+  "{shown.size.with_noun("thing", "things")}, {settled} with a contact"
+}
+
+view KindFilter(listings: List<Listing>, edit chosen: Kind?) {
+  live kinds =
+    Kind.all.filter(kind => kind == @chosen or listings.any(it => it.details.kind == kind))
+
+  if @kinds.is_empty() { return }
+  <div class="chips no-print" role="group" aria-label="Kind of thing">
+    <button aria-pressed={@chosen is none} on.click={@chosen = none}>"All"</button>
+    for kind in @kinds key kind {
+      <button aria-pressed={@chosen == kind} on.click={@chosen = kind}>
+        <KindIcon kind={kind}/>{kind.plural}
+      </button>
+    }
+  </div>
+}
+
+view ListingCard(listing: Listing) {
+  <li class="card">
+    <div class="what">
+      <span class="kind-icon"><KindIcon kind={listing.details.kind}/></span>
+      <div>
+        <h2><a href="/things/{Int(listing.id)}">{listing.details.name}</a></h2>
+        <small>{listing.details.place}</small>
+      </div>
+    </div>
+    <div class="who">
+      if listing.responsible is some(responsible) {
+        <Icon name={icons.circle_check}/>
+        <div>
+          <strong>{responsible.name}</strong> <small>{responsible.contact.quickest()}</small>
+        </div>
+      } else {
+        <span class="muted">"No contact yet"</span>
+        <StatusBadge status={listing.status}/>
+      }
+    </div>
+  </li>
 }

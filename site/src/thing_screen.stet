@@ -1,6 +1,7 @@
 // One thing: whose job it is, and how the parish knows.
 import icons { Icon }
-import ../../src/directory { Listing }
+import ../../src/directory
+import ../../src/listings { Listing }
 import ../../src/records { ThingId }
 import ./layout { Shell }
 import ./thing_forms { EditThingDialog }
