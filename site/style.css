@@ -42,3 +42,10 @@ main { overflow-wrap: anywhere }
 .kind-icon svg { width: 1.25rem; height: 1.25rem }
 
 @media print { .no-print { display: none } }
+
+/* A status's colors, by wording.status_tone. */
+.tone-success { --tone: var(--success); --tone-soft: var(--success-soft) }
+.tone-danger { --tone: var(--destructive); --tone-soft: var(--destructive-soft) }
+.tone-warning { --tone: var(--warning); --tone-soft: var(--warning-soft) }
+.tone-hue-1 { --tone: var(--ink-1); --tone-soft: var(--tint-1) }
+.tone-quiet { --tone: var(--foreground); --tone-soft: var(--secondary) }

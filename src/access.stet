@@ -41,6 +41,8 @@ pub fn body_to_correct(db: State, user: User, id: BodyId) -> Body {
 
 // ## Entries
 
+pub fn may_see_entry(user: User?, entry: Entry) -> Bool { user is not none or entry.strike is none }
+
 pub fn entry_to_strike(db: State, user: User, thing_id: ThingId, position: Int) -> Entry {
   saved = db.entries.get((thing_id, position)) else fail calls.not_found("There's no such entry.")
   if not may_change(user, saved.author_id) {

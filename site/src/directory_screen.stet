@@ -21,7 +21,13 @@ view DirectoryScreen(edit search: Text = "", edit kind: Kind? = none) at "/" in 
     <p>
       "Who looks after each lamp, hedge and drain, going by what the authorities have told the parish."
     </p>
-    <input type="search" class="search" aria-label="Search" placeholder="A thing, a road or a body" value={edit @search}/>
+    <input
+      type="search"
+      class="search"
+      aria-label="Search"
+      placeholder="A thing, a road or a body"
+      value={edit @search}
+    />
     <KindFilter listings={@listings} chosen={edit @kind}/>
   </div>
   <div class="row">

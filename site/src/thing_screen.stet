@@ -3,6 +3,8 @@ import icons { Icon }
 import ../../src/directory
 import ../../src/listings { Listing }
 import ../../src/records { ThingId }
+import ./answer { Answer }
+import ./history_list { HistoryList }
 import ./layout { Shell }
 import ./thing_forms { EditThingDialog }
 
@@ -20,6 +22,11 @@ view ThingScreen(number: Int) at "/things/{number}" in Shell {
       </button>
     }
   </header>
+  <Answer listing={@listing}/>
+  <section>
+    <h2>"The correspondence"</h2>
+    <HistoryList thing={@listing.id} shown={@page.history}/>
+  </section>
   if @is_editing {
     <EditThingDialog id={@listing.id} details={@listing.details} on.close={@is_editing = false}/>
   }

@@ -1,0 +1,47 @@
+// The top of a thing's page: whom to contact, or why there's nobody yet.
+import icons { Icon }
+import ../../share/contacts { Contact }
+import ../../src/listings { Listing, Responsible }
+import ./dates
+import ./wording { status_label, status_meaning, status_tone }
+
+pub view Answer(listing: Listing) {
+  <div class="answer tone-{status_tone(listing.status)}">
+    if listing.responsible is some(responsible) {
+      <ResponsibleBody responsible={responsible}/>
+    } else {
+      <p class="eyebrow">"No contact yet"</p>
+      <h2>{status_label(listing.status)}</h2>
+      <p>{status_meaning(listing.status)}</p>
+    }
+  </div>
+}
+
+view ResponsibleBody(responsible: Responsible) {
+  <p class="eyebrow">"This is the job of"</p>
+  <h2>{responsible.name}</h2>
+  <p>
+    "They accepted it on {dates.written(responsible.since)}."
+    if not responsible.contact.team.is_blank() { " Ask for: {responsible.contact.team}." }
+    if not responsible.reference.is_blank() { " Quote their reference {responsible.reference}." }
+  </p>
+  <ContactLinks contact={responsible.contact}/>
+}
+
+pub view ContactLinks(contact: Contact) {
+  <div class="row contact-links">
+    if not contact.phone.is_blank() {
+      <a class="button" href={Href.tel(contact.phone)}><Icon name={icons.phone}/>{contact.phone}</a>
+    }
+    if not contact.email.is_blank() {
+      <a class="button" href="mailto:{contact.email.trim()}">
+        <Icon name={icons.mail}/>{contact.email}
+      </a>
+    }
+    if not contact.website.is_blank() {
+      <a class="button" href={safe_href(contact.website)} rel="noreferrer">
+        <Icon name={icons.external_link}/>"Report it online"
+      </a>
+    }
+  </div>
+}

@@ -1,0 +1,82 @@
+// Everything that's been asked and replied about a thing, and the form that strikes an entry.
+import ../../src/entries
+import ../../src/history { Provenance, ShownEntry }
+import ../../src/records { ThingId }
+import ./dates
+import ./fields { Field, FormButtons, FormDialog }
+
+pub view HistoryList(thing: ThingId, shown: List<ShownEntry>) {
+  if shown.is_empty() { <p class="empty">"Nothing has been recorded yet."</p> }
+  <ol class="history" tabindex="-1">
+    for entry in shown { <EntryRow thing={thing} entry={entry}/> }
+  </ol>
+}
+
+fn sentence(entry: ShownEntry) -> Text {
+  match entry.said {
+    :asked => "The parish asked {entry.body}"
+    :accepted => "{entry.body} said it's their job"
+    :declined => "{entry.body} said it isn't their job"
+    :referred(other) => "{entry.body} said to ask {other}"
+  }
+}
+
+view EntryRow(thing: ThingId, entry: ShownEntry) {
+  var is_striking = false
+
+  <li class={entry.standing.name} class.accepted={entry.said is :accepted} tabindex="-1">
+    <p class="when">
+      <time>{dates.written(entry.date)}</time>
+      match entry.standing {
+        :stands => {}
+        :replaced => <span class="badge">"Replaced by a later reply"</span>
+        :struck => <span class="badge danger">"Struck"</span>
+      }
+    </p>
+    <h3>{sentence(entry)}</h3>
+    if not entry.words.is_blank() { <blockquote>{entry.words}</blockquote> }
+    if not entry.reference.is_blank() { <small>"Their reference: {entry.reference}"</small> }
+    if entry.provenance is some(provenance) {
+      <p class="byline">
+        <small>{byline(provenance)}</small>
+        if provenance.may_strike {
+          <button
+            class="link small"
+            aria-label="Strike {dates.written(entry.date)}: {sentence(entry)}"
+            on.click={@is_striking = true}
+          >
+            "Strike"
+          </button>
+        }
+      </p>
+    }
+    if @is_striking {
+      <StrikeDialog thing={thing} entry={entry} on.close={@is_striking = false}/>
+    }
+  </li>
+}
+
+fn byline(provenance: Provenance) -> Text {
+  recorded = "Recorded by {provenance.author} on {dates.written(dates.day_of(provenance.at))}."
+  strike = provenance.strike else return recorded
+  reason = if strike.reason.is_blank() { "." } else { ": {strike.reason}" }
+  "{recorded} Struck by {strike.author} on {dates.written(dates.day_of(strike.at))}{reason}"
+}
+
+view StrikeDialog(thing: ThingId, entry: ShownEntry, on.close) {
+  <FormDialog title="Strike this entry?" on.close={on.close()}>
+    <form
+      on.submit={
+        await Server.entries.strike(thing, entry.position, form)
+        on.close()
+      }
+    >
+      <p><strong>"{sentence(entry)}, {dates.written(entry.date)}."</strong></p>
+      <p>
+        "It will stop counting, and residents will no longer see it. It stays on the council's record, and can't be unstruck."
+      </p>
+      <Field label="Reason" hint="Only the council sees this." name="reason" autofocus/>
+      <FormButtons submit="Strike it" on.cancel={on.close()}/>
+    </form>
+  </FormDialog>
+}

@@ -1,0 +1,66 @@
+import test_tabs { css, open_tab }
+import server/scenarios { anonymous }
+import ./account { signed_in }
+import ./directory
+import ./main { play }
+import ./village { hedge, village }
+
+with scenarios
+
+test "a resident gets the contact, and the replies in order of date" with test_tabs {
+  play(() => {
+    _ = village()
+    tab = open_tab("/", browser: "resident")
+    tab.click("Lamp outside the Post Office")
+    expect tab.texts(css(".answer h2")) == ["Barset County Council"]
+    expect tab.is_visible("They accepted it on 8 December 2026. Ask for: Street lighting team.")
+    expect tab.attribute("01632 960777", "href") == "tel:01632960777"
+    expect tab.attribute("help@county.example", "href") == "mailto:help@county.example"
+    expect tab.attribute("Report it online", "href") == "https://county.example/report"
+
+    expect tab.texts(css(".history time"))
+      == ["8 December 2026", "17 November 2026", "3 November 2026"]
+    expect tab.texts(css(".history h3")) == [
+      "Barset County Council said it's their job",
+      "Barset County Council said it isn't their job",
+      "Silverbridge District Council said to ask Barset County Council",
+    ]
+    expect tab.texts(css(".history .replaced time")) == ["17 November 2026"]
+    expect tab.count(css(".byline")) == 0
+  })
+}
+
+test "a thing that's claimed twice gives a resident neither contact" with test_tabs {
+  play(() => {
+    _ = village()
+    expect open_tab("/things/3", browser: "resident").texts(css(".answer h2")) == ["Claimed twice"]
+    sent = anonymous().post_call(Server.directory.thing(hedge))
+    expect sent.contains("Our gardener")
+      and not sent.contains("01632")
+      and not sent.contains("help@")
+  })
+}
+
+test "a councillor is offered only their own entries to strike" with test_tabs {
+  play(() => {
+    tab = village().0.open_tab("/things/3")
+    expect tab.count(css(".byline button")) == 1
+    expect tab.is_visible("Strike 8 January 2027: Hiram's Housing Trust said it's their job")
+  })
+}
+
+test "the clerk strikes a rival claim, which only the council then sees" with test_tabs {
+  play(() => {
+    _ = village()
+    tab = signed_in("clerk").open_tab("/things/3")
+    tab.click("Strike 2 February 2027: Silverbridge District Council said it's their job")
+    tab.type("Reason", "They meant the churchyard hedge")
+    tab.click("Strike it")
+    expect tab.texts(css(".answer h2")) == ["Hiram's Housing Trust"]
+    expect tab.texts(css(".struck .byline")) == [
+      "Recorded by Bo on 1 March 2027. Struck by The clerk on 1 March 2027: They meant the churchyard hedge",
+    ]
+
+    expect anonymous().send(Server.directory.thing(hedge)).history.map(it => it.position) == [0]
+  })
+}
