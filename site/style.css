@@ -27,6 +27,10 @@ main { overflow-wrap: anywhere }
 .form-dialog { width: 36rem }
 .form-dialog > h2 { margin-bottom: 1rem }
 .field-pairs { display: grid; grid-template-columns: repeat(auto-fit, minmax(13rem, 1fr)); gap: 0.75rem 1rem }
+.field > .link { justify-self: start }
+.choices { display: flex; flex-flow: row wrap; gap: 0.5rem }
+.choices > label { flex: 1 0 auto; padding: 0.6rem 0.75rem; border: 1px solid var(--border); border-radius: var(--radius) }
+.choices > label:has(:checked) { border-color: var(--primary); background: var(--selected) }
 .two-lines small { display: block; color: var(--muted-foreground); font-weight: 400 }
 
 .kind-icon {

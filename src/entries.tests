@@ -1,5 +1,8 @@
-import server/scenarios { anonymous, wait }
+import tasks
+import test_tabs { BrowserTab, css }
+import server/scenarios { anonymous, kill, start, wait }
 import ./account { signed_in }
+import ./directory
 import ./helpers { add_body, add_thing, reply }
 import ./main { play }
 import ./people { councillor }
@@ -60,5 +63,134 @@ test "a councillor strikes their own entry, and only the clerk strikes someone e
     clerk.send(second)
     expect ann.send(second) fails e and e.message == "That entry has already been struck."
     expect clerk.send(Server.entries.strike(lamp, 2, "")) fails e and e.kind is :not_found
+  })
+}
+
+test "councillors who record at once lose nothing, and rival claims give no contact" {
+  play(() => {
+    simulate(only: [], () => {
+      council = ["Ann", "Bo", "Cy"].map(name => councillor(name))
+      lamp = add_thing(council[0], "Lamp")
+      rivals = ["County", "District", "Trust"].map(name => add_body(council[0], name))
+      sent =
+        tasks.map_index(3, i => council[i].post_call(reply(lamp, rivals[i], "2027-02-01", ours)))
+      expect sent.all(answer => answer.status() == 200)
+      page = anonymous().send(Server.directory.thing(lamp))
+      expect page.history.size == 3 and page.listing.responsible is none
+    })
+  })
+}
+
+test "when the author and the clerk strike an entry at once, one of them does" {
+  play(() => {
+    simulate(only: [], () => {
+      both = [councillor("Ann"), signed_in("clerk")]
+      lamp = add_thing(both[0], "Lamp")
+      _ = both[0].send(reply(lamp, add_body(both[0], "County"), "2027-02-01", ours))
+      sent = tasks.map_index(2, i => both[i].post_call(Server.entries.strike(lamp, 0, "")))
+      expect sent.map(answer => answer.status()).sorted() == [200, 400]
+    })
+  })
+}
+
+test "a reply is saved once, even if the server crashes or its disk fails" {
+  play(() => {
+    ann = councillor("Ann")
+    lamp = add_thing(ann, "Lamp")
+    recording = reply(lamp, add_body(ann, "County"), "2027-02-01", ours)
+    same_call = ann.with_header("idempotency-key", "first-reply")
+    _ = simulate(() => same_call.post_call(recording))
+    kill()
+    start([])
+    _ = same_call.send(recording)
+    expect ann.send(Server.directory.thing(lamp)).history.size == 1
+  })
+}
+
+// ## Through the page
+
+// Ann's page for a lamp, in a parish that knows of the county.
+fn lamp_page() -> BrowserTab {
+  ann = councillor("Ann")
+  _ = (add_thing(ann, "Lamp"), add_body(ann, "County", phone: "01632 960001"))
+  ann.open_tab("/things/1")
+}
+
+fn begin_reply(tab: BrowserTab, body: Str, answer: Str) {
+  tab.click("Record a reply")
+  tab.type("Who replied?", body)
+  tab.click(answer)
+}
+
+test "a councillor records an enquiry, and then an acceptance with a direct line" with test_tabs {
+  play(() => {
+    tab = lamp_page()
+    tab.click("Record an enquiry")
+    tab.type("Who was asked?", "County")
+    tab.type("Date asked", "2027-02-03")
+    tab.click("Record")
+    expect tab.texts(css(".answer h2")) == ["Awaiting a reply"]
+
+    begin_reply(tab, "County", "It's their job")
+    tab.click("They gave a direct contact")
+    tab.type("Phone", "01632 960777")
+    tab.type("Their reference", "SL/14")
+    tab.click("Record")
+    expect tab.is_visible("They accepted it on 1 March 2027. Quote their reference SL/14.")
+    expect tab.texts(css(".answer a")) == ["01632 960777"]
+  })
+}
+
+test "a councillor adds the body that a reply points to, without losing the reply" with test_tabs {
+  play(() => {
+    tab = lamp_page()
+    begin_reply(tab, "County", "Ask someone else")
+    tab.type("Their words", "Try the canal people.")
+    tab.click(css("form > .field > .link"))
+    tab.type("Name", "Canal Trust")
+    tab.click("Add")
+    tab.type("Who did they say to ask?", "Canal Trust")
+    tab.click("Record")
+    expect tab.texts(css(".history h3")) == ["County said to ask Canal Trust"]
+    expect tab.is_visible("Try the canal people.")
+  })
+}
+
+test "a wrong date is explained, and so is a reply that doesn't count" with test_tabs {
+  play(() => {
+    tab = lamp_page()
+    begin_reply(tab, "County", "It isn't their job")
+    tab.type("Date of their reply", "2027-12-01")
+    tab.click("Record")
+    expect tab.is_visible("That day hasn't come yet. Use the date on the letter.")
+    tab.type("Date of their reply", "2026-12-01")
+    tab.click("Record")
+
+    begin_reply(tab, "County", "It's their job")
+    tab.type("Date of their reply", "2026-11-01")
+    tab.click("Record")
+    expect tab.has_text(css(".toasts"), "their later reply is the one that counts")
+    expect tab.texts(css(".answer h2")) == ["Nobody accepts it"]
+  })
+}
+
+test "a reply isn't recorded until it says what the answer was" with test_tabs {
+  play(() => {
+    tab = lamp_page()
+    tab.click("Record a reply")
+    tab.type("Who replied?", "County")
+    tab.click("Record")
+    expect tab.count(css(".field-error")) == 1 and tab.count(css(".history li")) == 0
+  })
+}
+
+test "a reply is recorded once, whatever the network does" with test_tabs {
+  play(() => {
+    tab = lamp_page()
+    begin_reply(tab, "County", "It's their job")
+    tab.set_network(each(:lost_request(1), :lost_reply(1), :repeat(5s)))
+    tab.click("Record")
+    wait(45s)
+    expect tab.count(css(".history li")) == 1 and tab.count(css("dialog")) == 0
   })
 }

@@ -4,6 +4,16 @@ import time
 
 const zone = "Europe/London"
 
+pub var today = day_of(Clock.now())
+
+// A clerk's tab may stay open for days.
+task follow_the_date {
+  loop {
+    await sleep(1m)
+    @today = day_of(Clock.now())
+  }
+}
+
 pub fn day_of(moment: Moment) -> time.Date {
   locale.local_date(moment, zone) else time.date(moment)
 }

@@ -1,25 +1,36 @@
 // One thing: whose job it is, and how the parish knows.
 import icons { Icon }
+import ../../src/account
 import ../../src/directory
 import ../../src/listings { Listing }
 import ../../src/records { ThingId }
 import ./answer { Answer }
+import ./entry_forms { EnquiryDialog, ReplyDialog }
 import ./history_list { HistoryList }
 import ./layout { Shell }
 import ./thing_forms { EditThingDialog }
 
+type Form = reply | enquiry | details
+
 view ThingScreen(number: Int) at "/things/{number}" in Shell {
+  live me = await Server.account.me()
   live page = await Server.directory.thing(ThingId(number))
   live listing = @page.listing
-  var is_editing = false
+  var open: Form? = none
 
   <title>{@listing.details.name}</title>
   <header>
     <Heading listing={@listing}/>
-    if @page.may_correct {
-      <button class="ghost" on.click={@is_editing = true}>
-        <Icon name={icons.pencil}/>"Edit details"
-      </button>
+    if @me is not none {
+      <div class="row no-print">
+        if @page.may_correct {
+          <button class="ghost" on.click={@open = :details}>
+            <Icon name={icons.pencil}/>"Edit details"
+          </button>
+        }
+        <button on.click={@open = :enquiry}>"Record an enquiry"</button>
+        <button class="primary" on.click={@open = :reply}>"Record a reply"</button>
+      </div>
     }
   </header>
   <Answer listing={@listing}/>
@@ -27,8 +38,15 @@ view ThingScreen(number: Int) at "/things/{number}" in Shell {
     <h2>"The correspondence"</h2>
     <HistoryList thing={@listing.id} shown={@page.history}/>
   </section>
-  if @is_editing {
-    <EditThingDialog id={@listing.id} details={@listing.details} on.close={@is_editing = false}/>
+  match @open {
+    some(:reply) => <ReplyDialog thing={@listing.id} on.close={@open = none}/>
+    some(:enquiry) => <EnquiryDialog thing={@listing.id} on.close={@open = none}/>
+    some(:details) => <EditThingDialog
+      id={@listing.id}
+      details={@listing.details}
+      on.close={@open = none}
+    />
+    none => {}
   }
 }
 
