@@ -13,7 +13,7 @@ h2 { font-family: var(--font-heading); font-size: 1.35rem }
 main { overflow-wrap: anywhere }
 
 .shell > header .brand { font-family: var(--font-heading); font-size: 1.2rem }
-.columns.top { align-items: start }
+.columns.top { --column-width: 22rem; align-items: start }
 .field { display: grid; gap: 0.25rem; align-content: start }
 .field > small:not(.field-error) { color: var(--muted-foreground) }
 

@@ -5,6 +5,7 @@ import ./history { ShownEntry }
 import ./listings { Listing }
 import ./records { ThingId }
 import ./state { State }
+import ./trail { Stop }
 
 // In order of name.
 export query list(db: State) -> List<Listing> by anyone {
@@ -13,12 +14,18 @@ export query list(db: State) -> List<Listing> by anyone {
     .map(row => listings.listing(db, row.key(), row.value().details))
 }
 
-pub data ThingPage { listing: Listing, history: List<ShownEntry>, may_correct: Bool }
+pub data ThingPage {
+  listing: Listing,
+  stops: List<Stop>,
+  history: List<ShownEntry>,
+  may_correct: Bool,
+}
 
 export query thing(user: User?, db: State, id: ThingId) -> ThingPage by anyone {
   saved = access.thing(db, id)
   ThingPage {
     listing: listings.listing(db, id, saved.details),
+    stops: trail.stops(db, db.entries_of(id)),
     history: history.of_thing(db, user, id),
     may_correct: user is some(known) and access.may_change(known, saved.author_id),
   }

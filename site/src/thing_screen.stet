@@ -9,6 +9,7 @@ import ./entry_forms { EnquiryDialog, ReplyDialog }
 import ./history_list { HistoryList }
 import ./layout { Shell }
 import ./thing_forms { EditThingDialog }
+import ./trail_drawing { TrailDrawing }
 
 type Form = reply | enquiry | details
 
@@ -34,10 +35,18 @@ view ThingScreen(number: Int) at "/things/{number}" in Shell {
     }
   </header>
   <Answer listing={@listing}/>
-  <section>
-    <h2>"The correspondence"</h2>
-    <HistoryList thing={@listing.id} shown={@page.history}/>
-  </section>
+  <div class="columns top">
+    if not @page.stops.is_empty() {
+      <section>
+        <h2>"Where each body stands"</h2>
+        <TrailDrawing stops={@page.stops}/>
+      </section>
+    }
+    <section>
+      <h2>"The correspondence"</h2>
+      <HistoryList thing={@listing.id} shown={@page.history}/>
+    </section>
+  </div>
   match @open {
     some(:reply) => <ReplyDialog thing={@listing.id} on.close={@open = none}/>
     some(:enquiry) => <EnquiryDialog thing={@listing.id} on.close={@open = none}/>

@@ -1,0 +1,55 @@
+// Where each body stands on a thing, in an order that can be drawn as a trail of arrows.
+import time
+import ./history { Said }
+import ./records { BodyId, Entry }
+import ./runaround { Referrals }
+import ./state { State }
+import ./verdict
+
+pub data LatestReply { said: Said, date: time.Date }
+
+pub data Stop {
+  key id: BodyId,
+  name: Text,
+  reply: LatestReply?,
+  awaited_since: time.Date?,
+  points_to: Size?,  // the position of another stop
+  is_in_circle: Bool,
+}
+
+pub fn stops(db: State, entries: [Entry]) -> List<Stop> {
+  (latest, awaited) = (verdict.latest_replies(entries), runaround.awaited(entries))
+  pointing = runaround.referrals(entries)
+  circles = runaround.circles(pointing)
+  asked = entries.filter(entry => entry.strike is none).map(entry => entry.exchange.body)
+  order = in_chains(asked, pointing)
+  order.map(id => Stop {
+    id,
+    name: db.body(id).name,
+    reply: latest.get(id).map(at => latest_reply(db, entries[at])),
+    awaited_since: awaited.get(id),
+    points_to: if pointing.get(id) is some(to) { order.find(to) } else { none },
+    is_in_circle: circles.any(circle => circle.has(id)),
+  })
+}
+
+fn latest_reply(db: State, entry: Entry) -> LatestReply {
+  LatestReply { said: history.said(db, entry.exchange.event), date: entry.exchange.date }
+}
+
+// Lists each body once, followed where possible by the one that it points to. Chains start from
+// the bodies that nobody points to, so an arrow only runs backwards to close a circle or to join
+// another chain.
+fn in_chains(asked: [BodyId], pointing: Referrals) -> List<BodyId> {
+  targets = Set.of(pointing.values())
+  var order = List<BodyId>()
+  for start in asked.sorted_by(body => targets.has(body)) {
+    var body = start
+    while not order.has(body) {
+      order.push(body)
+      body = pointing.get(body) else break
+    }
+  }
+
+  order
+}
