@@ -119,6 +119,7 @@ fn lamp_page() -> BrowserTab {
 fn begin_reply(tab: BrowserTab, body: Str, answer: Str) {
   tab.click("Record a reply")
   tab.type("Who replied?", body)
+  tab.type("Date of their reply", "2027-02-24")
   tab.click(answer)
 }
 
@@ -136,7 +137,7 @@ test "a councillor records an enquiry, and then an acceptance with a direct line
     tab.type("Phone", "01632 960777")
     tab.type("Their reference", "SL/14")
     tab.click("Record")
-    expect tab.is_visible("They accepted it on 1 March 2027. Quote their reference SL/14.")
+    expect tab.is_visible("They accepted it on 24 February 2027. Quote their reference SL/14.")
     expect tab.texts(css(".answer a")) == ["01632 960777"]
   })
 }
@@ -174,13 +175,13 @@ test "a wrong date is explained, and so is a reply that doesn't count" with test
   })
 }
 
-test "a reply isn't recorded until it says what the answer was" with test_tabs {
+test "a reply isn't recorded until it has a date and an answer" with test_tabs {
   play(() => {
     tab = lamp_page()
     tab.click("Record a reply")
     tab.type("Who replied?", "County")
     tab.click("Record")
-    expect tab.count(css(".field-error")) == 1 and tab.count(css(".history li")) == 0
+    expect tab.count(css(".field-error")) == 2 and tab.count(css(".history li")) == 0
   })
 }
 

@@ -9,7 +9,8 @@ import ./dates
 import ./fields { Field, FormButtons, FormDialog }
 
 pub view ReplyDialog(thing: ThingId, on.close) {
-  var draft = Draft<Exchange>.blank().preset((edit new) => new.date.set(dates.today))
+  // The date isn't preset, since an old letter that was given today's would outrank a newer one.
+  var draft = Draft<Exchange>.blank()
   var is_adding_body = false
 
   <FormDialog title="Record a reply" on.close={on.close()}>
@@ -28,7 +29,7 @@ pub view ReplyDialog(thing: ThingId, on.close) {
           body={edit @draft.body}
           on.missing={@is_adding_body = true}
         />
-        <Field label="Date of their reply" type="date" value={edit @draft.date} required/>
+        <Field label="Date of their reply" hint="Only their latest reply counts." type="date" value={edit @draft.date} required/>
       </div>
       <fieldset class="choices">
         <legend>"What did they say?"</legend>
