@@ -17,7 +17,7 @@ test "each route keeps users apart" with scenarios {
   access_test.run(play, set_up_users, [
     :shared("/_calls/reset/*"),
     :shared("/_calls/directory/*"),
-    :shared("/_calls/bodies/list"),
+    :shared("/_calls/bodies/list /_calls/desk/cases"),
     :shared("/_calls/entries/record"),
 
     // These refuse a name that's taken, and say what has it.

@@ -17,7 +17,7 @@ test "a mailed link replaces a forgotten password, and works once" with scenario
     tab.click("Set password")
     tab.click("Sign in with it")
     sign_in_by_form(tab, "ann", "another-password")
-    expect tab.is_visible("Your account")
+    expect tab.is_visible("The desk")
     expect old_session.send(Server.account.my_name()) fails e and e.kind is :signed_out
     expect anonymous().send(Server.reset.set_password(code, "a-third-password")) fails _
   })

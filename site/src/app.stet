@@ -4,6 +4,7 @@ import site
 import ./layout { Doorstep }
 import ./account_screen
 import ./bodies_screen
+import ./desk_screen
 import ./directory_screen
 import ./people_screen
 import ./reset_screens

@@ -29,7 +29,13 @@ pub view ReplyDialog(thing: ThingId, on.close) {
           body={edit @draft.body}
           on.missing={@is_adding_body = true}
         />
-        <Field label="Date of their reply" hint="Only their latest reply counts." type="date" value={edit @draft.date} required/>
+        <Field
+          label="Date of their reply"
+          hint="Only their latest reply counts."
+          type="date"
+          value={edit @draft.date}
+          required
+        />
       </div>
       <fieldset class="choices">
         <legend>"What did they say?"</legend>

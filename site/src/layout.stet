@@ -41,7 +41,7 @@ pub view Shell(children: view()) in Layout {
         <CouncilNav is_clerk={me.role is :clerk}/>
         <AccountMenu me={me}/>
       } else {
-        <a class="button ghost end" href="/account">"Council sign-in"</a>
+        <a class="button ghost end" href="/desk">"Council sign-in"</a>
       }
     </header>
     <main class="flow">children()</main>
@@ -58,6 +58,9 @@ view CouncilNav(is_clerk: Bool) {
   <nav>
     <a href="/" aria-current={if @section is "" | "things" { "page" }}>
       <Icon name={icons.book_open}/>"Directory"
+    </a>
+    <a href="/desk" aria-current={if @section == "desk" { "page" }}>
+      <Icon name={icons.inbox}/>"Desk"
     </a>
     <a href="/bodies" aria-current={if @section == "bodies" { "page" }}>
       <Icon name={icons.landmark}/>"Bodies"

@@ -37,9 +37,7 @@ view ChoosePassword() at "/reset" in Doorstep {
   if @is_set and router.fragment().is_empty() {
     <p role="status">"Your password has been set."</p>
     // Someone else may be signed in on this browser.
-    <button class="primary" autofocus on.click={Server.sign_out("/account")}>
-      "Sign in with it"
-    </button>
+    <button class="primary" autofocus on.click={Server.sign_out("/desk")}>"Sign in with it"</button>
   } else {
     <form
       class="card"

@@ -31,6 +31,14 @@ pub table status_tone(status: Status) -> Literal {
   :waiting or :not_started => "quiet"
 }
 
+// As in "A, B and C".
+pub fn joined(names: [Text]) -> Text {
+  last = names.last() else return ""
+  if names.size == 1 { last } else { "{names[..names.size - 1].join(", ")} and {last}" }
+}
+
+expect joined(["A"]) == "A" and joined(["A", "B", "C"]) == "A, B and C"
+
 pub view StatusBadge(status: Status) {
   <span class="badge {status_tone(status)}">{status_label(status)}</span>
 }

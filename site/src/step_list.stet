@@ -1,0 +1,74 @@
+// What to do next about one thing, as the desk and the thing's own page show it.
+import icons { Icon }
+import time
+import ../../src/desk { Case }
+import ../../src/next_steps { Step }
+import ./dates
+import ./wording { joined }
+
+// Authorities commonly promise an answer within 20 working days.
+const days_to_reply = 28
+
+pub view StepList(case: Case) {
+  <ul class="steps">
+    for i, step in case.steps key i { <StepRow step={step}/> }
+    if case.steps.is_empty() {
+      <li>
+        <Icon name={icons.compass}/>
+        if case.untried.is_empty() {
+          <p>"There's no lead, and no listed body is left to ask. Could it be a landowner's?"</p>
+        } else {
+          <p>"There's no lead. Not yet asked: {joined(case.untried)}."</p>
+        }
+      </li>
+    }
+  </ul>
+}
+
+view StepRow(step: Step) {
+  live names = step.to.map(body => body.name)
+  live first = @names.first() else ""
+
+  <li>
+    match step.purpose {
+      :break_circle => {
+        <Icon name={icons.refresh_cw} class="danger"/>
+        <p>"{@names.join(" → ")} → " <strong>"back to {@first}"</strong></p>
+      }
+      :settle_claims => {
+        <Icon name={icons.split} class="warning"/>
+        <p><strong>{joined(@names)}</strong> " each say it's their job."</p>
+      }
+      :follow_referral(referrers) => {
+        <Icon name={icons.arrow_right}/>
+        <p>"Ask " <strong>{@first}</strong> ", as {joined(referrers)} suggested."</p>
+      }
+      :try_likely(count) => {
+        <Icon name={icons.compass}/>
+        <p>
+          "Try "
+          <strong>{@first}</strong>
+          ", which looks after {count.with_noun("other thing", "other things")} of this kind."
+        </p>
+      }
+      :chase(since) => {
+        <Icon name={icons.hourglass}/>
+        <Wait name={@first} since={since}/>
+      }
+    }
+  </li>
+}
+
+view Wait(name: Str, since: time.Date) {
+  live days = Int(dates.today.day_number()) - Int(since.day_number())
+
+  <p>
+    <strong>{name}</strong>
+    if @days <= 0 {
+      " was asked today. "
+    } else {
+      " was asked {@days.with_noun("day", "days")} ago. "
+    }
+    if @days > days_to_reply { <span class="badge warning">"Overdue"</span> }
+  </p>
+}

@@ -1,0 +1,97 @@
+// What the council could do next about a thing.
+import time
+import ../share/kinds { Kind }
+import ./records { BodyId, Entry }
+import ./runaround
+import ./state { State }
+import ./verdict
+
+// A body to write to. `replied` and `reference` are from its reply that counts, if it has one.
+pub data Addressee { id: BodyId, name: Text, email: Text, replied: time.Date?, reference: Text }
+
+pub type Purpose =
+  | break_circle  // Each addressee points to the next, and the last to the first.
+  | settle_claims
+  | follow_referral(List<Text>)  // from these bodies
+  | try_likely(Int)              // The addressee looks after this many things of the same kind.
+  | chase(time.Date)             // since it was asked
+
+pub data Step { purpose: Purpose, to: List<Addressee> }
+
+// How many things of each kind a body alone has accepted.
+pub type Precedents = Map<(Kind, BodyId), Int>
+
+pub fn precedents(db: State) -> Precedents {
+  var counts = Precedents()
+  for row in db.things.all() {
+    entries = db.entries_of(row.key())
+    at = verdict.sole_acceptance(entries) else continue
+    counts.get_or_insert((row.value().details.kind, entries[at].exchange.body), 0) += 1
+  }
+
+  counts
+}
+
+pub fn steps(db: State, entries: [Entry], kind: Kind, known: Precedents) -> List<Step> {
+  var found = List<Step>()
+  claimants = verdict.acceptances(entries).map(at => entries[at].exchange.body)
+  if claimants.size > 1 { found.push(step(db, entries, :settle_claims, claimants)) }
+
+  pointing = runaround.referrals(entries)
+  for circle in runaround.circles(pointing) { found.push(step(db, entries, :break_circle, circle)) }
+
+  // Once a thing is settled there's nobody more to ask, though a circle is still worth knowing of.
+  if claimants.size == 1 { return found }
+
+  (unasked, awaited) = (runaround.unasked(entries), runaround.awaited(entries))
+  for body in unasked {
+    referrers = pointing.keys().filter(from => pointing.get(from) == body)
+    found.push(step(db, entries, :follow_referral(referrers.map(from => db.body(from).name)), [
+      body,
+    ]))
+  }
+
+  for body, since in awaited { found.push(step(db, entries, :chase(since), [body])) }
+
+  has_no_lead = claimants.is_empty() and unasked.is_empty() and awaited.is_empty()
+  if has_no_lead and likeliest(entries, kind, known) is some((body, count)) {
+    found.push(step(db, entries, :try_likely(count), [body]))
+  }
+
+  found
+}
+
+// Of the bodies that haven't been asked, the one that looks after the most things of this kind.
+fn likeliest(entries: [Entry], kind: Kind, known: Precedents) -> (BodyId, Int)? {
+  if kind is :other { return none }  // These have nothing in common.
+  var best: (BodyId, Int)? = none
+  for (its_kind, body), count in known {
+    if its_kind != kind or runaround.has_been_asked(entries, body) { continue }
+    if count > (best?.1 else 0) { best = (body, count) }
+  }
+
+  best
+}
+
+// The names of all the listed bodies that haven't been asked, for when there's no better lead.
+pub fn untried(db: State, entries: [Entry]) -> List<Text> {
+  ids = db.bodies.all_by(it => it.name).keys()
+  ids.filter(id => not runaround.has_been_asked(entries, id)).map(id => db.body(id).name)
+}
+
+fn step(db: State, entries: [Entry], purpose: Purpose, bodies: [BodyId]) -> Step {
+  latest = verdict.latest_replies(entries)
+  Step {
+    purpose,
+    to: bodies.map(id => {
+      (body, reply) = (db.body(id), latest.get(id).map(at => entries[at].exchange))
+      Addressee {
+        id,
+        name: body.name,
+        email: body.contact.email.trim(),
+        replied: reply?.date,
+        reference: reply?.reference else "",
+      }
+    }),
+  }
+}
