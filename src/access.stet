@@ -2,7 +2,8 @@
 // test the user themselves. The page is sent the same answers, so it offers only what's allowed.
 import calls
 import server/backend { User }
-import ./records { Body, BodyId, Entry, Thing, ThingId }
+import server/private_rows { Private }
+import ./records { Body, BodyId, Entry, Note, Thing, ThingId }
 import ./roles { Role }
 import ./state { State }
 
@@ -11,6 +12,12 @@ pub fn may_change(user: User, author_id: Str) -> Bool {
   claim result == (user.id == author_id or user.role >= Role.clerk.rank())
 
   user.id == author_id or roles.with_rank(user.role) is :clerk
+}
+
+pub fn check_may_strike(user: User, author_id: Str) {
+  if not may_change(user, author_id) {
+    fail calls.forbidden("Only the clerk can strike someone else's entry.")
+  }
 }
 
 fn check_may_correct(user: User, author_id: Str) {
@@ -45,10 +52,15 @@ pub fn may_see_entry(user: User?, entry: Entry) -> Bool { user is not none or en
 
 pub fn entry_to_strike(db: State, user: User, thing_id: ThingId, position: Int) -> Entry {
   saved = db.entries.get((thing_id, position)) else fail calls.not_found("There's no such entry.")
-  if not may_change(user, saved.author_id) {
-    fail calls.forbidden("Only the clerk can strike someone else's entry.")
-  }
-
+  check_may_strike(user, saved.author_id)
   if saved.strike is not none { fail calls.invalid("That entry has already been struck.") }
   saved
+}
+
+// ## Working notes
+
+// The whole council may read every note. This is the only way into one, as main.stet claims, and it
+// takes a User, which a visitor's request never has.
+pub fn read_note(_user: User, stored: Private<Note>) -> Note {
+  stored.read(private_rows.read_as(stored.owner)) else panic("it's read as its own author")
 }

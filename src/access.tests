@@ -9,6 +9,7 @@ import ./people { councillor, invited }
 import ./records { BodyDetails }
 import ./bodies
 import ./entries
+import ./notes
 
 // This finds each export by itself, and fails if a councillor can use what's only for the clerk, or
 // see or change what's another's, unless that's listed here.
@@ -18,7 +19,7 @@ test "each route keeps users apart" with scenarios {
     :shared("/_calls/reset/*"),
     :shared("/_calls/directory/*"),
     :shared("/_calls/bodies/list /_calls/desk/cases"),
-    :shared("/_calls/entries/record"),
+    :shared("/_calls/entries/record /_calls/notes/add"),
 
     // These refuse a name that's taken, and say what has it.
     :shared("/_calls/things/add /_calls/bodies/add"),
@@ -63,4 +64,5 @@ fn keep_a_record(user: TestClient, name: Str) {
   lamp = add_thing(user, "{name} lamp")
   for day in ["2027-02-01", "2027-02-02"] { _ = user.send(reply(lamp, body, day, :declined)) }
   user.send(Server.entries.strike(lamp, 0, "{name} slip"))
+  user.send(Server.notes.add(lamp, "{name} note"))
 }

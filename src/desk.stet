@@ -1,8 +1,10 @@
-// The council's work on things that aren't straightforward. None of this is sent to visitors.
+// The council's side of each thing. None of this is sent to visitors.
 import server/backend { User }
+import ./access
 import ./listings { Listing }
 import ./next_steps { Precedents, Step }
-import ./records { ThingDetails, ThingId }
+import ./notes { ShownNote }
+import ./records { Thing, ThingDetails, ThingId }
 import ./state { State }
 
 pub data Case { key id: ThingId, listing: Listing, steps: List<Step>, untried: List<Text> }
@@ -14,7 +16,17 @@ export query cases(_user: User, db: State) -> List<Case> {
   all.filter(case => case.listing.status is not :settled or not case.steps.is_empty())
 }
 
-pub fn case_for(db: State, id: ThingId, details: ThingDetails, known: Precedents) -> Case {
+pub data Casework { case: Case, notes: List<ShownNote>, may_correct: Bool }
+
+pub fn casework(db: State, user: User, id: ThingId, thing: Thing) -> Casework {
+  Casework {
+    case: case_for(db, id, thing.details, next_steps.precedents(db)),
+    notes: notes.of_thing(db, user, id),
+    may_correct: access.may_change(user, thing.author_id),
+  }
+}
+
+fn case_for(db: State, id: ThingId, details: ThingDetails, known: Precedents) -> Case {
   entries = db.entries_of(id)
   Case {
     id,

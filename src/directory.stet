@@ -1,6 +1,7 @@
 // The directory, which anyone may read.
 import server/backend { User }
 import ./access
+import ./desk { Casework }
 import ./history { ShownEntry }
 import ./listings { Listing }
 import ./records { ThingId }
@@ -18,7 +19,7 @@ pub data ThingPage {
   listing: Listing,
   stops: List<Stop>,
   history: List<ShownEntry>,
-  may_correct: Bool,
+  casework: Casework?,  // none for a visitor
 }
 
 export query thing(user: User?, db: State, id: ThingId) -> ThingPage by anyone {
@@ -27,6 +28,6 @@ export query thing(user: User?, db: State, id: ThingId) -> ThingPage by anyone {
     listing: listings.listing(db, id, saved.details),
     stops: trail.stops(db, db.entries_of(id)),
     history: history.of_thing(db, user, id),
-    may_correct: user is some(known) and access.may_change(known, saved.author_id),
+    casework: user.map(known => desk.casework(db, known, id, saved)),
   }
 }

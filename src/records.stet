@@ -87,3 +87,10 @@ pub EntryIndexes is store.Indexes<EntryKey, Entry> {
     if entry.exchange.event is :referred(to) { @body.add(to) }
   }
 }
+
+// ## Working notes
+
+pub type NoteText = Text
+  where not it.is_blank() and it.char_count() <= 2_000, "Write a note of up to 2,000 characters."
+
+pub data Note { text: NoteText, written_at: Moment }

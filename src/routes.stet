@@ -7,6 +7,7 @@ import ./bodies
 import ./desk
 import ./directory
 import ./entries
+import ./notes
 import ./people
 import ./reset
 import ./state { database }
@@ -26,6 +27,7 @@ pub fn add(edit router: backend.Router) {
   desk.add_routes(edit router)
   directory.add_routes(edit router)
   entries.add_routes(edit router)
+  notes.add_routes(edit router)
   people.add_routes(edit router)
   reset.add_routes(edit router)
   things.add_routes(edit router)

@@ -1,6 +1,7 @@
 // How one row may change. `State.rules` puts every change to these tests. `was` is none for a row
 // that's being added, and `now` is none for one that's being removed.
-import ./records { Body, Entry, Thing }
+import server/private_rows { Private }
+import ./records { Body, Entry, Note, Thing }
 
 // Whoever is making a change.
 pub data Author { id: Text, is_clerk: Bool }
@@ -33,4 +34,10 @@ pub fn keeps_record(was: Entry?, now: Entry?) -> Bool {
     and entry.exchange == earlier.exchange
     and entry.author_id == earlier.author_id
     and entry.recorded_at == earlier.recorded_at
+}
+
+// A note is written or removed, and never edited.
+pub fn Author.may_save_note(self, was: Private<Note>?, now: Private<Note>?) -> Bool {
+  earlier = was else return now?.owner == @id
+  now is none and @may_change(earlier.owner)
 }

@@ -1,11 +1,12 @@
 // What the server saves, and the rules that it follows. Rows are held in memory, and each change is
 // synced to a log on disk before the reply is sent.
 import server/members
+import server/private_rows { Private }
 import server/saved_state
 import server/store
 import ./calendar
 import ./records {
-  Body, BodyDetails, BodyId, BodyIndexes, Entry, EntryIndexes, EntryKey, Name, Thing, ThingId,
+  Body, BodyDetails, BodyId, BodyIndexes, Entry, EntryIndexes, EntryKey, Name, Note, Thing, ThingId,
   ThingIndexes,
 }
 import ./roles { Role }
@@ -18,6 +19,9 @@ pub type State {
   pub bodies: store.Table<BodyId, Body, store.InMemory, BodyIndexes> = store.Table(),
   pub bodies_added: Int = 0,  // so that a removed body's id isn't used again
   pub entries: store.Table<EntryKey, Entry, store.InMemory, EntryIndexes> = store.Table(),
+
+  // By thing and id. A note's owner is its author.
+  pub notes: store.Table<(ThingId, Text), Private<Note>> = store.Table(),
 }
 
 pub State is store.Tables
@@ -51,7 +55,7 @@ pub State is saved_state.Stored {
 
   // This runs after every change. If a rule is broken, nothing is saved.
   fn rules(before: State, after: State, edit tx: saved_state.Tx) {
-    State { names, things, bodies, bodies_added: _, entries } = after
+    State { names, things, bodies, bodies_added: _, entries, notes } = after
     author = Author { id: tx.user_id, is_clerk: tx.role >= Role.clerk.rank() }
 
     own_name = names.all_changes(before.names, (id, _, _) => author.may_change(id))
@@ -82,6 +86,12 @@ pub State is saved_state.Stored {
       date => date <= calendar.today(tx.now),
     )
     tx.guard_rule("nothing is dated after today", not_ahead)
+
+    own_notes = notes.all_changes(before.notes, (_, was, now) => author.may_save_note(was, now))
+    tx.guard_rule(
+      "notes are in their author's name, and only the clerk strikes someone else's",
+      own_notes,
+    )
   }
 
   // A new release also tests these on the rows that it starts with.

@@ -16,6 +16,10 @@ fn lamp_of(author_id: Str, name: Str = "Lamp") -> Thing {
 
 fn body_of(author_id: Str, name: Str) -> Body { Body { details: BodyDetails { name }, author_id } }
 
+fn note_by(author_id: Str, text: Str = "Ring Dave") -> Private<Note> {
+  Private(author_id, Note { text, written_at: Moment.epoch() })
+}
+
 fn struck_by(author_id: Str, reason: Str = "") -> Entry {
   Entry { ..said(1, 5, ours), strike: Strike { author_id, at: Moment.epoch(), reason } }
 }
@@ -29,6 +33,7 @@ fn is_allowed(user_id: Str, role: Int = 0, make_edit: fn(edit State)) -> Bool {
   before.bodies.insert(district, body_of("ann", "District"))
   before.entries.insert((lamp, 0), said(1, 5, ours))
   before.entries.insert((lamp, 1), struck_by("ann"))
+  before.notes.insert((lamp, "first"), note_by("ann"))
   var after = copy before
   var tx = saved_state.fake_tx(user_id, said(1, 10, ours).exchange.date.start_of_day(), role)
   make_edit(edit after)
@@ -103,4 +108,20 @@ test "an entry is about a listed thing and listed bodies" {
   expect not is_allowed("ann", current => current.entries.put((ThingId(9), 0), said(1, 6, ours)))
   expect is_allowed("cy", clerk, current => current.bodies.remove(district))
   expect not is_allowed("cy", clerk, current => current.bodies.remove(county))
+}
+
+test "notes are in their author's name, and only the clerk strikes someone else's" {
+  first = (lamp, "first")
+  second = (lamp, "second")
+  expect is_allowed("bo", current => current.notes.put(second, note_by("bo")))
+  expect not is_allowed("bo", clerk, current => current.notes.put(second, note_by("ann")))
+  expect not is_allowed(
+    "cy",
+    clerk,
+    current => current.notes.put(first, note_by("ann", "Reworded")),
+  )
+
+  expect is_allowed("ann", current => current.notes.remove(first))
+  expect is_allowed("cy", clerk, current => current.notes.remove(first))
+  expect not is_allowed("bo", current => current.notes.remove(first))
 }

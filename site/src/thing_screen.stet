@@ -1,10 +1,10 @@
 // One thing: whose job it is, and how the parish knows.
 import icons { Icon }
-import ../../src/account
 import ../../src/directory
 import ../../src/listings { Listing }
 import ../../src/records { ThingId }
 import ./answer { Answer }
+import ./casework_panel { CaseworkPanel }
 import ./entry_forms { EnquiryDialog, ReplyDialog }
 import ./history_list { HistoryList }
 import ./layout { Shell }
@@ -14,7 +14,6 @@ import ./trail_drawing { TrailDrawing }
 type Form = reply | enquiry | details
 
 view ThingScreen(number: Int) at "/things/{number}" in Shell {
-  live me = await Server.account.me()
   live page = await Server.directory.thing(ThingId(number))
   live listing = @page.listing
   var open: Form? = none
@@ -22,9 +21,9 @@ view ThingScreen(number: Int) at "/things/{number}" in Shell {
   <title>{@listing.details.name}</title>
   <header>
     <Heading listing={@listing}/>
-    if @me is not none {
+    if @page.casework is some(casework) {
       <div class="row no-print">
-        if @page.may_correct {
+        if casework.may_correct {
           <button class="ghost" on.click={@open = :details}>
             <Icon name={icons.pencil}/>"Edit details"
           </button>
@@ -35,6 +34,7 @@ view ThingScreen(number: Int) at "/things/{number}" in Shell {
     }
   </header>
   <Answer listing={@listing}/>
+  if @page.casework is some(casework) { <CaseworkPanel casework={casework}/> }
   <div class="columns top">
     if not @page.stops.is_empty() {
       <section>
