@@ -17,6 +17,11 @@ main { overflow-wrap: anywhere }
 .field { display: grid; gap: 0.25rem; align-content: start }
 .field > small:not(.field-error) { color: var(--muted-foreground) }
 
+.short-form { max-width: 32rem }
+
+.colophon { display: grid; gap: 0.75rem; margin-top: 3rem; padding-top: 1.25rem; border-top: 1px solid var(--border) }
+.colophon p { margin: 0; color: var(--muted-foreground) }
+
 .sign-in { width: 100%; max-width: 26rem; margin-inline: auto }
 .signed-out { visibility: hidden }
 .sign-in-again { width: 28rem; border: 0; background: none; box-shadow: none }

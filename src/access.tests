@@ -17,7 +17,7 @@ test "each route keeps users apart" with scenarios {
   set_time_limit(5m)
   access_test.run(play, set_up_users, [
     :shared("/_calls/reset/*"),
-    :shared("/_calls/directory/*"),
+    :shared("/_calls/directory/* /_calls/parish/details"),
     :shared("/_calls/bodies/list /_calls/desk/cases"),
     :shared("/_calls/entries/record /_calls/notes/add"),
 
@@ -50,7 +50,7 @@ fn set_up_users(name: Str) -> Customer {
   Customer {
     people: [user],
     staff: [copy clerk],
-    staff_only: ["/_calls/people/*"],
+    staff_only: ["/_calls/people/*", "/_calls/parish/save"],
     refused: [(signed_out, "/_calls/account/my_name")],
     leavers: [(leaver, clerk.new_call(Server.people.set_disabled(leaver_id, true)))],
   }

@@ -2,7 +2,7 @@
 import time
 import unicode
 import server/store
-import ../share/contacts { Contact }
+import ../share/contacts { Contact, EmailAddress, Phone }
 import ../share/kinds { Kind }
 
 pub type Name = Text
@@ -11,6 +11,11 @@ pub type Name = Text
 pub type Line = Text where it.char_count() <= 200, "Keep this to 200 characters."
 
 pub type Words = Text where it.char_count() <= 2_000, "Keep this to 2,000 characters."
+
+// The phone and the email are the clerk's. Every part is blank on a new server.
+pub data ParishDetails { name: Line = "", phone: Phone = "", email: EmailAddress = "" }
+
+pub data Parish { details: ParishDetails = ParishDetails {} }
 
 // ## Things
 

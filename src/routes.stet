@@ -8,6 +8,7 @@ import ./desk
 import ./directory
 import ./entries
 import ./notes
+import ./parish
 import ./people
 import ./reset
 import ./state { database }
@@ -28,6 +29,7 @@ pub fn add(edit router: backend.Router) {
   directory.add_routes(edit router)
   entries.add_routes(edit router)
   notes.add_routes(edit router)
+  parish.add_routes(edit router)
   people.add_routes(edit router)
   reset.add_routes(edit router)
   things.add_routes(edit router)

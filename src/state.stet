@@ -6,13 +6,15 @@ import server/saved_state
 import server/store
 import ./calendar
 import ./records {
-  Body, BodyDetails, BodyId, BodyIndexes, Entry, EntryIndexes, EntryKey, Name, Note, Thing, ThingId,
-  ThingIndexes,
+  Body, BodyDetails, BodyId, BodyIndexes, Entry, EntryIndexes, EntryKey, Name, Note, Parish, Thing,
+  ThingId, ThingIndexes,
 }
 import ./roles { Role }
 import ./rules { Author }
 
 pub type State {
+  pub parish: Parish = Parish {},
+
   // By user id. Show these to others, and not email addresses.
   pub names: store.Table<Text, Name> = store.Table(),
   pub things: store.Table<ThingId, Thing, store.InMemory, ThingIndexes> = store.Table(),
@@ -55,8 +57,13 @@ pub State is saved_state.Stored {
 
   // This runs after every change. If a rule is broken, nothing is saved.
   fn rules(before: State, after: State, edit tx: saved_state.Tx) {
-    State { names, things, bodies, bodies_added: _, entries, notes } = after
+    State { parish, names, things, bodies, bodies_added: _, entries, notes } = after
     author = Author { id: tx.user_id, is_clerk: tx.role >= Role.clerk.rank() }
+
+    tx.guard_rule(
+      "only the clerk can change the parish's details",
+      author.is_clerk or parish == before.parish,
+    )
 
     own_name = names.all_changes(before.names, (id, _, _) => author.may_change(id))
     tx.guard_rule("only the clerk can set someone else's name", own_name)

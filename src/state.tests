@@ -125,3 +125,8 @@ test "notes are in their author's name, and only the clerk strikes someone else'
   expect is_allowed("cy", clerk, current => current.notes.remove(first))
   expect not is_allowed("bo", current => current.notes.remove(first))
 }
+
+test "only the clerk can change the parish's details" {
+  expect is_allowed("cy", clerk, current => { current.parish.details.name = "Plumstead" })
+  expect not is_allowed("ann", current => { current.parish.details.name = "Plumstead" })
+}

@@ -1,11 +1,14 @@
 // A made-up parish with one of every tangle. Scenes read their answers back from it, and it's what
 // to take screenshots of.
+import calls { Edit }
 import server/scenarios { TestClient }
 import ../share/contacts { Contact }
+import ./account { signed_in }
 import ./bodies
 import ./helpers { add_thing, reply }
+import ./parish
 import ./people { councillor }
-import ./records { BodyDetails, BodyId, Event, ThingId }
+import ./records { BodyDetails, BodyId, Event, ParishDetails, ThingId }
 import ./verdict { ours }
 
 pub const county = BodyId(1)
@@ -21,6 +24,13 @@ pub const hedge = ThingId(3)
 // Fills the record, and returns the two councillors who did.
 pub fn village() -> (TestClient, TestClient) {
   (ann, bo) = (councillor("Ann"), councillor("Bo"))
+  plumstead = ParishDetails {
+    name: "Plumstead",
+    phone: "01632 960100",
+    email: "clerk@plumstead.example",
+  }
+
+  _ = signed_in("clerk").send(Server.parish.save(Edit.of(ParishDetails {}, plumstead)))
   add_bodies(ann)
   add_tangles(ann, bo)
   add_the_rest(bo)

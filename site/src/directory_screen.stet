@@ -5,12 +5,15 @@ import ../../share/kinds { Kind }
 import ../../src/account
 import ../../src/directory
 import ../../src/listings { Listing }
+import ../../src/parish
 import ./layout { Shell }
 import ./thing_forms { NewThingDialog }
 import ./wording { KindIcon, StatusBadge }
 
 view DirectoryScreen(edit search: Text = "", edit kind: Kind? = none) at "/" in Shell {
   live me = await Server.account.me()
+  live parish = await Server.parish.details()
+  live place = if @parish.name.is_blank() { "the parish" } else { @parish.name.trim() }
   live listings = await Server.directory.list()
   live shown =
     @listings.filter(it => (@kind is none or it.details.kind == @kind) and matches(it, @search))
@@ -19,7 +22,7 @@ view DirectoryScreen(edit search: Text = "", edit kind: Kind? = none) at "/" in 
   <div class="hero">
     <h1>"Whose job is it?"</h1>
     <p>
-      "Who looks after each lamp, hedge and drain, going by what the authorities have told the parish."
+      "Who looks after each lamp, hedge and drain in {@place}, going by what the authorities have replied."
     </p>
     <input
       type="search"

@@ -5,7 +5,11 @@ import router
 import widgets/dialog
 import widgets/menus
 import widgets/toasts
+import ../../share/contacts { Contact }
 import ../../src/account { Me }
+import ../../src/parish
+import ../../src/records { ParishDetails }
+import ./answer { ContactLinks }
 import ./sign_in { SignInAgain }
 
 view Layout(children: view()) {
@@ -31,6 +35,7 @@ pub view Doorstep(children: view()) in Layout {
 
 pub view Shell(children: view()) in Layout {
   live me = await Server.account.me()
+  live parish = await Server.parish.details()
 
   task live { await Server.follow_changes() }
 
@@ -44,7 +49,10 @@ pub view Shell(children: view()) in Layout {
         <a class="button ghost end" href="/desk">"Council sign-in"</a>
       }
     </header>
-    <main class="flow">children()</main>
+    <main class="flow">
+      children()
+      if @me is none { <Colophon parish={@parish}/> }
+    </main>
   </div>
 }
 
@@ -69,6 +77,9 @@ view CouncilNav(is_clerk: Bool) {
       <a href="/people" aria-current={if @section == "people" { "page" }}>
         <Icon name={icons.users}/>"People"
       </a>
+      <a href="/parish" aria-current={if @section == "parish" { "page" }}>
+        <Icon name={icons.church}/>"Parish"
+      </a>
     }
   </nav>
 }
@@ -81,4 +92,14 @@ view AccountMenu(me: Me) {
     <menus.MenuLink href="/account">"Your account"</menus.MenuLink>
     <menus.MenuItem on.click={Server.sign_out("/")}>"Sign out"</menus.MenuItem>
   </menus.Menu>
+}
+
+view Colophon(parish: ParishDetails) {
+  <footer class="colophon">
+    <p>
+      if not parish.name.is_blank() { "Kept by {parish.name.trim()} Parish Council. " }
+      "If something is missing, wrong or has no contact yet, tell the parish clerk. In an emergency, call 999."
+    </p>
+    <ContactLinks contact={Contact { phone: parish.phone, email: parish.email }}/>
+  </footer>
 }

@@ -1,0 +1,12 @@
+// The parish's name, and how a resident reaches its clerk.
+import calls { Edit }
+import server/backend { Staff }
+import ./records { ParishDetails }
+import ./state { State }
+
+export query details(db: State) -> ParishDetails by anyone { db.parish.details }
+
+export mutation save(_: Staff, edit db: State, change: Edit<ParishDetails>) -> ParishDetails {
+  db.parish.details = change.over(db.parish.details)
+  db.parish.details
+}
