@@ -31,6 +31,8 @@ main { overflow-wrap: anywhere }
 
 .form-dialog { width: 36rem }
 .form-dialog > h2 { margin-bottom: 1rem }
+.form-dialog:has(.letter) { width: 46rem }
+.letter { min-height: 16rem; max-height: 55vh; font: 1.05rem / 1.45 var(--font-heading) }
 .field-pairs { display: grid; grid-template-columns: repeat(auto-fit, minmax(13rem, 1fr)); gap: 0.75rem 1rem }
 .field > .link { justify-self: start }
 .choices { display: flex; flex-flow: row wrap; gap: 0.5rem }

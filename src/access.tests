@@ -19,7 +19,7 @@ test "each route keeps users apart" with scenarios {
     :shared("/_calls/reset/*"),
     :shared("/_calls/directory/* /_calls/parish/details"),
     :shared("/_calls/bodies/list /_calls/desk/cases"),
-    :shared("/_calls/entries/record /_calls/notes/add"),
+    :shared("/_calls/entries/record /_calls/entries/record_asking /_calls/notes/add"),
 
     // These refuse a name that's taken, and say what has it.
     :shared("/_calls/things/add /_calls/bodies/add"),
@@ -64,5 +64,6 @@ fn keep_a_record(user: TestClient, name: Str) {
   lamp = add_thing(user, "{name} lamp")
   for day in ["2027-02-01", "2027-02-02"] { _ = user.send(reply(lamp, body, day, :declined)) }
   user.send(Server.entries.strike(lamp, 0, "{name} slip"))
+  user.send(Server.entries.record_asking(lamp, [body]))
   user.send(Server.notes.add(lamp, "{name} note"))
 }

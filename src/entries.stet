@@ -3,7 +3,7 @@ import calls
 import server/backend { Tx, User }
 import ./access
 import ./calendar
-import ./records { Entry, Exchange, Line, Strike, ThingId }
+import ./records { BodyId, Entry, Exchange, Line, Strike, ThingId }
 import ./state { State }
 import ./verdict
 
@@ -20,13 +20,35 @@ export mutation record(
   thing: ThingId,
   exchange: Exchange,
 ) -> Recorded {
-  _ = access.thing(db, thing)
-  check(db, exchange, tx.now)
-  position = db.entries.count_under(thing)
-  db.entries.insert((thing, position), Entry { exchange, author_id: user.id, recorded_at: tx.now })
-
+  position = add(edit db, user, tx.now, thing, exchange)
   counting = verdict.latest_replies(db.entries_of(thing)).get(exchange.body)
   if exchange.event is :asked or counting == position { :current } else { :outdated }
+}
+
+// Records that one letter went to all of these today.
+export mutation record_asking(
+  user: User,
+  edit db: State,
+  edit tx: Tx,
+  thing: ThingId,
+  bodies: List<BodyId>,
+) {
+  for body in Set.of(bodies) {
+    _ = add(edit db, user, tx.now, thing, Exchange {
+      body,
+      date: calendar.today(tx.now),
+      event: :asked,
+    })
+  }
+}
+
+// Returns the new entry's position.
+fn add(edit db: State, user: User, now: Moment, thing: ThingId, exchange: Exchange) -> Int {
+  _ = access.thing(db, thing)
+  check(db, exchange, now)
+  position = db.entries.count_under(thing)
+  db.entries.insert((thing, position), Entry { exchange, author_id: user.id, recorded_at: now })
+  position
 }
 
 fn check(db: State, exchange: Exchange, now: Moment) {

@@ -5,10 +5,12 @@ import ../../src/desk { Casework }
 import ../../src/notes { ShownNote }
 import ../../src/records { ThingId }
 import ./dates
+import ./letter_dialog { Errand, LetterDialog }
 import ./step_list { StepList }
 
 pub view CaseworkPanel(casework: Casework) {
   live case = casework.case
+  var errand: Errand? = none
 
   <aside class="casework no-print" aria-label="Council only">
     <p class="privacy"><Icon name={icons.lock}/>"Council only. Residents can't see this."</p>
@@ -18,7 +20,7 @@ pub view CaseworkPanel(casework: Casework) {
         if @case.listing.status is :settled {
           <p class="muted">"Nothing. Residents have a contact."</p>
         } else {
-          <StepList case={@case}/>
+          <StepList case={@case} on.write={@errand = value}/>
         }
       </div>
       <div class="stack">
@@ -30,6 +32,9 @@ pub view CaseworkPanel(casework: Casework) {
       </div>
     </div>
   </aside>
+  if @errand is some(errand) {
+    <LetterDialog errand={errand} on.close={@errand = none}/>
+  }
 }
 
 view NoteForm(thing: ThingId) {

@@ -3,6 +3,7 @@ import ../../src/desk { Case }
 import ../../src/next_steps { Purpose }
 import ../../src/runaround { Status }
 import ./layout { Shell }
+import ./letter_dialog { Errand, LetterDialog }
 import ./step_list { StepList }
 import ./wording { KindIcon, status_tone }
 
@@ -37,6 +38,7 @@ view DeskScreen() at "/desk" in Shell {
   live cases = await Server.desk.cases()
   live settled = @cases.filter(case => case.listing.status is :settled)
   live open = @cases.filter(case => case.listing.status is not :settled)
+  var errand: Errand? = none
 
   <title>"The desk"</title>
   <hgroup>
@@ -58,14 +60,17 @@ view DeskScreen() at "/desk" in Shell {
     if held.is_empty() { continue }
     <section id="tray-{tray.name}">
       <hgroup><h2>{tray.title}</h2> <p>{tray.advice}</p></hgroup>
-      <CaseList cases={held}/>
+      <CaseList cases={held} on.write={@errand = value}/>
     </section>
   }
   if not @settled.is_empty() {
     <details id="tray-settled">
       <summary>"Settled, though others still point in a circle ({@settled.size})"</summary>
-      <CaseList cases={@settled}/>
+      <CaseList cases={@settled} on.write={@errand = value}/>
     </details>
+  }
+  if @errand is some(errand) {
+    <LetterDialog errand={errand} on.close={@errand = none}/>
   }
 }
 
@@ -79,7 +84,7 @@ view Tally(tray: Tray, count: Int) {
   </a>
 }
 
-view CaseList(cases: List<Case>) {
+view CaseList(cases: List<Case>, on.write: Errand) {
   <ul class="cases">
     for case in cases {
       details = case.listing.details
@@ -89,7 +94,7 @@ view CaseList(cases: List<Case>) {
           <h3><a href="/things/{Int(case.id)}">{details.name}</a></h3>
           <small>{details.place}</small>
         </div>
-        <div class="next"><StepList case={case}/></div>
+        <div class="next"><StepList case={case} on.write={on.write(value)}/></div>
       </li>
     }
   </ul>

@@ -4,14 +4,21 @@ import time
 import ../../src/desk { Case }
 import ../../src/next_steps { Step }
 import ./dates
+import ./letter_dialog { Errand }
 import ./wording { joined }
 
 // Authorities commonly promise an answer within 20 working days.
 const days_to_reply = 28
 
-pub view StepList(case: Case) {
+pub view StepList(case: Case, on.write: Errand) {
   <ul class="steps">
-    for i, step in case.steps key i { <StepRow step={step}/> }
+    for i, step in case.steps key i {
+      <StepRow
+        step={step}
+        about={case.listing.details.name}
+        on.write={on.write(Errand { thing: case.listing, step })}
+      />
+    }
     if case.steps.is_empty() {
       <li>
         <Icon name={icons.compass}/>
@@ -25,7 +32,7 @@ pub view StepList(case: Case) {
   </ul>
 }
 
-view StepRow(step: Step) {
+view StepRow(step: Step, about: Str, on.write) {
   live names = step.to.map(body => body.name)
   live first = @names.first() else ""
 
@@ -56,6 +63,13 @@ view StepRow(step: Step) {
         <Wait name={@first} since={since}/>
       }
     }
+    <button
+      class="small no-print"
+      aria-label="Draft a letter to {joined(@names)} about {about}"
+      on.click={on.write()}
+    >
+      "Draft a letter"
+    </button>
   </li>
 }
 

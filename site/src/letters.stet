@@ -1,0 +1,60 @@
+// Drafts the letter that a step calls for, from what's on record.
+import ../../src/next_steps { Addressee, Step }
+import ../../src/records { ThingDetails }
+import ./dates { written }
+import ./wording { joined }
+
+pub fn subject(thing: ThingDetails) -> Text { "Who is responsible: {described(thing)}" }
+
+// `signature` is the writer's name and office.
+pub fn text(step: Step, thing: ThingDetails, signature: Str) -> Text {
+  paragraphs = [
+    "Dear {joined(step.to.map(body => body.name))},",
+    "The parish council is trying to establish who looks after the following: {described(thing)}.",
+    request(step),
+    "Yours faithfully,\n{signature}",
+  ]
+
+  paragraphs.join("\n\n")
+}
+
+fn described(thing: ThingDetails) -> Text {
+  if thing.place.is_blank() {
+    thing.name.trim()
+  } else {
+    "{thing.name.trim()} ({thing.place.trim()})"
+  }
+}
+
+const question = "Could you confirm whether it is your responsibility and, if it is not, tell us whom we should ask?"
+
+fn request(step: Step) -> Text {
+  match step.purpose {
+    :break_circle => "We have been sent round in a circle:\n{referrals(step.to)}\n\nPlease agree between you whose responsibility it is, and let us know."
+    :settle_claims => "More than one of you has accepted it:\n{claims(step.to)}\n\nPlease agree between you which of you residents should contact, and let us know."
+    :follow_referral(referrers) => "{joined(referrers)} referred us to you. {question}"
+    :try_likely(_) => "You look after similar things in the parish. {question}"
+    :chase(since) =>
+      "We asked you about this on {written(since)}, and have no record of a reply since. {question}"
+  }
+}
+
+fn referrals(circle: [Addressee]) -> Text {
+  var lines = List<Text>()
+  for i, body in circle {
+    lines.push("- {body.name} referred us to {circle[(i + 1) % circle.size].name}{citation(body)}.")
+  }
+
+  lines.join("\n")
+}
+
+fn claims(claimants: [Addressee]) -> Text {
+  claimants.map(body => "- {body.name} accepted it{citation(body)}.").join("\n")
+}
+
+// Enough for a body to find its own reply.
+fn citation(body: Addressee) -> Text {
+  date = body.replied else return ""
+  reference = if body.reference.is_blank() { "" } else { " (reference {body.reference})" }
+  " on {written(date)}{reference}"
+}
