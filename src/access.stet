@@ -7,11 +7,13 @@ import ./records { Body, BodyId, Entry, Note, Thing, ThingId }
 import ./roles { Role }
 import ./state { State }
 
+pub fn is_clerk(user: User) -> Bool { roles.with_rank(user.role) is :clerk }
+
 // Whether the user may strike or correct something that `author_id` recorded.
 pub fn may_change(user: User, author_id: Str) -> Bool {
   claim result == (user.id == author_id or user.role >= Role.clerk.rank())
 
-  user.id == author_id or roles.with_rank(user.role) is :clerk
+  user.id == author_id or is_clerk(user)
 }
 
 pub fn check_may_strike(user: User, author_id: Str) {
@@ -28,12 +30,28 @@ fn check_may_correct(user: User, author_id: Str) {
 
 // ## Things
 
-pub fn thing(db: State, id: ThingId) -> Thing {
-  db.things.get(id) else fail calls.not_found("That isn't in the directory.")
+// A visitor can't tell a withdrawn thing from one that never was.
+pub fn thing(db: State, user: User?, id: ThingId) -> Thing {
+  if db.things.get(id) is some(saved) and (user is not none or not saved.is_withdrawn) {
+    return saved
+  }
+
+  fail calls.not_found("That isn't in the directory.")
+}
+
+pub fn thing_to_record_on(db: State, user: User, id: ThingId) -> Thing {
+  saved = thing(db, user, id)
+  if saved.is_withdrawn {
+    fail calls.invalid(
+      "The clerk has taken this out of the directory, so nothing more can be recorded."
+    )
+  }
+
+  saved
 }
 
 pub fn thing_to_correct(db: State, user: User, id: ThingId) -> Thing {
-  saved = thing(db, id)
+  saved = thing(db, user, id)
   check_may_correct(user, saved.author_id)
   saved
 }

@@ -18,7 +18,7 @@ test "each route keeps users apart" with scenarios {
   access_test.run(play, set_up_users, [
     :shared("/_calls/reset/*"),
     :shared("/_calls/directory/* /_calls/parish/details"),
-    :shared("/_calls/bodies/list /_calls/desk/cases"),
+    :shared("/_calls/bodies/list /_calls/desk/*"),
     :shared("/_calls/entries/record /_calls/entries/record_asking /_calls/notes/add"),
 
     // These refuse a name that's taken, and say what has it.
@@ -50,7 +50,7 @@ fn set_up_users(name: Str) -> Customer {
   Customer {
     people: [user],
     staff: [copy clerk],
-    staff_only: ["/_calls/people/*", "/_calls/parish/save"],
+    staff_only: ["/_calls/people/*", "/_calls/parish/save", "/_calls/things/set_withdrawn"],
     refused: [(signed_out, "/_calls/account/my_name")],
     leavers: [(leaver, clerk.new_call(Server.people.set_disabled(leaver_id, true)))],
   }

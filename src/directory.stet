@@ -10,9 +10,8 @@ import ./trail { Stop }
 
 // In order of name.
 export query list(db: State) -> List<Listing> by anyone {
-  db.things
-    .all_by(it => it.identity)
-    .map(row => listings.listing(db, row.key(), row.value().details))
+  by_name = db.listed_things().sorted_by(((_, details)) => details.identity())
+  by_name.map(((id, details)) => listings.listing(db, id, details))
 }
 
 pub data ThingPage {
@@ -23,7 +22,7 @@ pub data ThingPage {
 }
 
 export query thing(user: User?, db: State, id: ThingId) -> ThingPage by anyone {
-  saved = access.thing(db, id)
+  saved = access.thing(db, user, id)
   ThingPage {
     listing: listings.listing(db, id, saved.details),
     stops: trail.stops(db, db.entries_of(id)),

@@ -44,7 +44,7 @@ export mutation record_asking(
 
 // Returns the new entry's position.
 fn add(edit db: State, user: User, now: Moment, thing: ThingId, exchange: Exchange) -> Int {
-  _ = access.thing(db, thing)
+  _ = access.thing_to_record_on(db, user, thing)
   check(db, exchange, now)
   position = db.entries.count_under(thing)
   db.entries.insert((thing, position), Entry { exchange, author_id: user.id, recorded_at: now })

@@ -23,10 +23,10 @@ pub type Precedents = Map<(Kind, BodyId), Int>
 
 pub fn precedents(db: State) -> Precedents {
   var counts = Precedents()
-  for row in db.things.all() {
-    entries = db.entries_of(row.key())
+  for (id, details) in db.listed_things() {
+    entries = db.entries_of(id)
     at = verdict.sole_acceptance(entries) else continue
-    counts.get_or_insert((row.value().details.kind, entries[at].exchange.body), 0) += 1
+    counts.get_or_insert((details.kind, entries[at].exchange.body), 0) += 1
   }
 
   counts

@@ -24,7 +24,7 @@ pub fn of_thing(db: State, user: User, thing: ThingId) -> List<ShownNote> {
 }
 
 export mutation add(user: User, edit db: State, edit tx: Tx, thing: ThingId, text: NoteText) {
-  _ = access.thing(db, thing)
+  _ = access.thing(db, user, thing)
   db.notes.insert((thing, tx.new_id()), Private(user.id, Note { text, written_at: tx.now }))
 }
 

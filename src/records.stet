@@ -29,7 +29,8 @@ pub fn ThingDetails.identity(self) -> (Text, Text) {
   (unicode.name_key(@name), unicode.name_key(@place))
 }
 
-pub data Thing { details: ThingDetails, author_id: Text }
+// A thing that the clerk has withdrawn is out of the directory, but keeps its record.
+pub data Thing { details: ThingDetails, author_id: Text, is_withdrawn: Bool = false }
 
 pub data ThingIndexes { identity: store.Index<(Text, Text)> }
 

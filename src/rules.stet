@@ -10,6 +10,7 @@ pub fn Author.may_change(self, owner_id: Str) -> Bool { @is_clerk or @id == owne
 
 pub fn Author.may_save_thing(self, was: Thing?, now: Thing?) -> Bool {
   thing = now else return false
+  if thing.is_withdrawn != (was?.is_withdrawn else false) and not @is_clerk { return false }
   earlier = was else return thing.author_id == @id
   thing.author_id == earlier.author_id and @may_change(earlier.author_id)
 }

@@ -7,7 +7,7 @@ import server/store
 import ./calendar
 import ./records {
   Body, BodyDetails, BodyId, BodyIndexes, Entry, EntryIndexes, EntryKey, Name, Note, Parish, Thing,
-  ThingId, ThingIndexes,
+  ThingDetails, ThingId, ThingIndexes,
 }
 import ./roles { Role }
 import ./rules { Author }
@@ -27,6 +27,12 @@ pub type State {
 }
 
 pub State is store.Tables
+
+// The things that are in the directory, by number.
+pub fn State.listed_things(self) -> List<(ThingId, ThingDetails)> {
+  all = @things.all().map(row => (row.key(), row.value()))
+  all.filter(((_, thing)) => not thing.is_withdrawn).map(((id, thing)) => (id, thing.details))
+}
 
 // A thing's entries, in the order that they were recorded.
 pub fn State.entries_of(self, thing: ThingId) -> List<Entry> {
@@ -70,7 +76,7 @@ pub State is saved_state.Stored {
 
     own_things = things.all_changes(before.things, (_, was, now) => author.may_save_thing(was, now))
     tx.guard_rule(
-      "only the clerk can change someone else's thing, and nobody can remove one",
+      "only the clerk can withdraw a thing or change someone else's, and nobody can remove one",
       own_things,
     )
 

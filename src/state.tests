@@ -1,7 +1,7 @@
 // These tests break each rule in `State.rules` on purpose. The mutations never do, so nothing else
 // would notice if a rule were weakened or removed. The same works for a rule that you add.
 
-import ./records { Strike, ThingDetails }
+import ./records { Strike }
 import ./verdict { ours, said }
 
 const councillor = Role.councillor.rank()
@@ -52,7 +52,7 @@ test "nobody adds a thing in someone else's name" {
   expect not is_allowed("bo", current => current.things.put(ThingId(2), lamp_of("ann", "Lamp 2")))
 }
 
-test "only the clerk can change someone else's thing, and nobody can remove one" {
+test "only the clerk can withdraw a thing or change someone else's, and nobody can remove one" {
   renamed = lamp_of("ann", "Lamp 4")
   expect is_allowed("ann", current => current.things.put(lamp, renamed))
   expect is_allowed("cy", clerk, current => current.things.put(lamp, renamed))
@@ -63,6 +63,10 @@ test "only the clerk can change someone else's thing, and nobody can remove one"
     current => current.things.put(lamp, lamp_of("bo")),
   )
   expect not is_allowed("ann", each(councillor, clerk), current => current.things.remove(lamp))
+
+  withdrawn = Thing { ..lamp_of("ann"), is_withdrawn: true }
+  expect is_allowed("cy", clerk, current => current.things.put(lamp, withdrawn))
+  expect not is_allowed("ann", current => current.things.put(lamp, withdrawn))
 }
 
 test "only the clerk can change someone else's body" {

@@ -1,6 +1,6 @@
-// Adding a thing to the directory, and correcting it.
+// Adding a thing to the directory, correcting it and taking it out.
 import calls { Edit }
-import server/backend { User }
+import server/backend { Staff, User }
 import ./access
 import ./records { Thing, ThingDetails, ThingId }
 import ./state { State }
@@ -25,9 +25,16 @@ export mutation correct(
   thing.details
 }
 
+// For a thing that has gone, or was listed by mistake.
+export mutation set_withdrawn(staff: Staff, edit db: State, id: ThingId, is_withdrawn: Bool) {
+  thing = access.thing(db, User.of_staff(staff), id)
+  db.things.put(id, Thing { ..thing, is_withdrawn })
+}
+
 // If one lamp had two listings, two bodies could each seem to be alone in accepting it.
 fn check_is_new(db: State, id: ThingId, details: ThingDetails) {
-  if db.things.find(it => it.identity, details.identity()) is some((other, _)) and other != id {
-    fail calls.invalid("That's already listed, as number {Int(other)}.", field: "name")
-  }
+  (other_id, other) = db.things.find(it => it.identity, details.identity()) else return
+  if other_id == id { return }
+  advice = if other.is_withdrawn { " It was taken out, and the clerk can put it back." } else { "" }
+  fail calls.invalid("That's already listed, as number {Int(other_id)}.{advice}", field: "name")
 }

@@ -17,7 +17,9 @@ pub view CaseworkPanel(casework: Casework) {
     <div class="columns top">
       <div class="stack">
         <h2>"What to do next"</h2>
-        if @case.listing.status is :settled {
+        if casework.is_withdrawn {
+          <p class="muted">"Nothing, unless it's put back."</p>
+        } else if @case.listing.status is :settled {
           <p class="muted">"Nothing. Residents have a contact."</p>
         } else {
           <StepList case={@case} on.write={@errand = value}/>

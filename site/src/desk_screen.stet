@@ -36,6 +36,7 @@ fn Tray.contents(self, cases: [Case]) -> List<Case> {
 
 view DeskScreen() at "/desk" in Shell {
   live cases = await Server.desk.cases()
+  live withdrawn = await Server.desk.withdrawn()
   live settled = @cases.filter(case => case.listing.status is :settled)
   live open = @cases.filter(case => case.listing.status is not :settled)
   var errand: Errand? = none
@@ -67,6 +68,16 @@ view DeskScreen() at "/desk" in Shell {
     <details id="tray-settled">
       <summary>"Settled, though others still point in a circle ({@settled.size})"</summary>
       <CaseList cases={@settled} on.write={@errand = value}/>
+    </details>
+  }
+  if not @withdrawn.is_empty() {
+    <details>
+      <summary>"Taken out of the directory ({@withdrawn.size})"</summary>
+      <ul>
+        for thing in @withdrawn {
+          <li><a href="/things/{Int(thing.id)}">{thing.name}</a></li>
+        }
+      </ul>
     </details>
   }
   if @errand is some(errand) {

@@ -1,8 +1,11 @@
 // One thing: whose job it is, and how the parish knows.
 import icons { Icon }
+import widgets/menus
+import ../../src/desk { Casework }
 import ../../src/directory
 import ../../src/listings { Listing }
 import ../../src/records { ThingId }
+import ../../src/things
 import ./answer { Answer }
 import ./casework_panel { CaseworkPanel }
 import ./entry_forms { EnquiryDialog, ReplyDialog }
@@ -21,19 +24,15 @@ view ThingScreen(number: Int) at "/things/{number}" in Shell {
   <title>{@listing.details.name}</title>
   <header>
     <Heading listing={@listing}/>
-    if @page.casework is some(casework) {
-      <div class="row no-print">
-        if casework.may_correct {
-          <button class="ghost" on.click={@open = :details}>
-            <Icon name={icons.pencil}/>"Edit details"
-          </button>
-        }
-        <button on.click={@open = :enquiry}>"Record an enquiry"</button>
-        <button class="primary" on.click={@open = :reply}>"Record a reply"</button>
-      </div>
-    }
+    if @page.casework is some(casework) { <Toolbar casework={casework} on.open={@open = value}/> }
   </header>
-  <Answer listing={@listing}/>
+  if @page.casework?.is_withdrawn == true {
+    <p class="alert warning">
+      "The clerk has taken this out of the directory, so residents can't see it."
+    </p>
+  } else {
+    <Answer listing={@listing}/>
+  }
   if @page.casework is some(casework) { <CaseworkPanel casework={casework}/> }
   <div class="columns top">
     if not @page.stops.is_empty() {
@@ -57,6 +56,34 @@ view ThingScreen(number: Int) at "/things/{number}" in Shell {
     />
     none => {}
   }
+}
+
+view Toolbar(casework: Casework, on.open: Form) {
+  <div class="row no-print">
+    if not casework.is_withdrawn {
+      <button class="primary" on.click={on.open(:reply)}>"Record a reply"</button>
+      <button on.click={on.open(:enquiry)}>"Record an enquiry"</button>
+    }
+    if casework.may_correct {
+      <menus.Menu class="ghost icon" aria-label="More">
+        view label() { <Icon name={icons.ellipsis}/> }
+        <menus.MenuItem on.click={on.open(:details)}>"Edit details"</menus.MenuItem>
+        if casework.may_withdraw {
+          <menus.MenuItem
+            on.click={
+              await Server.things.set_withdrawn(casework.case.id, not casework.is_withdrawn)
+            }
+          >
+            if casework.is_withdrawn {
+              "Put back in the directory"
+            } else {
+              "Take out of the directory"
+            }
+          </menus.MenuItem>
+        }
+      </menus.Menu>
+    }
+  </div>
 }
 
 view Heading(listing: Listing) {
