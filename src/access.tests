@@ -50,7 +50,10 @@ fn set_up_users(name: Str) -> Customer {
   Customer {
     people: [user],
     staff: [copy clerk],
-    staff_only: ["/_calls/people/*", "/_calls/parish/save", "/_calls/things/set_withdrawn"],
+    staff_only: [
+      "/_calls/people/*", "/_calls/parish/save", "/_calls/bodies/remove",
+      "/_calls/things/set_withdrawn",
+    ],
     refused: [(signed_out, "/_calls/account/my_name")],
     leavers: [(leaver, clerk.new_call(Server.people.set_disabled(leaver_id, true)))],
   }

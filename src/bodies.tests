@@ -1,9 +1,11 @@
 import test_tabs { css }
 import server/scenarios { anonymous }
 import ./account { signed_in }
-import ./helpers { add_body }
+import ./helpers { add_body, add_thing, reply }
 import ./main { play }
 import ./people { councillor }
+import ./village { village }
+import ./entries
 
 with scenarios
 
@@ -48,5 +50,47 @@ test "only the clerk, or whoever added a body, can correct it" with test_tabs {
     expect bo.send(correction) fails e and e.message.starts_with("Only the clerk")
     expect signed_in("clerk").send(correction).name == "Shire"
     expect anonymous().send(Server.bodies.list()) fails e and e.kind is :signed_out
+  })
+}
+
+test "each body's score counts only its latest replies" with test_tabs {
+  play(() => {
+    tab = village().0.open_tab("/bodies")
+
+    // The rows are the county, the trust, the drainage board, the district and the water company.
+    // The county's first answer about the Post Office lamp was no.
+    expect tab.texts(css("tbody td:nth-child(3)")) == ["1", "1", "1", "1", "0"]
+    expect tab.texts(css("tbody td:nth-child(4)")) == ["0", "1", "0", "0", "0"]
+    expect tab.texts(css("tbody td:nth-child(5)")) == ["2", "1", "0", "2", "1"]
+    expect tab.texts(css("tbody td:nth-child(6)")) == ["1", "0", "0", "1", "0"]
+  })
+}
+
+test "the clerk removes a body that was added by mistake, and its id isn't reused" with test_tabs {
+  play(() => {
+    ann = councillor("Ann")
+    (lamp, mistake) = (add_thing(ann, "Lamp"), add_body(ann, "Cuonty"))
+    removing = Server.bodies.remove(mistake, Seen.of(BodyDetails { name: "Cuonty" }))
+    expect ann.send(removing) fails e and e.kind is :forbidden
+
+    tab = signed_in("clerk").open_tab("/bodies")
+    tab.click("Edit Cuonty")
+    tab.click("Remove it")
+    expect ann.send(Server.bodies.list()).is_empty() and add_body(ann, "County") != mistake
+    expect ann.send(reply(lamp, mistake, "2027-02-01", :declined)) fails e
+      and e.message == "That body is no longer listed. Choose another."
+  })
+}
+
+test "a body stays once any entry has pointed to it, even one that's struck" {
+  play(() => {
+    clerk = signed_in("clerk")
+    (lamp, county, trust) =
+      (add_thing(clerk, "Lamp"), add_body(clerk, "County"), add_body(clerk, "Trust"))
+    _ = clerk.send(reply(lamp, county, "2027-02-01", :referred(trust)))
+    clerk.send(Server.entries.strike(lamp, 0, ""))
+    expect clerk.send(Server.bodies.list()).all(body => not body.may_remove)
+    expect clerk.send(Server.bodies.remove(trust, Seen.of(BodyDetails { name: "Trust" }))) fails e
+      and e.message == "An entry names Trust, so it has to stay listed."
   })
 }

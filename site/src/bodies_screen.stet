@@ -6,7 +6,17 @@ import ../../src/bodies { BodyCard }
 import ./body_forms { EditBodyDialog, NewBodyDialog }
 import ./layout { Shell }
 
-data Row { id: Int, name: Text, phone: Text, email: Text, may_correct: Bool }
+data Row {
+  id: Int,
+  name: Text,
+  phone: Text,
+  email: Text,
+  accepted: Int,
+  declined: Int,
+  referred: Int,
+  awaited: Int,
+  may_correct: Bool,
+}
 
 Row is fields.Fields
 
@@ -16,6 +26,10 @@ fn row_for(body: BodyCard) -> Row {
     name: body.details.name,
     phone: body.details.contact.phone,
     email: body.details.contact.email,
+    accepted: body.score.accepted,
+    declined: body.score.declined,
+    referred: body.score.referred,
+    awaited: body.score.awaited,
     may_correct: body.may_correct,
   }
 }
@@ -29,7 +43,9 @@ view BodiesScreen() at "/bodies" in Shell {
   <header>
     <hgroup>
       <h1>"Bodies"</h1>
-      <p>"The councils, companies and landowners that the parish writes to."</p>
+      <p>
+        "The councils, companies and landowners that the parish writes to, and how they've answered."
+      </p>
     </hgroup>
     <button class="primary" on.click={@is_adding = true}>
       <Icon name={icons.plus}/>"Add a body"
@@ -46,6 +62,10 @@ view BodyTable(rows: List<Row>, on.edit: Int) {
   live columns = [
     data_table.column("name", "Body", cell_class: "wrap"),
     data_table.column("phone", "Phone", sortable: false, also_shows: ["email"]),
+    data_table.column("accepted", "Accepted"),
+    data_table.column("declined", "Said no"),
+    data_table.column("referred", "Passed on"),
+    data_table.column("awaited", "Owes a reply"),
     data_table.actions_column("Actions"),
   ]
   live table = data_table.table(rows, row => "{row.id}", @columns, default_sort: "name")

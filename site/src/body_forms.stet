@@ -1,4 +1,5 @@
 // The forms that add a body and correct one.
+import calls
 import editing { Draft }
 import ../../share/contacts { Contact }
 import ../../src/bodies { BodyCard }
@@ -26,6 +27,7 @@ pub view NewBodyDialog(on.close) {
 
 pub view EditBodyDialog(body: BodyCard, on.close) {
   var draft = Draft.of(body.details)
+  live decision = calls.deciding_on(body.details)
 
   <FormDialog title="Edit this body" on.close={on.close()}>
     <form
@@ -37,6 +39,18 @@ pub view EditBodyDialog(body: BodyCard, on.close) {
       }
     >
       <BodyFields body={edit @draft}/>
+      if body.may_remove {
+        <p class="muted">
+          "No entry names this body. "
+          <button
+            type="button"
+            class="link danger"
+            on.click={await Server.bodies.remove(body.id, @decision.seen)}
+          >
+            "Remove it"
+          </button>
+        </p>
+      }
       <FormButtons submit="Save" on.cancel={on.close()}/>
     </form>
   </FormDialog>
