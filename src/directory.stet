@@ -30,3 +30,21 @@ export query thing(user: User?, db: State, id: ThingId) -> ThingPage by anyone {
     casework: user.map(known => desk.casework(db, known, id, saved)),
   }
 }
+
+// Whatever the working notes are, a visitor is sent the same directory and the same pages. Nothing
+// calls this. It's here to be proved.
+pub fn keeps_notes_secret(edit db: State, id: ThingId, take other: State) -> ProofOnly<Bool>
+    fails nothing {
+  claim result
+
+  before = (outcome(() => list(db)), outcome(() => thing(none, db, id)))
+  db.notes = other.notes
+  after = (outcome(() => list(db)), outcome(() => thing(none, db, id)))
+  proof_only(identical(before, after))
+}
+
+type Outcome<T, E> = replied(T) | refused(E)
+
+fn outcome<T, E>(query: fn() -> T fails E) -> Outcome<T, E> {
+  :replied(query() catch failure { return :refused(failure) })
+}

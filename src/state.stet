@@ -61,67 +61,84 @@ pub State is saved_state.Stored {
   keeps_jobs = true
   staff_role = Role.clerk.rank()  // The lowest rank for an export that takes `Staff`.
 
-  // This runs after every change. If a rule is broken, nothing is saved.
+  // This runs after every change. If a rule is broken, nothing is saved, and each `proved require`
+  // shows that no mutation ever breaks one. rules.stet has the tests for each kind of row.
   fn rules(before: State, after: State, edit tx: saved_state.Tx) {
     State { parish, names, things, bodies, bodies_added: _, entries, notes } = after
     author = Author { id: tx.user_id, is_clerk: tx.role >= Role.clerk.rank() }
 
-    tx.guard_rule(
+    kept_parish = tx.keeps_rule(
       "only the clerk can change the parish's details",
       author.is_clerk or parish == before.parish,
     )
+    proved require kept_parish
 
     own_name = names.all_changes(before.names, (id, _, _) => author.may_change(id))
-    tx.guard_rule("only the clerk can set someone else's name", own_name)
+    kept_own_name = tx.keeps_rule("only the clerk can set someone else's name", own_name)
+    proved require kept_own_name
 
     own_things = things.all_changes(before.things, (_, was, now) => author.may_save_thing(was, now))
-    tx.guard_rule(
+    kept_own_things = tx.keeps_rule(
       "only the clerk can withdraw a thing or change someone else's, and nobody can remove one",
       own_things,
     )
+    proved require kept_own_things
 
     own_bodies = bodies.all_changes(before.bodies, (_, was, now) => author.may_save_body(was, now))
-    tx.guard_rule("only the clerk can change someone else's body", own_bodies)
+    kept_own_bodies = tx.keeps_rule("only the clerk can change someone else's body", own_bodies)
+    proved require kept_own_bodies
 
     own_entries =
       entries.all_changes(before.entries, (_, was, now) => author.may_save_entry(was, now))
-    tx.guard_rule(
+    kept_own_entries = tx.keeps_rule(
       "entries are in their author's name, and only the clerk strikes someone else's",
       own_entries,
     )
+    proved require kept_own_entries
 
     only_struck = entries.all_changes(before.entries, (_, was, now) => rules.keeps_record(was, now))
-    tx.guard_rule("an entry is never reworded or erased, and is struck only once", only_struck)
+    kept_only_struck =
+      tx.keeps_rule("an entry is never reworded or erased, and is struck only once", only_struck)
+    proved require kept_only_struck
 
     not_ahead = entries.all_new_values(
       before.entries,
       entry => entry.exchange.date,
       date => date <= calendar.today(tx.now),
     )
-    tx.guard_rule("nothing is dated after today", not_ahead)
+    kept_not_ahead = tx.keeps_rule("nothing is dated after today", not_ahead)
+    proved require kept_not_ahead
 
     own_notes = notes.all_changes(before.notes, (_, was, now) => author.may_save_note(was, now))
-    tx.guard_rule(
+    kept_own_notes = tx.keeps_rule(
       "notes are in their author's name, and only the clerk strikes someone else's",
       own_notes,
     )
+    proved require kept_own_notes
   }
 
   // A new release also tests these on the rows that it starts with.
   fn invariants(before: State, after: State, edit checks: saved_state.Checks) {
     State { things, bodies, entries, .. } = after
 
-    all_listed = entries.all_changes(before.entries, ((thing, _), _, now) => {
-      entry = now else return true
-      things.has(thing) and entry.exchange.bodies().all(body => bodies.has(body))
-    })
-
-    checks.guard_rule("an entry is about a listed thing and listed bodies", all_listed)
+    all_listed = entries.all_changes(
+      before.entries,
+      ((thing, _), was, _) => was is not none or things.has(thing),
+    )
+      and entries.all_new_values(
+        before.entries,
+        entry => entry.exchange,
+        exchange => exchange.bodies().all(body => bodies.has(body)),
+      )
+    kept_all_listed =
+      checks.keeps_rule("an entry is about a listed thing and listed bodies", all_listed)
+    proved require kept_all_listed
 
     none_missed = bodies.all_changes(before.bodies, (id, _, _) => {
       bodies.has(id) or entries.count_by(it => it.body, id) == 0
     })
 
-    checks.guard_rule("a body that an entry names isn't removed", none_missed)
+    kept_none_missed = checks.keeps_rule("a body that an entry names isn't removed", none_missed)
+    proved require kept_none_missed
   }
 }
