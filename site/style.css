@@ -17,6 +17,8 @@ main { overflow-wrap: anywhere }
 .field { display: grid; gap: 0.25rem; align-content: start }
 .field > small:not(.field-error) { color: var(--muted-foreground) }
 
+.back { display: flex; gap: 0.3rem; align-items: center; width: fit-content; margin-bottom: 0.5rem; font-size: 0.9rem }
+.list > li { column-gap: 0.75rem }
 .short-form { max-width: 32rem }
 
 .colophon { display: grid; gap: 0.75rem; margin-top: 3rem; padding-top: 1.25rem; border-top: 1px solid var(--border) }

@@ -4,6 +4,7 @@
   border-radius: calc(var(--radius) * 2);
   background: var(--card);
 }
+.casework > .columns { gap: 1.5rem 2.5rem }
 .casework h2 { margin: 0 }
 .privacy { display: flex; gap: 0.4rem; align-items: center; margin: 0 0 0.75rem; color: var(--muted-foreground); font-size: 0.875rem }
 

@@ -47,12 +47,7 @@ view NoteForm(thing: ThingId) {
     }
   >
     <div>
-      <textarea
-        name="text"
-        aria-label="New note"
-        placeholder="Who you spoke to, what you saw…"
-        required
-      ></textarea>
+      <textarea name="text" aria-label="New note" placeholder="Who said what…" required></textarea>
     </div>
     <button>"Add note"</button>
   </form>

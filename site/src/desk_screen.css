@@ -22,3 +22,9 @@ section { scroll-margin-top: 4.5rem }
   .cases > li { grid-template-columns: auto 1fr }
   .next { grid-column: 1 / -1 }
 }
+
+@media (width < 40rem) {
+  .tallies { grid-template-columns: 1fr; gap: 0.35rem }
+  .tallies a { grid-template-columns: 2.25rem 1fr; align-items: center; padding-block: 0.4rem }
+  .tallies strong { font-size: 1.5rem }
+}

@@ -28,7 +28,7 @@ view DirectoryScreen(edit search: Text = "", edit kind: Kind? = none) at "/" in 
       type="search"
       class="search"
       aria-label="Search"
-      placeholder="A thing, a road or a body"
+      placeholder="Try a road name, or “lamp”"
       value={edit @search}
     />
     <KindFilter listings={@listings} chosen={edit @kind}/>

@@ -90,6 +90,7 @@ view Heading(listing: Listing) {
   live details = listing.details
 
   <hgroup>
+    <a class="back no-print" href="/"><Icon name={icons.arrow_left}/>"All things"</a>
     <h1>{@details.name}</h1>
     <p>
       "No. {Int(listing.id)} · {@details.kind.label}"

@@ -13,6 +13,7 @@
   background: var(--card);
 }
 .stop p { width: 100%; margin: 0; font-size: 0.925rem }
+.stop p > span { white-space: nowrap }
 .stop.accepts { border-color: var(--success-mark); background: var(--success-soft) }
 .stop.in-circle { border-color: var(--destructive) }
 .stop.silent { border: 1px dashed var(--input); background: none }

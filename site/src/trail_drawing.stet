@@ -32,7 +32,8 @@ view StopBox(stop: Stop, row: Int) {
           :referred(other) => "Ask {other}"
           else => "It isn't our job"
         }
-        <span class="muted">" · {dates.written(reply.date)}"</span>
+        " · "
+        <span class="muted">"{dates.written(reply.date)}"</span>
       </p>
     }
     if stop.awaited_since is some(date) {
