@@ -30,6 +30,10 @@ pub fn Contact.over(self, usual: Contact) -> Contact {
   }
 }
 
+pub fn Contact.parts(self) -> List<Text> {
+  [@team, @phone, @email, @website].filter(part => not part.is_blank())
+}
+
 // The one way of getting in touch to show where there's only room for one.
 pub fn Contact.quickest(self) -> Text {
   if not @phone.is_blank() { @phone } else if not @email.is_blank() { @email } else { @website }

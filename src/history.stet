@@ -1,14 +1,15 @@
 // A thing's entries, as its page lists them.
 import time
 import server/backend { User }
+import ../share/contacts { Contact }
 import ./access
 import ./account
 import ./records { Entry, Event, ThingId }
 import ./state { State }
 import ./verdict
 
-// An Event with its body's name, and without an acceptance's contact, which only listings.stet
-// gives out.
+// An Event with its body's name, and without an acceptance's contact, which residents only
+// get from listings.stet.
 pub type Said = asked | accepted | declined | referred(Text)
 
 // A reply that's `replaced` has a later one from the same body.
@@ -17,7 +18,13 @@ pub type Standing = stands | replaced | struck
 pub data StrikeNote { author: Text, at: Moment, reason: Text }
 
 // What only the council is told about an entry.
-pub data Provenance { author: Text, at: Moment, strike: StrikeNote?, may_strike: Bool }
+pub data Provenance {
+  author: Text,
+  at: Moment,
+  contact: Contact?,
+  strike: StrikeNote?,
+  may_strike: Bool,
+}
 
 pub data ShownEntry {
   key position: Int,
@@ -71,6 +78,7 @@ fn provenance(db: State, user: User, entry: Entry) -> Provenance {
   Provenance {
     author: account.name_of(db, entry.author_id),
     at: entry.recorded_at,
+    contact: entry.exchange.direct_contact(),
     strike: entry.strike.map(strike => StrikeNote {
       author: account.name_of(db, strike.author_id),
       at: strike.at,

@@ -2,8 +2,11 @@ import test_tabs { css, open_tab }
 import server/scenarios { anonymous }
 import ./account { signed_in }
 import ./directory
+import ./helpers { add_body, add_thing, reply }
 import ./main { play }
-import ./village { hedge, village }
+import ./people { councillor }
+import ./verdict { ours }
+import ./village { district, hedge, village }
 
 with scenarios
 
@@ -62,5 +65,42 @@ test "the clerk strikes a rival claim, which only the council then sees" with te
     ]
 
     expect anonymous().send(Server.directory.thing(hedge)).history.map(it => it.position) == [0]
+  })
+}
+
+test "the longest names, and an awkward address, are saved and shown" with test_tabs {
+  play(() => {
+    ann = councillor("Ann")
+    lamp = add_thing(ann, "ﷺ".repeat(100), place: "ﷺ".repeat(200))
+    contact = Contact { phone: "+44 (0)1632 960123", email: "o'neil+roads@example.com" }
+    _ = ann.send(reply(lamp, add_body(ann, "ﷺ".repeat(100)), "2027-02-01", :accepted(contact)))
+    tab = open_tab("/things/1", browser: "resident")
+    expect tab.attribute("+44 (0)1632 960123", "href") == "tel:+441632960123"
+    expect tab.attribute("o'neil+roads@example.com", "href")
+      == "mailto:o%27neil%2Broads@example.com"
+  })
+}
+
+test "the council sees a direct contact that residents don't, and writes to it" with test_tabs {
+  play(() => {
+    (ann, _) = village()
+    direct = Contact { team: "Grounds", email: "grounds@district.example" }
+    _ = ann.send(reply(hedge, district, "2027-02-20", :accepted(direct)))
+    expect not anonymous().post_call(Server.directory.thing(hedge)).contains("grounds@")
+
+    tab = ann.open_tab("/things/3")
+    expect tab.is_visible("They gave this contact: Grounds, grounds@district.example")
+    tab.click(css(".steps button"))
+    link = tab.attribute("Open in your email", "href") else ""
+    expect link.starts_with("mailto:help@housing.example,grounds@district.example?")
+  })
+}
+
+test "a resident is told when the parish has no details for the responsible body" with test_tabs {
+  play(() => {
+    ann = councillor("Ann")
+    _ = ann.send(reply(add_thing(ann, "Lamp"), add_body(ann, "County"), "2027-02-01", ours))
+    expect open_tab("/things/1", browser: "resident")
+      .has_text(css(".answer"), "The parish hasn't yet added")
   })
 }

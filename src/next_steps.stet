@@ -1,5 +1,6 @@
 // What the council could do next about a thing.
 import time
+import ../share/contacts { Contact }
 import ../share/kinds { Kind }
 import ./records { BodyId, Entry }
 import ./runaround
@@ -85,10 +86,11 @@ fn step(db: State, entries: [Entry], purpose: Purpose, bodies: [BodyId]) -> Step
     purpose,
     to: bodies.map(id => {
       (body, reply) = (db.body(id), latest.get(id).map(at => entries[at].exchange))
+      direct = reply?.direct_contact() else Contact {}
       Addressee {
         id,
         name: body.name,
-        email: body.contact.email.trim(),
+        email: direct.over(body.contact).email.trim(),
         replied: reply?.date,
         reference: reply?.reference else "",
       }

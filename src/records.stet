@@ -76,6 +76,10 @@ pub fn Exchange.bodies(self) -> List<BodyId> {
   if @event is :referred(to) { [@body, to] } else { [@body] }
 }
 
+pub fn Exchange.direct_contact(self) -> Contact? {
+  if @event is :accepted(given) and given != Contact {} { given } else { none }
+}
+
 pub data Strike { author_id: Text, at: Moment, reason: Line }
 
 // An exchange, as a councillor recorded it.

@@ -25,6 +25,9 @@ view ResponsibleBody(responsible: Responsible) {
     if not responsible.contact.team.is_blank() { " Ask for: {responsible.contact.team}." }
     if not responsible.reference.is_blank() { " Quote their reference {responsible.reference}." }
   </p>
+  if responsible.contact.quickest().is_blank() {
+    <p>"The parish hasn't yet added a phone number, email address or web page for them."</p>
+  }
   <ContactLinks contact={responsible.contact}/>
 }
 

@@ -26,6 +26,7 @@ h3 { margin: 0.3rem 0 0; font-size: 1rem }
 small, .when, .replaced h3, .struck :is(h3, blockquote) { color: var(--muted-foreground) }
 .struck :is(h3, blockquote) { text-decoration: line-through }
 .when { display: flex; flex-wrap: wrap; gap: 0.5rem; align-items: center; min-height: 0.9rem; margin: 0; font-size: 0.875rem; line-height: 1 }
+.history > li > small { display: block }
 .byline { margin: 0.2rem 0 0 }
 .byline button { margin-inline-start: 0.5rem; font-size: 0.875rem }
 

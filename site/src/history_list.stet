@@ -37,6 +37,9 @@ view EntryRow(thing: ThingId, entry: ShownEntry) {
     if not entry.words.is_blank() { <blockquote>{entry.words}</blockquote> }
     if not entry.reference.is_blank() { <small>"Their reference: {entry.reference}"</small> }
     if entry.provenance is some(provenance) {
+      if provenance.contact is some(contact) {
+        <small>"They gave this contact: {contact.parts().join(", ")}"</small>
+      }
       <p class="byline">
         <small>{byline(provenance)}</small>
         if provenance.may_strike {
