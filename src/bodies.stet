@@ -1,6 +1,5 @@
 // The council's address book of outside bodies.
 import calls { Edit, Seen }
-import unicode
 import server/backend { Staff, User }
 import ./access
 import ./records { Body, BodyDetails, BodyId }
@@ -84,7 +83,7 @@ export mutation remove(_: Staff, edit db: State, id: BodyId, seen: Seen<BodyDeta
 fn is_on_record(db: State, id: BodyId) -> Bool { db.entries.count_by(it => it.body, id) > 0 }
 
 fn check_is_new(db: State, id: BodyId, name: Str) {
-  (other_id, other) = db.bodies.find(it => it.name, unicode.name_key(name)) else return
+  (other_id, other) = db.bodies.find(it => it.name, records.name_key(name)) else return
   if other_id != id {
     fail calls.invalid("{other.details.name} is already listed.", field: "name")
   }

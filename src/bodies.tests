@@ -34,6 +34,10 @@ test "a body isn't listed twice, however its name is typed" {
     _ = add_body(ann, "County")
     expect add_body(bo, "county ") fails e and e.message == "County is already listed."
 
+    _ = add_body(ann, "Hiram's Trust")
+    expect add_body(bo, "Hiram’s  Trust") fails e
+      and e.message == "Hiram's Trust is already listed."
+
     district = add_body(bo, "District")
     was = copy bo.send(Server.bodies.list())[1].details
     renaming = Edit.of(was, BodyDetails { ..was, name: "COUNTY" })

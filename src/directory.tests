@@ -54,5 +54,7 @@ test "an open directory gains a contact when a rival withdraws" with test_tabs {
     expect not anonymous().post_call(Server.directory.list()).contains("01632 960004")
     _ = ann.send(reply(hedge, district, "2027-02-20", :declined))
     expect becomes_true(5s, () => tab.texts(css(".who small")) == ["01632 960004"])
+    tab.type("Search", "hiram’s")
+    expect tab.texts(css(".listings h2")) == ["Overgrown hedge"]
   })
 }

@@ -4,9 +4,15 @@ import unicode
 import server/store
 import ../share/contacts { Contact, EmailAddress, Phone }
 import ../share/kinds { Kind }
+import ../share/typing { straightened }
 
 pub type Name = Text
   where not it.is_blank() and it.char_count() <= 100, "Enter a name of up to 100 characters."
+
+// Names that have the same key are the same, however they were typed.
+pub fn name_key(name: Str) -> Text {
+  unicode.name_key(straightened(name).words().list().join(" "))
+}
 
 pub type Line = Text where it.char_count() <= 200, "Keep this to 200 characters."
 
@@ -24,10 +30,8 @@ pub type ThingId = distinct Int
 
 pub data ThingDetails { name: Name, kind: Kind, place: Line = "" }
 
-// Two things with the same identity are one, however their words were typed.
-pub fn ThingDetails.identity(self) -> (Text, Text) {
-  (unicode.name_key(@name), unicode.name_key(@place))
-}
+// Two things with the same identity are one.
+pub fn ThingDetails.identity(self) -> (Text, Text) { (name_key(@name), name_key(@place)) }
 
 // A thing that the clerk has withdrawn is out of the directory, but keeps its record.
 pub data Thing { details: ThingDetails, author_id: Text, is_withdrawn: Bool = false }
@@ -51,9 +55,7 @@ pub data Body { details: BodyDetails, author_id: Text }
 pub data BodyIndexes { name: store.Index<Text> }
 
 pub BodyIndexes is store.Indexes<BodyId, Body> {
-  fn add_keys(edit self, _id: BodyId, body: Body) {
-    @name.add_unique(unicode.name_key(body.details.name))
-  }
+  fn add_keys(edit self, _id: BodyId, body: Body) { @name.add_unique(name_key(body.details.name)) }
 }
 
 // ## Entries

@@ -2,6 +2,7 @@
 import icons { Icon }
 import text_search
 import ../../share/kinds { Kind }
+import ../../share/typing { straightened }
 import ../../src/account
 import ../../src/directory
 import ../../src/listings { Listing }
@@ -59,7 +60,8 @@ view DirectoryScreen(edit search: Text = "", edit kind: Kind? = none) at "/" in 
 fn matches(listing: Listing, search: Str) -> Bool {
   details = listing.details
   text = "{details.name} {details.place} {details.kind.label} {listing.responsible?.name else ""}"
-  search.words().list().all(word => text_search.contains(text, word))
+  typed = straightened(search)
+  typed.words().list().all(word => text_search.contains(straightened(text), word))
 }
 
 fn summary(shown: [Listing]) -> Text {
