@@ -3,8 +3,11 @@ import server/scenarios { anonymous, becomes_true, wait }
 import ./account { sign_in_by_form, signed_in }
 import ./helpers { add_thing, reply }
 import ./main { play }
+import ./things
 import ./verdict { ours }
-import ./village { county, district, drainage, gully, housing, village, water }
+import ./village {
+  county, district, drainage, gully, hedge, housing, post_office_lamp, village, water,
+}
 
 with scenarios
 
@@ -93,5 +96,21 @@ test "the desk is for the council, and starts clear" with test_tabs {
     sign_in_by_form(tab, "clerk", "a-password")
     expect tab.texts(css(".tallies strong")) == ["0", "0", "0", "0", "0"]
     expect tab.has_text(css(".empty"), "The desk is clear.")
+  })
+}
+
+test "no body is suggested from a withdrawn thing, from oddments, or for a double claim" {
+  play(() => {
+    (ann, _) = village()
+    signed_in("clerk").send(Server.things.set_withdrawn(post_office_lamp, true))
+    _ = ann.send(reply(add_thing(ann, "Flagpole", :other), water, "2027-02-01", ours))
+    _ = ann.send(reply(add_thing(ann, "Oak", :hedge), water, "2027-02-01", ours))
+    _ = add_thing(ann, "Pond", :other)
+
+    cases = ann.send(Server.desk.cases())
+    no_lead = cases.filter(case => case.steps.is_empty()).map(case => case.listing.details.name)
+    expect no_lead == ["Lamp by the garages", "Fingerpost", "Pond"]
+    claimed = cases.first_where(case => case.id == hedge) else never
+    expect claimed.steps.map(step => step.purpose) == [:settle_claims]
   })
 }

@@ -131,6 +131,7 @@ test "a councillor records an enquiry, and then an acceptance with a direct line
     tab.type("Date asked", "2027-02-03")
     tab.click("Record")
     expect tab.texts(css(".answer h2")) == ["Awaiting a reply"]
+    expect tab.texts(css(".history .stands h3")) == ["The parish asked County"]
 
     begin_reply(tab, "County", "It's their job")
     tab.click("They gave a direct contact")

@@ -1,5 +1,5 @@
 import test_tabs { css, open_tab }
-import server/scenarios { anonymous }
+import server/scenarios { anonymous, wait }
 import ./account { signed_in }
 import ./directory
 import ./helpers { add_body, add_thing, reply }
@@ -55,13 +55,14 @@ test "a councillor is offered only their own entries to strike" with test_tabs {
 test "the clerk strikes a rival claim, which only the council then sees" with test_tabs {
   play(() => {
     _ = village()
+    wait(48h)
     tab = signed_in("clerk").open_tab("/things/3")
     tab.click("Strike 2 February 2027: Silverbridge District Council said it's their job")
     tab.type("Reason", "They meant the churchyard hedge")
     tab.click("Strike it")
     expect tab.texts(css(".answer h2")) == ["Hiram's Housing Trust"]
     expect tab.texts(css(".struck .byline")) == [
-      "Recorded by Bo on 1 March 2027. Struck by The clerk on 1 March 2027: They meant the churchyard hedge",
+      "Recorded by Bo on 1 March 2027. Struck by The clerk on 3 March 2027: They meant the churchyard hedge",
     ]
 
     expect anonymous().send(Server.directory.thing(hedge)).history.map(it => it.position) == [0]

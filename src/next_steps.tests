@@ -6,8 +6,9 @@ import ./directory
 import ./entries
 import ./helpers { reply }
 import ./main { play }
-import ./records { ThingId }
-import ./village { county, gully, housing, village }
+import ./records { Exchange, ThingId }
+import ./verdict { ours }
+import ./village { county, district, gully, hedge, housing, village }
 
 with scenarios
 
@@ -63,8 +64,18 @@ test "a sent letter is recorded for its addressee, even if the trail has moved o
 
 test "the letters about a double claim and a late reply give their dates" with test_tabs {
   play(() => {
-    tab = village().0.open_tab("/desk")
+    (ann, _) = village()
+    date = time.Date.parse("2027-02-09") else never
+    _ = ann.send(Server.entries.record(hedge, Exchange {
+      body: district,
+      date,
+      event: ours,
+      reference: "GM/22",
+    }))
+
+    tab = ann.open_tab("/desk")
     tab.click(css("#tray-claims button"))
+    expect tab.value("Letter").contains("Council accepted it on 9 February 2027 (reference GM/22).")
     expect tab.value("Letter").contains("- Hiram's Housing Trust accepted it on 8 January 2027.\n")
     tab.click("Not now")
     tab.click("Draft a letter to Barset County Council about Broken stile")

@@ -1,10 +1,15 @@
 import test_tabs { open_tab }
 import server/scenarios { TestClient, anonymous, checkpoint }
 import ./account { mailed_code, signed_in }
+import ./directory
+import ./entries
+import ./helpers { add_body, add_thing, reply }
 import ./main { play }
 import ./people
 import ./reset
 import ./roles { Role }
+import ./verdict { ours }
+import ./notes
 
 // Returns someone whom the clerk has invited, and their account's id.
 pub fn invited(name: Str, role: Role = :councillor) -> (TestClient, Text) {
@@ -59,5 +64,34 @@ test "a clerk can disable another, even the first, but not themselves" with scen
     ann.send(Server.people.set_disabled(id_of(ann, "clerk"), true))
     expect first.send(Server.people.list()) fails e and e.kind is :signed_out
     expect ann.send(Server.people.set_disabled(ann_id, true)) fails e and e.kind is :forbidden
+  })
+}
+
+test "a councillor who has left sees no more than a resident, and their replies still count"
+    with scenarios {
+  play(() => {
+    (ann, ann_id) = invited("ann")
+    lamp = add_thing(ann, "Lamp")
+    _ = ann.send(reply(lamp, add_body(ann, "County"), "2027-02-01", ours))
+    ann.send(Server.notes.add(lamp, "Ring Dave"))
+    signed_in("clerk").send(Server.people.set_disabled(ann_id, true))
+
+    expect not ann.post_call(Server.directory.thing(lamp)).contains("Dave")
+    expect ann.send(Server.entries.strike(lamp, 0, "")) fails e and e.kind is :signed_out
+    expect anonymous().send(Server.directory.thing(lamp)).listing.responsible?.name == "County"
+  })
+}
+
+test "a clerk who is demoted can't strike from a dialog that was already open"
+    with scenarios, test_tabs {
+  play(() => {
+    ((deputy, deputy_id), clerk) = (invited("ann", :clerk), signed_in("clerk"))
+    lamp = add_thing(clerk, "Lamp")
+    _ = clerk.send(reply(lamp, add_body(clerk, "County"), "2027-02-01", ours))
+    tab = deputy.open_tab("/things/1")
+    tab.click("Strike 1 February 2027: County said it's their job")
+    clerk.send(Server.people.set_role(deputy_id, :councillor))
+    tab.click("Strike it")
+    expect tab.is_visible("Only the clerk can strike someone else's entry.")
   })
 }

@@ -1,7 +1,8 @@
 import test_tabs { BrowserTab, css, open_tab }
 import server/scenarios
+import ./entries
 import ./main { play }
-import ./village { village }
+import ./village { gully, village }
 
 with scenarios
 
@@ -45,5 +46,14 @@ test "each body is drawn once, with only its latest reply" with test_tabs {
     expect tab.texts(css(".silent > *")) == ["Silverbridge District Council", "Not asked yet"]
     tab.visit("/things/5")
     expect tab.texts(css(".stop p"))[0] == "Asked on 18 January 2027, and hasn't replied since"
+  })
+}
+
+test "a body whose only entry is struck isn't drawn" with test_tabs {
+  play(() => {
+    (_, bo) = village()
+    bo.send(Server.entries.strike(gully, 3, ""))
+    tab = open_tab("/things/2", browser: "resident")
+    expect tab.count(css(".stop")) == 3 and not tab.screen().contains("Hiram")
   })
 }
