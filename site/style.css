@@ -31,7 +31,7 @@ main { overflow-wrap: anywhere }
 .sign-in-again > .row { order: -1 }
 .sign-in-again::backdrop { background: var(--background) }
 
-.form-dialog { width: 36rem }
+.form-dialog { width: 36rem; scroll-padding-block: 4rem }
 .form-dialog > h2 { margin-bottom: 1rem }
 .form-dialog:has(.letter) { width: 46rem }
 .letter { min-height: 16rem; max-height: 55vh; font: 1.05rem / 1.45 var(--font-heading) }
@@ -54,7 +54,8 @@ main { overflow-wrap: anywhere }
 }
 .kind-icon svg { width: 1.25rem; height: 1.25rem }
 
-@media print { .no-print { display: none } }
+@media screen { .print-only { display: none } }
+@media print { .no-print, .shell > header { display: none !important } }
 
 /* A status's colors, by wording.status_tone. */
 .tone-success { --tone: var(--success); --tone-soft: var(--success-soft) }

@@ -47,7 +47,12 @@ view NoteForm(thing: ThingId) {
     }
   >
     <div>
-      <textarea name="text" aria-label="New note" placeholder="Who said what…" required></textarea>
+      <textarea
+        name="text"
+        aria-label="New note"
+        placeholder="A reminder or a hunch…"
+        required
+      ></textarea>
     </div>
     <button>"Add note"</button>
   </form>

@@ -44,7 +44,9 @@ view DeskScreen() at "/desk" in Shell {
   <title>"The desk"</title>
   <hgroup>
     <h1>"The desk"</h1>
-    <p>"{@open.size.with_noun("thing has", "things have")} no contact yet."</p>
+    if not @open.is_empty() {
+      <p>"{@open.size.with_noun("thing has", "things have")} no contact yet."</p>
+    }
   </hgroup>
   <div class="tallies">
     for tray in Tray.all key tray {

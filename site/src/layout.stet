@@ -51,7 +51,8 @@ pub view Shell(children: view()) in Layout {
     </header>
     <main class="flow">
       children()
-      if @me is none { <Colophon parish={@parish}/> }
+      // The council only needs this on what it prints for the noticeboard.
+      <div class.print-only={@me is not none}><Colophon parish={@parish}/></div>
     </main>
   </div>
 }
