@@ -11,7 +11,7 @@ The brief is silent on these. Each says what the program does until the owner de
 | Who | May see | May do |
 |-|-|-|
 | A resident, who doesn't sign in | The directory, each body's replies, and the contact who alone has accepted a job | Nothing else |
-| A councillor | All of that, and working notes, struck entries, who recorded what, every body's details and the desk | Add things and bodies, and correct those that they added. Record replies, enquiries and notes, and strike their own |
+| A councillor | All of that, and working notes, struck entries, who recorded what, the address book and the desk | Add things and bodies, and correct those that they added. Record replies, enquiries and notes, and strike their own |
 | The clerk | All of that, and everyone's account | All of that, for anyone's entry. Invite and disable people, take a thing out of the directory, remove an unused body and set the parish's details |
 
 1. Only each body's latest dated reply counts, whatever order the replies were recorded in. A struck reply never counts.
@@ -24,3 +24,18 @@ The brief is silent on these. Each says what the program does until the owner de
 8. Every entry is about a listed thing and listed bodies, and no body refers the parish to itself.
 9. No body is listed twice under one name, so its replies can't be split between two.
 10. Only the clerk, or whoever added a thing or a body, can change its details.
+
+## Other rules that a user would notice
+- Besides replies, councillors can record that the parish has asked a body. That never changes whose job it is. A body counts as asked once it has an enquiry or a reply that isn't struck.
+- A body is awaited until it replies on or after the day of its latest enquiry, and is overdue after 28 days. On the same day, the order of recording decides.
+- The next body to ask is one that a counting reply points to. If there's none, and nobody accepts or is awaited, it's the unasked body that looks after the most listed things of that kind, other than "Something else". Failing that, a thing with no other step lists every unasked body.
+- One acceptance settles a thing even if other bodies still point in a circle. The desk then lists it apart from the open work, and suggests nobody new.
+- An acceptance may give a direct contact, and its blanks are filled from the address book. To correct one, record the reply again.
+- A reply's words and reference are public. Who recorded it isn't.
+- A date before 1894, when parish councils began, is refused as a slip.
+- A strike can't be undone. A struck working note is removed for good.
+- A thing can't be listed twice with the same name and place. Case, spacing and the kind of apostrophe make no difference to a name.
+- A thing that the clerk has taken out is hidden from residents and takes no more replies. It keeps its record, and can be put back.
+- A body can only be removed while no entry names it, even a struck one.
+- The app drafts letters but doesn't send them. "I've sent it" records an enquiry to each addressee, dated today.
+- A disabled councillor's entries still count.
