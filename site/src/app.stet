@@ -12,7 +12,8 @@ import ./reset_screens
 import ./sign_in { SignInForm }
 import ./thing_screen
 
-const config = site.Config {}
+// Every screen waits for the server, so there is nothing to draw at build time.
+const config = site.Config { render: :in_browser }
 
 // This takes a screen's place if there's no such address, or if a query that the screen awaits is
 // refused.
