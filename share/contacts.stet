@@ -22,12 +22,27 @@ pub data Contact {
 
 // Fills in what's blank from `usual`.
 pub fn Contact.over(self, usual: Contact) -> Contact {
+  claim is_filled_in(result, self, usual)
+
   Contact {
     team: if @team.is_blank() { usual.team } else { @team },
     phone: if @phone.is_blank() { usual.phone } else { @phone },
     email: if @email.is_blank() { usual.email } else { @email },
     website: if @website.is_blank() { usual.website } else { @website },
   }
+}
+
+// Each part of `shown` is the one that was given, unless that's blank.
+pub spec fn is_filled_in(shown: Contact, given: Contact, usual: Contact) -> Bool {
+  Contact { team, phone, email, website } = shown  // A new part won't compile until it's listed.
+  is_preferred(team, given.team, usual.team)
+    and is_preferred(phone, given.phone, usual.phone)
+    and is_preferred(email, given.email, usual.email)
+    and is_preferred(website, given.website, usual.website)
+}
+
+spec fn is_preferred(shown: Str, given: Str, usual: Str) -> Bool {
+  if given.is_blank() { shown == usual } else { shown == given }
 }
 
 pub fn Contact.parts(self) -> List<Text> {

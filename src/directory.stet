@@ -10,6 +10,11 @@ import ./trail { Stop }
 
 // In order of name.
 export query list(db: State) -> List<Listing> by anyone {
+  claim succeeds and every listing in result { listings.is_true_to_record(db, listing) }
+  claim succeeds and every id: ThingId {
+    db.is_listed(id) == any listing in result { listing.id == id }
+  }
+
   by_name = db.listed_things().sorted_by(((_, details)) => details.identity())
   by_name.map(((id, details)) => listings.listing(db, id, details))
 }
@@ -22,6 +27,11 @@ pub data ThingPage {
 }
 
 export query thing(user: User?, db: State, id: ThingId) -> ThingPage by anyone {
+  claim succeeds == (db.things.row(id) is some(row) and (user is not none or not row.is_withdrawn))
+  claim if succeeds {
+    result.listing.id == id and listings.is_true_to_record(db, result.listing)
+  }
+
   saved = access.thing(db, user, id)
   ThingPage {
     listing: listings.listing(db, id, saved.details),

@@ -1,10 +1,10 @@
 // What a resident is told about a thing. This is the only way that a body's contact reaches them.
 import time
-import ../share/contacts { Contact }
-import ./records { Entry, ThingDetails, ThingId }
+import ../share/contacts { Contact, is_filled_in }
+import ./records { Entry, Exchange, ThingDetails, ThingId }
 import ./runaround { Status }
 import ./state { State }
-import ./verdict
+import ./verdict { accepts_alone }
 
 pub data Responsible { name: Text, contact: Contact, since: time.Date, reference: Text }
 
@@ -15,16 +15,41 @@ pub data Listing {
   responsible: Responsible?,
 }
 
+// The brief's rule: there's a contact just when one body alone accepts, and all of it comes from
+// the acceptance that counts.
+pub spec fn is_answer(db: State, entries: [Entry], answer: Responsible?) -> Bool {
+  match answer {
+    some(shown) => any at, entry in entries {
+      accepts_alone(entries, at) and is_drawn_from(db, entry.exchange, shown)
+    }
+    none => every at in 0..entries.size { not accepts_alone(entries, at) }
+  }
+}
+
+spec fn is_drawn_from(db: State, acceptance: Exchange, shown: Responsible) -> Bool {
+  acceptance.event is :accepted(given)
+    and db.bodies.row(acceptance.body) is some(body)
+    and shown.name == body.details.name
+    and is_filled_in(shown.contact, given, body.details.contact)
+    and shown.since == acceptance.date
+    and shown.reference == acceptance.reference
+}
+
+pub spec fn is_true_to_record(db: State, listing: Listing) -> Bool {
+  db.things.row(listing.id)?.details == listing.details
+    and is_answer(db, db.entries_of(listing.id), listing.responsible)
+}
+
 pub fn listing(db: State, id: ThingId, details: ThingDetails) -> Listing {
+  claim result.id == id and result.details == details
+  claim is_answer(db, db.entries_of(id), result.responsible)
+
   entries = db.entries_of(id)
   Listing { id, details, status: runaround.status(entries), responsible: responsible(db, entries) }
 }
 
 fn responsible(db: State, entries: [Entry]) -> Responsible? {
-  claim (result is none) == (verdict.sole_acceptance(entries) is none)
-  claim if result is some(shown) and verdict.sole_acceptance(entries) is some(at) {
-    db.bodies.row(entries[at].exchange.body)?.details.name == shown.name
-  }
+  claim is_answer(db, entries, result)
 
   acceptance = entries[try verdict.sole_acceptance(entries)].exchange
   :accepted(given) = acceptance.event else panic("it's an acceptance")

@@ -28,9 +28,20 @@ pub type State {
 
 pub State is store.Tables
 
+pub spec fn State.is_listed(self, thing: ThingId) -> Bool {
+  @things.row(thing)?.is_withdrawn == false
+}
+
 // The things that are in the directory, by number.
 pub fn State.listed_things(self) -> List<(ThingId, ThingDetails)> {
-  all = @things.all().map(row => (row.key(), row.value()))
+  claim every (id, details) in result { @is_listed(id) and @things.row(id)?.details == details }
+  claim every id: ThingId {
+    if @is_listed(id) {
+      any listed in result { listed.0 == id }
+    }
+  }
+
+  all = @things.all().to_list()
   all.filter(((_, thing)) => not thing.is_withdrawn).map(((id, thing)) => (id, thing.details))
 }
 

@@ -22,6 +22,11 @@ pub spec fn accepts(entries: [Entry], at: Int) -> Bool {
   counts(entries, at) and entries[at].exchange.event is :accepted(_)
 }
 
+pub spec fn accepts_alone(entries: [Entry], at: Int) -> Bool {
+  accepts(entries, at)
+    and every other in 0..entries.size { other == at or not accepts(entries, other) }
+}
+
 // The reply that counts, for each body that has one.
 pub fn latest_replies(entries: [Entry]) -> Map<BodyId, Size> {
   claim every body, at in result { counts(entries, at) and entries[at].exchange.body == body }
@@ -51,11 +56,7 @@ pub fn acceptances(entries: [Entry]) -> List<Size> {
 // The acceptance whose contact residents are given.
 pub fn sole_acceptance(entries: [Entry]) -> Size? {
   claim if result is some(at) { accepts(entries, at) }
-  claim every at in 0..entries.size {
-    (result == at)
-      == (accepts(entries, at)
-        and every other in 0..entries.size { other == at or not accepts(entries, other) })
-  }
+  claim every at in 0..entries.size { (result == at) == accepts_alone(entries, at) }
 
   // Nobody is sent to a body that has since said that the job isn't theirs.
   claim if result is some(at) {

@@ -1,0 +1,57 @@
+// The contact that residents are given, as the directory and a thing's page show it.
+import test_tabs { css, open_tab }
+import server/scenarios
+import ./entries
+import ./helpers { reply }
+import ./main { play }
+import ./records { Event }
+import ./village { county, post_office_lamp, village }
+
+with scenarios
+
+fn ring(phone: Str) -> Event { :accepted(Contact { phone }) }
+
+// The numbers for the Post Office lamp, in the directory and then on its page.
+fn numbers_shown() -> List<Text> {
+  tab = open_tab("/?search=post+office", browser: "resident")
+  listed = tab.texts(css(".who small"))
+  tab.click("Lamp outside the Post Office")
+  listed + tab.texts(css(".answer a[href^=tel]"))
+}
+
+test "the direct line is from the acceptance that counts, and no other" with test_tabs {
+  play(() => {
+    (ann, _) = village()
+    _ = ann.send(reply(post_office_lamp, county, "2027-02-10", ring("01632 960888")))
+    _ = ann.send(reply(post_office_lamp, county, "2027-02-01", ring("01632 960999")))
+    expect numbers_shown() == ["01632 960888", "01632 960888"]
+
+    // These are the first acceptance to be recorded, and then the latest.
+    for position in [1, 3] {
+      ann.send(Server.entries.strike(post_office_lamp, position, ""))
+    }
+
+    expect numbers_shown() == ["01632 960999", "01632 960999"]
+
+    // A blank is filled from the address book, and not from an earlier acceptance.
+    _ = ann.send(reply(post_office_lamp, county, "2027-02-20", ring(" ")))
+    expect numbers_shown() == ["01632 960001", "01632 960001"]
+  })
+}
+
+test "each part of a direct contact comes before the address book's" with test_tabs {
+  play(() => {
+    direct = Contact {
+      team: "Night crew",
+      phone: "01632 960888",
+      email: "lamps@county.example",
+      website: "https://county.example/lamps",
+    }
+
+    _ = village().0.send(reply(post_office_lamp, county, "2027-02-10", :accepted(direct)))
+    tab = open_tab("/things/1", browser: "resident")
+    expect tab.is_visible("They accepted it on 10 February 2027. Ask for: Night crew.")
+    expect tab.texts(css(".answer a")) == [direct.phone, direct.email, "Report it online"]
+    expect tab.attribute("Report it online", "href") == direct.website
+  })
+}
