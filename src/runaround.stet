@@ -3,6 +3,8 @@ import time
 import ./records { BodyId, Entry }
 import ./verdict { counts }
 
+part proofs/runaround
+
 // Where each body's latest reply points, for those that point anywhere.
 pub type Referrals = Map<BodyId, BodyId>
 
@@ -41,28 +43,91 @@ spec fn is_circle(pointing: Referrals, bodies: [BodyId]) -> Bool {
     and every i in 1..bodies.size { pointing.get(bodies[i - 1]) == bodies[i] }
 }
 
+spec fn has_all(bodies: [BodyId], others: [BodyId]) -> Bool {
+  every body in others { bodies.has(body) }
+}
+
+spec fn is_on_no_circle(pointing: Referrals, body: BodyId) -> Bool {
+  every circle: List<BodyId> {
+    if is_circle(pointing, circle) { not circle.has(body) }
+  }
+}
+
 // A body that only points into a circle isn't part of it.
 pub fn circles(pointing: Referrals) -> List<List<BodyId>> {
-  claim every circle in result { is_circle(pointing, circle) }
+  claim every circle in result {
+    is_circle(pointing, circle) and circle.all_distinct(it => it)
+  }
+
+  // None is missed, however long it is, and none is reported twice.
+  claim every circle: List<BodyId> {
+    if is_circle(pointing, circle) {
+      any found in result { has_all(found, circle) }
+    }
+  }
+
+  claim every i, circle in result {
+    every j in 0..i {
+      every body in circle { not result[j].has(body) }
+    }
+  }
+
+  claim terminates
 
   var found = List<List<BodyId>>()
   for body, _ in pointing {
+    invariant every circle in found { is_circle(pointing, circle) }
+    invariant every done, _ in pointing {
+      _rest.has(done) or is_on_no_circle(pointing, done) or any circle in found { circle.has(done) }
+    }
+
     if found.any(circle => circle.has(body)) { continue }
-    if circle_through(pointing, body) is some(circle) { found.push(circle) }
+    circle = circle_through(pointing, body) else continue
+    prove every earlier in found {
+      every member in circle { not earlier.has(member) }
+    } by {
+      circles_that_meet(pointing, earlier, circle)
+    }
+
+    found.push(circle)
+  }
+
+  prove every circle: List<BodyId> {
+    if is_circle(pointing, circle) {
+      any one in found { has_all(one, circle) }
+    }
+  } by {
+    prove pointing.has(circle[0])
+    if found.first_where(one => one.has(circle[0])) is some(one) {
+      circles_that_meet(pointing, one, circle)
+    }
   }
 
   found
 }
 
 fn circle_through(pointing: Referrals, start: BodyId) -> List<BodyId>? {
-  claim if result is some(circle) { is_circle(pointing, circle) }
+  claim if result is some(circle) {
+    is_circle(pointing, circle) and circle[0] == start and circle.all_distinct(it => it)
+  }
+
+  claim if result is none { is_on_no_circle(pointing, start) }
 
   var path: List<BodyId> = [start]
   loop {
-    next = try pointing.get(path[path.size - 1])
+    invariant path.size > 0 and path[0] == start and path.all_distinct(it => it)
+    invariant every i in 0..path.size - 1 { pointing.get(path[i]) == path[i + 1] }
+    decreases pointing.size + 1 - path.size
+
+    proof pigeonhole(path[..path.size - 1], it => it, pointing.keys())
+    next = pointing.get(path[path.size - 1])
     if next == start { return path }
-    if path.has(next) { return none }
-    path.push(next)
+    if next is some(to) and not path.has(to) {
+      path.push(to)
+    } else {
+      proof never_comes_back(pointing, path, start)
+      return none
+    }
   }
 }
 

@@ -19,6 +19,11 @@ test "separate circles are both found" {
   expect circles_in(entries) == [[1, 2], [3, 4]]
 }
 
+test "a long circle is found, at the end of a long chain" {
+  entries = List.filled_by(60, i => sends(i + 1, 1, if i == 59 { 21 } else { i + 2 }))
+  expect circles_in(entries) == [List.filled_by(40, i => i + 21)]
+}
+
 test "a later reply or a strike breaks a circle, and an earlier reply doesn't" {
   expect status([sends(1, 5, 2), sends(2, 6, 1), said(1, 7, :declined)]) is :dead_end
   expect status([sends(1, 5, 2), struck(sends(2, 6, 1))]) is :to_ask
