@@ -38,11 +38,13 @@ spec fn is_drawn_from(db: State, acceptance: Exchange, shown: Responsible) -> Bo
 pub spec fn is_true_to_record(db: State, listing: Listing) -> Bool {
   db.things.row(listing.id)?.details == listing.details
     and is_answer(db, db.entries_of(listing.id), listing.responsible)
+    and listing.status == runaround.due_status(db.entries_of(listing.id))
 }
 
 pub fn listing(db: State, id: ThingId, details: ThingDetails) -> Listing {
   claim result.id == id and result.details == details
   claim is_answer(db, db.entries_of(id), result.responsible)
+  claim result.status == runaround.due_status(db.entries_of(id))
 
   entries = db.entries_of(id)
   Listing { id, details, status: runaround.status(entries), responsible: responsible(db, entries) }

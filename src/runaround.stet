@@ -1,29 +1,29 @@
 // Follows a thing's replies from body to body, to find where the parish is being sent.
 import time
 import ./records { BodyId, Entry }
-import ./verdict { counts }
+import ./verdict { accepts, accepts_alone, counts }
 
 part proofs/runaround
 
 // Where each body's latest reply points, for those that point anywhere.
 pub type Referrals = Map<BodyId, BodyId>
 
-pub fn referrals(entries: [Entry]) -> Referrals {
-  claim every from, to in result {
-    any at, entry in entries {
-      counts(entries, at) and entry.exchange.body == from and entry.exchange.event == :referred(to)
-    }
+// The reply of `from` that counts says to ask `to`.
+pub spec fn refers(entries: [Entry], from: BodyId, to: BodyId) -> Bool {
+  any at, entry in entries {
+    counts(entries, at) and entry.exchange.body == from and entry.exchange.event == :referred(to)
   }
+}
 
-  claim every at, entry in entries {
-    if counts(entries, at) and entry.exchange.event is :referred(to) {
-      result.get(entry.exchange.body) == to
-    }
+pub fn referrals(entries: [Entry]) -> Referrals {
+  claim every from: BodyId {
+    every to: BodyId { (result.get(from) == to) == refers(entries, from, to) }
   }
 
   latest = verdict.latest_replies(entries)
   var found = Referrals()
   for body, at in latest {
+    invariant every from, to in found { refers(entries, from, to) }
     invariant every done, reply in latest {
       if not _rest.has(done) and entries[reply].exchange.event is :referred(to) {
         found.get(done) == to
@@ -43,7 +43,7 @@ spec fn is_circle(pointing: Referrals, bodies: [BodyId]) -> Bool {
     and every i in 1..bodies.size { pointing.get(bodies[i - 1]) == bodies[i] }
 }
 
-spec fn has_all(bodies: [BodyId], others: [BodyId]) -> Bool {
+pub spec fn has_all(bodies: [BodyId], others: [BodyId]) -> Bool {
   every body in others { bodies.has(body) }
 }
 
@@ -131,33 +131,82 @@ fn circle_through(pointing: Referrals, start: BodyId) -> List<BodyId>? {
   }
 }
 
+// A circle, in terms of the replies themselves.
+pub spec fn is_runaround(entries: [Entry], bodies: [BodyId]) -> Bool {
+  bodies.size > 0
+    and refers(entries, bodies[bodies.size - 1], bodies[0])
+    and every i in 1..bodies.size { refers(entries, bodies[i - 1], bodies[i]) }
+}
+
+pub fn circles_among(entries: [Entry]) -> List<List<BodyId>> {
+  claim every circle in result { is_runaround(entries, circle) }
+  claim every circle: List<BodyId> {
+    if is_runaround(entries, circle) {
+      any found in result { has_all(found, circle) }
+    }
+  }
+
+  pointing = referrals(entries)
+  prove every circle: List<BodyId> { is_runaround(entries, circle) == is_circle(pointing, circle) }
+  circles(pointing)
+}
+
 // A body that has replied must have been asked, even if nobody recorded the asking.
 pub fn has_been_asked(entries: [Entry], body: BodyId) -> Bool {
   entries.any(entry => entry.strike is none and entry.exchange.body == body)
 }
 
+pub spec fn is_next_to_ask(entries: [Entry], body: BodyId) -> Bool {
+  (any from: BodyId { refers(entries, from, body) })
+    and every entry in entries { entry.exchange.body != body or entry.strike is not none }
+}
+
 // The bodies that the parish has been told to ask, and hasn't.
 pub fn unasked(entries: [Entry]) -> List<BodyId> {
-  claim every body in result {
-    every entry in entries { entry.exchange.body != body or entry.strike is not none }
-  }
-
-  claim every at, entry in entries {
-    if counts(entries, at) and entry.exchange.event is :referred(to) {
-      result.has(to) or any other in entries { other.exchange.body == to and other.strike is none }
-    }
-  }
+  claim every body: BodyId { result.has(body) == is_next_to_ask(entries, body) }
 
   var found = List<BodyId>()
-  for _, to in referrals(entries) {
+  pointing = referrals(entries)
+  for _, to in pointing {
+    invariant every done, body in pointing {
+      _rest.has(done) or found.has(body) or has_been_asked(entries, body)
+    }
+
     if not has_been_asked(entries, to) and not found.has(to) { found.push(to) }
   }
 
   found
 }
 
+// An enquiry that isn't struck, and that came after every reply from its body.
+spec fn is_unanswered(entries: [Entry], at: Int) -> Bool {
+  0 <= at < entries.size
+    and entries[at].strike is none
+    and entries[at].exchange.event is :asked
+    and every i, other in entries {
+      if other.exchange.body == entries[at].exchange.body
+          and other.strike is none
+          and other.exchange.event is not :asked {
+        other.exchange.date < entries[at].exchange.date
+          or (other.exchange.date == entries[at].exchange.date and i < at)
+      }
+    }
+}
+
 // The bodies that haven't replied since they were last asked, and when that was.
 pub fn awaited(entries: [Entry]) -> Map<BodyId, time.Date> {
+  claim every body, since in result {
+    any at, entry in entries {
+      is_unanswered(entries, at) and entry.exchange.body == body and entry.exchange.date == since
+    }
+  }
+
+  claim every at, entry in entries {
+    if is_unanswered(entries, at) {
+      result.get(entry.exchange.body) is some(since) and since >= entry.exchange.date
+    }
+  }
+
   replies = verdict.latest_replies(entries)
   var found = Map<BodyId, time.Date>()
   for at, entry in entries {
@@ -181,12 +230,21 @@ pub type Status =
   | dead_end  // Everyone has replied, and nobody accepts.
   | not_started
 
+pub spec fn due_status(entries: [Entry]) -> Status {
+  if any at in 0..entries.size { accepts_alone(entries, at) } { return :settled }
+  if any at in 0..entries.size { accepts(entries, at) } { return :claimed_twice }
+  if any bodies: List<BodyId> { is_runaround(entries, bodies) } { return :circle }
+  if any body: BodyId { is_next_to_ask(entries, body) } { return :to_ask }
+  if any at in 0..entries.size { is_unanswered(entries, at) } { return :waiting }
+  if any entry in entries { entry.strike is none } { :dead_end } else { :not_started }
+}
+
 pub fn status(entries: [Entry]) -> Status {
-  claim (result is :settled) == (verdict.sole_acceptance(entries) is not none)
+  claim result == due_status(entries)
 
   if verdict.sole_acceptance(entries) is not none { return :settled }
   if not verdict.acceptances(entries).is_empty() { return :claimed_twice }
-  if not circles(referrals(entries)).is_empty() { return :circle }
+  if not circles_among(entries).is_empty() { return :circle }
   if not unasked(entries).is_empty() { return :to_ask }
   if not awaited(entries).is_empty() { return :waiting }
   if entries.any(entry => entry.strike is none) { :dead_end } else { :not_started }

@@ -36,6 +36,13 @@ test "acceptances come before a circle" {
   expect status(round + [said(3, 1, ours), said(4, 1, ours)]) is :claimed_twice
 }
 
+test "a circle comes before a body to ask, and that comes before a wait" {
+  (round, passed_on, wait) = ([sends(1, 5, 2), sends(2, 6, 1)], sends(3, 1, 4), said(5, 1, :asked))
+  expect status(round + [passed_on, wait]) is :circle
+  expect status([passed_on, wait]) is :to_ask
+  expect status([said(3, 1, :declined), wait]) is :waiting
+}
+
 test "the next body is at the end of the chain, and is named once" {
   expect numbers(unasked([sends(1, 1, 2), sends(2, 2, 3), sends(4, 2, 3)])) == [3]
   expect unasked([sends(1, 1, 2), said(1, 2, :declined)]).is_empty()
@@ -113,4 +120,14 @@ test "circles, next bodies and waits match a plain model" (steps: List<Step>) {
   claimants = everyone.count(body => last_word(steps, body) is some(:accepts))
   expect (status(entries) is :settled) == (claimants == 1)
   expect (status(entries) is :claimed_twice) == (claimants > 1)
+
+  if claimants > 0 { return }
+  troubles: List<(Status, Bool)> = [
+    (:circle, not in_circles.is_empty()),
+    (:to_ask, not to_ask.is_empty()),
+    (:waiting, not silent.is_empty()),
+    (:dead_end, steps.any(step => not step.is_struck)),
+  ]
+
+  expect status(entries) == (troubles.first_where(trouble => trouble.1)?.0 else :not_started)
 }

@@ -34,6 +34,11 @@ pub fn latest_replies(entries: [Entry]) -> Map<BodyId, Size> {
     if counts(entries, at) { result.get(entry.exchange.body) == at }
   }
 
+  // No body's replies are all passed over.
+  claim every entry in entries {
+    entry.strike is not none or entry.exchange.event is :asked or result.has(entry.exchange.body)
+  }
+
   var latest = Map<BodyId, Size>()
   for at, entry in entries {
     exchange = entry.exchange
@@ -50,6 +55,9 @@ pub fn latest_replies(entries: [Entry]) -> Map<BodyId, Size> {
 
 // The replies that count and say "it's ours".
 pub fn acceptances(entries: [Entry]) -> List<Size> {
+  claim every at: Size { result.has(at) == accepts(entries, at) }
+  claim result.all_distinct(at => at)
+
   latest_replies(entries).values().filter(at => entries[at].exchange.event is :accepted(_))
 }
 
