@@ -4,13 +4,33 @@ import ./access
 import ./listings { Listing }
 import ./next_steps { Precedents, Step }
 import ./notes { ShownNote }
-import ./records { Thing, ThingDetails, ThingId }
+import ./runaround
+import ./records { BodyId, Entry, Thing, ThingDetails, ThingId }
 import ./state { State }
 
 pub data Case { key id: ThingId, listing: Listing, steps: List<Step>, untried: List<Text> }
 
+spec fn is_true_to_record(db: State, case: Case) -> Bool {
+  case.listing.id == case.id
+    and listings.is_true_to_record(db, case.listing)
+    and next_steps.misses_nothing(db.entries_of(case.id), case.steps)
+    and every step in case.steps { next_steps.is_borne_out(db.entries_of(case.id), step) }
+}
+
+spec fn needs_attention(entries: [Entry]) -> Bool {
+  runaround.due_status(entries) is not :settled
+    or any bodies: List<BodyId> { runaround.is_runaround(entries, bodies) }
+}
+
 // Every thing that isn't settled, or that's settled in spite of a circle.
 export query cases(_user: User, db: State) -> List<Case> {
+  claim succeeds and every case in result { db.is_listed(case.id) and is_true_to_record(db, case) }
+  claim succeeds and every id: ThingId {
+    if db.is_listed(id) and needs_attention(db.entries_of(id)) {
+      any case in result { case.id == id }
+    }
+  }
+
   known = next_steps.precedents(db)
   all = db.listed_things().map(((id, details)) => case_for(db, id, details, known))
   all.filter(case => case.listing.status is not :settled or not case.steps.is_empty())
@@ -49,6 +69,9 @@ pub fn casework(db: State, user: User, id: ThingId, thing: Thing) -> Casework {
 }
 
 fn case_for(db: State, id: ThingId, details: ThingDetails, known: Precedents) -> Case {
+  claim result.id == id
+  claim if db.things.row(id)?.details == details { is_true_to_record(db, result) }
+
   entries = db.entries_of(id)
   Case {
     id,

@@ -114,3 +114,18 @@ test "no body is suggested from a withdrawn thing, from oddments, or for a doubl
     expect claimed.steps.map(step => step.purpose) == [:settle_claims]
   })
 }
+
+test "a thing with a circle and a body to ask is in both trays, and is called a circle"
+    with test_tabs {
+  play(() => {
+    (ann, _) = village()
+    _ = ann.send(reply(gully, housing, "2027-02-25", :referred(drainage)))
+    tab = ann.open_tab("/desk")
+    expect tray(tab, "circles") == ["Gully that floods"]
+    expect steps_in(tab, "to_ask")[0]
+      == "Ask Lower Eve Drainage Board, as Hiram's Housing Trust suggested."
+
+    resident = open_tab("/?search=gully", browser: "resident")
+    expect resident.texts(css(".who .badge")) == ["Going in circles"]
+  })
+}

@@ -33,17 +33,62 @@ pub fn precedents(db: State) -> Precedents {
   counts
 }
 
+spec fn Step.bodies(self) -> [BodyId] { @to.map(addressee => addressee.id) }
+
+// The steps have every circle, every rival claim and, until a thing is settled, every body to ask.
+pub spec fn misses_nothing(entries: [Entry], steps: [Step]) -> Bool {
+  is_settled = any at in 0..entries.size { verdict.accepts_alone(entries, at) }
+  (every circle: List<BodyId> {
+    if runaround.is_runaround(entries, circle) {
+      any step in steps {
+        step.purpose is :break_circle and runaround.has_all(step.bodies(), circle)
+      }
+    }
+  })
+    and (every at, entry in entries {
+      if verdict.accepts(entries, at) and not is_settled {
+        any step in steps {
+          step.purpose is :settle_claims and step.bodies().has(entry.exchange.body)
+        }
+      }
+    })
+    and every body: BodyId {
+      if runaround.is_next_to_ask(entries, body) and not is_settled {
+        any step in steps {
+          step.purpose is :follow_referral(_) and step.bodies() == [body]
+        }
+      }
+    }
+}
+
+// No letter tells a body of a circle, a claim or a referral that the record doesn't bear out.
+pub spec fn is_borne_out(entries: [Entry], step: Step) -> Bool {
+  match step.purpose {
+    :break_circle => runaround.is_runaround(entries, step.bodies())
+    :settle_claims => step.to.size > 1 and every body in step.bodies() {
+      any at, entry in entries { verdict.accepts(entries, at) and entry.exchange.body == body }
+    }
+    :follow_referral(_) => every body in step.bodies() { runaround.is_next_to_ask(entries, body) }
+    :try_likely(_) | :chase(_) => true  // These are only tested.
+  }
+}
+
 pub fn steps(db: State, entries: [Entry], kind: Kind, known: Precedents) -> List<Step> {
+  claim misses_nothing(entries, result)
+  claim every step in result { is_borne_out(entries, step) }
+
   var found = List<Step>()
   claimants = verdict.acceptances(entries).map(at => entries[at].exchange.body)
   if claimants.size > 1 { found.push(step(db, entries, :settle_claims, claimants)) }
 
-  pointing = runaround.referrals(entries)
-  for circle in runaround.circles(pointing) { found.push(step(db, entries, :break_circle, circle)) }
+  for circle in runaround.circles_among(entries) {
+    found.push(step(db, entries, :break_circle, circle))
+  }
 
   // Once a thing is settled there's nobody more to ask, though a circle is still worth knowing of.
   if claimants.size == 1 { return found }
 
+  pointing = runaround.referrals(entries)
   (unasked, awaited) = (runaround.unasked(entries), runaround.awaited(entries))
   for body in unasked {
     referrers = pointing.keys().filter(from => pointing.get(from) == body)
@@ -81,6 +126,8 @@ pub fn untried(db: State, entries: [Entry]) -> List<Text> {
 }
 
 fn step(db: State, entries: [Entry], purpose: Purpose, bodies: [BodyId]) -> Step {
+  claim result.purpose == purpose and result.bodies() == bodies
+
   latest = verdict.latest_replies(entries)
   Step {
     purpose,
