@@ -45,9 +45,62 @@ pub fn State.listed_things(self) -> List<(ThingId, ThingDetails)> {
   all.filter(((_, thing)) => not thing.is_withdrawn).map(((id, thing)) => (id, thing.details))
 }
 
+// `invariants` keeps this true.
+pub spec fn State.has_no_gaps(self) -> Bool {
+  every key: EntryKey {
+    if @entries.row(key) is not none { 0 <= key.1 < @entries.count_in(:under(key.0)) }
+  }
+}
+
+fn State.finds_no_gap(self) -> Bool {
+  claim if result { @has_no_gaps() }
+
+  for (thing, position) in @entries.all().keys() {
+    if not 0 <= position < @entries.count_under(thing) { return false }
+  }
+
+  true
+}
+
+pub proof fn starts_with_no_gaps() { claim State {}.has_no_gaps() }
+
 // A thing's entries, in the order that they were recorded.
 pub fn State.entries_of(self, thing: ThingId) -> List<Entry> {
-  @entries.all().under(thing).values()
+  // An entry's place in this list is the position in its key, and none is left out.
+  claim if @has_no_gaps() {
+    every at: Int { @entries.row((thing, at)) == result.get(at) }
+  }
+
+  rows = @entries.all().under(thing).to_list()
+  spec positions = rows.map(row => row.0.1)
+  prove every i, row in rows {
+    row.0 == (thing, positions[i]) and @entries.row(row.0) == row.1
+  }
+
+  prove rows.size == @entries.count_in(:under(thing))
+  prove if @has_no_gaps() {
+    every i, position in positions { position == i }
+  } by {
+    prove every position in positions { 0 <= position < positions.size }
+    prove every i in 1..positions.size { positions[i - 1] < positions[i] }
+    rises_by_ones(positions)
+  }
+
+  rows.map(((_, entry)) => entry)
+}
+
+// If n rising numbers are all from 0 to n - 1, then each is its own place in the list.
+proof fn rises_by_ones(numbers: [Int]) {
+  require every number in numbers { 0 <= number < numbers.size }
+  require every i in 1..numbers.size { numbers[i - 1] < numbers[i] }
+  claim every i, number in numbers { number == i }
+
+  prove every i in 0..numbers.size { numbers[i] >= i }
+  prove every i in 0..numbers.size { numbers[numbers.size - 1 - i] <= numbers.size - 1 - i }
+  prove every i in 0..numbers.size { numbers[i] <= i } by {
+    spec back = numbers.size - 1 - i
+    prove numbers[numbers.size - 1 - back] <= i
+  }
 }
 
 // For a body that an entry names, which `invariants` keeps listed.
@@ -112,6 +165,13 @@ pub State is saved_state.Stored {
       tx.keeps_rule("an entry is never reworded or erased, and is struck only once", only_struck)
     proved require kept_only_struck
 
+    still_listed = entries.all_changes(before.entries, ((thing, _), was, _) => {
+      was is not none or things.get(thing)?.is_withdrawn != true
+    })
+
+    kept_still_listed = tx.keeps_rule("a thing that's taken out gains no entries", still_listed)
+    proved require kept_still_listed
+
     not_ahead = entries.all_new_values(
       before.entries,
       entry => entry.exchange.date,
@@ -151,5 +211,19 @@ pub State is saved_state.Stored {
 
     kept_none_missed = checks.keeps_rule("a body that an entry names isn't removed", none_missed)
     proved require kept_none_missed
+
+    no_gaps = entries.all_changes(before.entries, ((thing, position), was, now) => {
+      now is not none and (was is not none or 0 <= position < entries.count_under(thing))
+    })
+
+    kept_no_gaps = checks.keeps_rule("a thing's entries are numbered from 0, with no gaps", no_gaps)
+    proved require kept_no_gaps
+
+    // The same rule for a start, whose `before` is empty, in a form that the next proof can follow.
+    checks.guard_rule(
+      "the saved entries have no gaps",
+      before.entries.size() > 0 or after.finds_no_gap(),
+    )
+    proved require if before.has_no_gaps() and checks.have_passed() { after.has_no_gaps() }
   }
 }

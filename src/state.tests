@@ -24,9 +24,12 @@ fn struck_by(author_id: Str, reason: Str = "") -> Entry {
   Entry { ..said(1, 5, ours), strike: Strike { author_id, at: Moment.epoch(), reason } }
 }
 
-// Returns whether the rules let `user_id` make this edit on 10 January, to a State that's all
-// Ann's.
 fn is_allowed(user_id: Str, role: Int = 0, make_edit: fn(edit State)) -> Bool {
+  broken_rule(user_id, role, make_edit) is none
+}
+
+// The rule that stops `user_id` from making this edit on 10 January, to a State that's all Ann's.
+fn broken_rule(user_id: Str, role: Int = 0, make_edit: fn(edit State)) -> Text? {
   var before = State {}
   before.things.insert(lamp, lamp_of("ann"))
   before.bodies.insert(county, body_of("ann", "County"))
@@ -38,7 +41,7 @@ fn is_allowed(user_id: Str, role: Int = 0, make_edit: fn(edit State)) -> Bool {
   var tx = saved_state.fake_tx(user_id, said(1, 10, ours).exchange.date.start_of_day(), role)
   make_edit(edit after)
   saved_state.run_rules(before, after, edit tx)
-  tx.broken_rule is none  // It's an Error, whose text() is the rule's message, or else its name.
+  tx.broken_rule.map(rule => "{rule.text()}")
 }
 
 test "only the clerk can set someone else's name" {
@@ -99,6 +102,32 @@ test "an entry is never reworded or erased, and is struck only once" {
   expect not may_put("ann", clerk, 0, Entry { ..struck_by("ann"), author_id: "bo" })
   expect not may_put("ann", clerk, 1, each(said(1, 5, ours), struck_by("ann", "A new reason")))
   expect not is_allowed("ann", clerk, current => current.entries.remove((lamp, each(0, 1))))
+}
+
+fn broken_when_out(position: Int, entry: Entry) -> Text? {
+  broken_rule("ann", clerk, current => {
+    current.things.put(lamp, Thing { ..lamp_of("ann"), is_withdrawn: true })
+    current.entries.put((lamp, position), entry)
+  })
+}
+
+test "a thing that's taken out gains no entries, and those that it has can still be struck" {
+  expect broken_when_out(2, said(1, 6, each(ours, :asked)))
+    == "a thing that's taken out gains no entries"
+  expect broken_when_out(0, struck_by("ann")) is none
+}
+
+test "a thing's entries are numbered from 0, with no gaps" {
+  (reply, hedge) = (said(1, 6, ours), ThingId(2))
+  expect broken_rule("ann", current => current.entries.put((lamp, each(-1, 3)), reply))
+    == "a thing's entries are numbered from 0, with no gaps"
+
+  // Each thing has its own numbers.
+  first = each(0, 1, 2)
+  expect (first == 0) == is_allowed("ann", current => {
+    current.things.put(hedge, lamp_of("ann", "Hedge"))
+    current.entries.put((hedge, first), reply)
+  })
 }
 
 test "nothing is dated after today" {
