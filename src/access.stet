@@ -3,6 +3,7 @@
 import calls
 import server/backend { User }
 import server/private_rows { Private }
+import ./public_record
 import ./records { Body, BodyId, Entry, Note, Thing, ThingId }
 import ./roles { Role }
 import ./state { State }
@@ -66,7 +67,9 @@ pub fn body_to_correct(db: State, user: User, id: BodyId) -> Body {
 
 // ## Entries
 
-pub fn may_see_entry(user: User?, entry: Entry) -> Bool { user is not none or entry.strike is none }
+pub fn entries(db: State, user: User?, thing_id: ThingId) -> List<Entry> {
+  if user is none { public_record.of_thing(db, thing_id) } else { db.entries_of(thing_id) }
+}
 
 pub fn entry_to_strike(db: State, user: User, thing_id: ThingId, position: Int) -> Entry {
   saved = db.entries.get((thing_id, position)) else fail calls.not_found("There's no such entry.")

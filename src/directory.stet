@@ -4,6 +4,7 @@ import ./access
 import ./desk { Casework }
 import ./history { ShownEntry }
 import ./listings { Listing }
+import ./public_record
 import ./records { ThingId }
 import ./state { State }
 import ./trail { Stop }
@@ -35,7 +36,7 @@ export query thing(user: User?, db: State, id: ThingId) -> ThingPage by anyone {
   saved = access.thing(db, user, id)
   ThingPage {
     listing: listings.listing(db, id, saved.details),
-    stops: trail.stops(db, db.entries_of(id)),
+    stops: trail.stops(db, public_record.of_thing(db, id)),
     history: history.of_thing(db, user, id),
     casework: user.map(known => desk.casework(db, known, id, saved)),
   }
@@ -51,6 +52,28 @@ pub fn keeps_notes_secret(edit db: State, id: ThingId, take other: State) -> Pro
   db.notes = other.notes
   after = (outcome(() => list(db)), outcome(() => thing(none, db, id)))
   proof_only(identical(before, after))
+}
+
+// Nor does it matter who recorded or struck an entry, or when, or what has been struck and why. Any
+// other record that has the same letters gives a visitor the same directory and the same pages.
+pub fn keeps_record_secret(edit db: State, id: ThingId, take other: State) -> ProofOnly<Bool>
+    fails nothing {
+  claim result
+
+  spec original = db
+  before = (outcome(() => list(db)), outcome(() => thing(none, db, id)))
+  db.entries = other.entries
+  db.names = other.names
+  after = (outcome(() => list(db)), outcome(() => thing(none, db, id)))
+  prove if public_record.has_same_letters(original, db) { identical(before.0, after.0) } by {
+    public_record.depends_on_letters_alone(original, db)
+  }
+
+  prove if public_record.has_same_letters(original, db) { identical(before.1, after.1) } by {
+    public_record.depends_on_letters_alone(original, db)
+  }
+
+  proof_only(not public_record.has_same_letters(original, db) or identical(before, after))
 }
 
 type Outcome<T, E> = replied(T) | refused(E)

@@ -27,7 +27,7 @@ pub data Provenance {
 }
 
 pub data ShownEntry {
-  key position: Int,
+  key position: Int,  // among the entries that this reader may see
   body: Text,
   date: time.Date,
   said: Said,
@@ -39,13 +39,13 @@ pub data ShownEntry {
 
 // The latest comes first.
 pub fn of_thing(db: State, user: User?, thing: ThingId) -> List<ShownEntry> {
-  entries = db.entries_of(thing)
+  entries = access.entries(db, user, thing)
   latest = verdict.latest_replies(entries)
-  var shown = List<ShownEntry>()
-  for position, entry in entries {
-    if not access.may_see_entry(user, entry) { continue }
+  positions = List.filled_by(entries.size, position => position)
+  shown = positions.map(position => {
+    entry = entries[position]
     exchange = entry.exchange
-    shown.push(ShownEntry {
+    ShownEntry {
       position,
       body: db.body(exchange.body).name,
       date: exchange.date,
@@ -54,8 +54,8 @@ pub fn of_thing(db: State, user: User?, thing: ThingId) -> List<ShownEntry> {
       reference: exchange.reference,
       standing: standing(entry, is_latest_reply: latest.get(exchange.body) == position),
       provenance: user.map(known => provenance(db, known, entry)),
-    })
-  }
+    }
+  })
 
   shown.sorted_by(entry => (entry.date, entry.position)).reversed()
 }

@@ -6,7 +6,8 @@ import ./helpers { add_body, add_thing, reply }
 import ./main { play }
 import ./people { councillor }
 import ./verdict { ours }
-import ./village { district, hedge, village }
+import ./village { district, gully, hedge, village }
+import ./entries
 
 with scenarios
 
@@ -103,5 +104,18 @@ test "a resident is told when the parish has no details for the responsible body
     _ = ann.send(reply(add_thing(ann, "Lamp"), add_body(ann, "County"), "2027-02-01", ours))
     expect open_tab("/things/1", browser: "resident")
       .has_text(css(".answer"), "The parish hasn't yet added")
+  })
+}
+
+test "a visitor's entries have no gap where one was struck, and no byline" {
+  play(() => {
+    (ann, _) = village()
+    ann.send(Server.entries.strike(gully, 0, "The wrong gully"))
+    (public, whole) =
+      (anonymous().send(Server.directory.thing(gully)), ann.send(Server.directory.thing(gully)))
+    expect public.history.map(it => (it.position, it.provenance))
+      == [(2, none), (1, none), (0, none)]
+    expect whole.history.map(it => it.position) == [3, 2, 1, 0]
+    expect public.listing == whole.listing and public.stops == whole.stops
   })
 }

@@ -1,10 +1,11 @@
 // What a resident is told about a thing. This is the only way that a body's contact reaches them.
 import time
 import ../share/contacts { Contact, is_filled_in }
+import ./public_record
 import ./records { Entry, Exchange, ThingDetails, ThingId }
 import ./runaround { Status }
 import ./state { State }
-import ./verdict { accepts_alone }
+import ./verdict { is_sole_acceptance }
 
 pub data Responsible { name: Text, contact: Contact, since: time.Date, reference: Text }
 
@@ -19,10 +20,10 @@ pub data Listing {
 // the acceptance that counts.
 pub spec fn is_answer(db: State, entries: [Entry], answer: Responsible?) -> Bool {
   match answer {
-    some(shown) => any at, entry in entries {
-      accepts_alone(entries, at) and is_drawn_from(db, entry.exchange, shown)
+    some(shown) => any acceptance: Exchange {
+      is_sole_acceptance(entries, acceptance) and is_drawn_from(db, acceptance, shown)
     }
-    none => every at in 0..entries.size { not accepts_alone(entries, at) }
+    none => every acceptance: Exchange { not is_sole_acceptance(entries, acceptance) }
   }
 }
 
@@ -46,7 +47,7 @@ pub fn listing(db: State, id: ThingId, details: ThingDetails) -> Listing {
   claim is_answer(db, db.entries_of(id), result.responsible)
   claim result.status == runaround.due_status(db.entries_of(id))
 
-  entries = db.entries_of(id)
+  entries = public_record.of_thing(db, id)
   Listing { id, details, status: runaround.status(entries), responsible: responsible(db, entries) }
 }
 

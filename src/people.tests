@@ -1,5 +1,5 @@
-import test_tabs { open_tab }
-import server/scenarios { TestClient, anonymous, checkpoint }
+import test_tabs { css, open_tab }
+import server/scenarios { TestClient, anonymous, becomes_true, checkpoint }
 import ./account { mailed_code, signed_in }
 import ./directory
 import ./entries
@@ -93,5 +93,21 @@ test "a clerk who is demoted can't strike from a dialog that was already open"
     clerk.send(Server.people.set_role(deputy_id, :councillor))
     tab.click("Strike it")
     expect tab.is_visible("Only the clerk can strike someone else's entry.")
+  })
+}
+
+test "a strike that's half made is dropped when its maker is signed out" with scenarios, test_tabs {
+  play(() => {
+    (ann, ann_id) = invited("ann")
+    (lamp, county) = (add_thing(ann, "Lamp"), add_body(ann, "County"))
+    for day in 1..=3 { _ = ann.send(reply(lamp, county, "2027-02-0{day}", ours)) }
+    ann.send(Server.entries.strike(lamp, 0, ""))
+    tab = ann.open_tab("/things/1")
+    tab.click("Strike 2 February 2027: County said it's their job")
+
+    // To a visitor, the entry with that position is the one of 3 February.
+    signed_in("clerk").send(Server.people.set_disabled(ann_id, true))
+    expect becomes_true(1m, () => tab.count(css(".byline")) == 0)
+    expect tab.count(css(".history li")) == 2 and not tab.is_visible("Strike it")
   })
 }

@@ -179,7 +179,7 @@ pub fn unasked(entries: [Entry]) -> List<BodyId> {
 }
 
 // An enquiry that isn't struck, and that came after every reply from its body.
-spec fn is_unanswered(entries: [Entry], at: Int) -> Bool {
+pub spec fn is_unanswered(entries: [Entry], at: Int) -> Bool {
   0 <= at < entries.size
     and entries[at].strike is none
     and entries[at].exchange.event is :asked

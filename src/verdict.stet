@@ -1,6 +1,6 @@
 // Which of a thing's replies count, and whose job that makes it. `entries` are always one thing's,
 // in the order that they were recorded, and an entry is known by its position among them.
-import ./records { BodyId, Entry }
+import ./records { BodyId, Entry, Exchange }
 
 // The brief's rule: a reply counts unless it's struck, or its body has given a later one that
 // isn't. Of two with the same date, the later is the one that was recorded last.
@@ -25,6 +25,10 @@ pub spec fn accepts(entries: [Entry], at: Int) -> Bool {
 pub spec fn accepts_alone(entries: [Entry], at: Int) -> Bool {
   accepts(entries, at)
     and every other in 0..entries.size { other == at or not accepts(entries, other) }
+}
+
+pub spec fn is_sole_acceptance(entries: [Entry], exchange: Exchange) -> Bool {
+  any at, entry in entries { accepts_alone(entries, at) and entry.exchange == exchange }
 }
 
 // The reply that counts, for each body that has one.

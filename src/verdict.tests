@@ -1,6 +1,6 @@
 import time
 import ../share/contacts { Contact }
-import ./records { Event, Exchange, Strike }
+import ./records { Event, Strike }
 
 pub const ours = Event.accepted(Contact {})
 

@@ -52,9 +52,11 @@ view EntryRow(thing: ThingId, entry: ShownEntry) {
           </button>
         }
       </p>
-    }
-    if @is_striking {
-      <StrikeDialog thing={thing} entry={entry} on.close={@is_striking = false}/>
+
+      // This goes if the reader is signed out, since a visitor's positions aren't the saved ones.
+      if @is_striking {
+        <StrikeDialog thing={thing} entry={entry} on.close={@is_striking = false}/>
+      }
     }
   </li>
 }
