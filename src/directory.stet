@@ -33,6 +33,10 @@ export query thing(user: User?, db: State, id: ThingId) -> ThingPage by anyone {
     result.listing.id == id and listings.is_true_to_record(db, result.listing)
   }
 
+  claim if succeeds and user is not none and db.has_no_gaps() {
+    history.matches_keys(db, id, result.history)
+  }
+
   saved = access.thing(db, user, id)
   ThingPage {
     listing: listings.listing(db, id, saved.details),

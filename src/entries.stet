@@ -4,6 +4,7 @@ import server/backend { Tx, User }
 import ./access
 import ./calendar
 import ./records { BodyId, Entry, Exchange, Line, Strike, ThingId }
+import ./roles { Role }
 import ./state { State }
 import ./verdict
 
@@ -13,6 +14,14 @@ pub type Recorded = current | outdated
 // Parish councils began in 1894, so an earlier year is a slip, such as 0027 for 2027.
 const first_year = 1894
 
+// What's needed of an exchange, and no more, for it to be recorded.
+spec fn is_recordable(db: State, exchange: Exchange, now: Moment) -> Bool {
+  exchange.date.year >= 1894
+    and exchange.date <= calendar.today(now)
+    and db.bodies.row(exchange.body) is not none
+    and if exchange.event is :referred(to) { to != exchange.body and db.bodies.row(to) is not none }
+}
+
 export mutation record(
   user: User,
   edit db: State,
@@ -20,6 +29,12 @@ export mutation record(
   thing: ThingId,
   exchange: Exchange,
 ) -> Recorded {
+  spec key = (thing, (old db).entries.count_in(:under(thing)))
+  claim succeeds == ((old db).is_listed(thing) and is_recordable(old db, exchange, (old tx).now))
+  claim if succeeds {
+    db.entries.row(key)?.exchange == exchange and db.entries.differs_only_at((old db).entries, key)
+  }
+
   position = add(edit db, user, tx.now, thing, exchange)
   counting = verdict.latest_replies(db.entries_of(thing)).get(exchange.body)
   if exchange.event is :asked or counting == position { :current } else { :outdated }
@@ -79,6 +94,17 @@ export mutation strike(
   position: Int,
   reason: Line,
 ) {
+  spec key = (thing, position)
+  claim succeeds
+    == ((old db).entries.row(key) is some(was)
+      and was.strike is none
+      and (was.author_id == user.id or user.role >= Role.clerk.rank()))
+  claim if succeeds {
+    db.entries.row(key)?.strike is some(made) and made.reason == reason
+  }
+
+  claim db.entries.differs_only_at((old db).entries, key)
+
   var entry = access.entry_to_strike(db, user, thing, position)
   entry.strike = Strike { author_id: user.id, at: tx.now, reason }
   db.entries.put((thing, position), entry)

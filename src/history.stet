@@ -37,8 +37,34 @@ pub data ShownEntry {
   provenance: Provenance?,
 }
 
+// Every saved entry is shown, and with the position that it's saved under and struck by.
+pub spec fn matches_keys(db: State, thing: ThingId, history: [ShownEntry]) -> Bool {
+  (every shown in history {
+    db.entries.row((thing, shown.position)) is some(entry) and describes(db, entry, shown)
+  })
+    and every at: Int {
+      db.entries.row((thing, at)) is none or any shown in history { shown.position == at }
+    }
+}
+
+spec fn describes(db: State, entry: Entry, shown: ShownEntry) -> Bool {
+  db.bodies.row(entry.exchange.body)?.details.name == shown.body
+    and shown.date == entry.exchange.date
+    and shown.words == entry.exchange.words
+    and shown.reference == entry.exchange.reference
+    and (shown.standing is :struck) == (entry.strike is not none)
+    and match entry.exchange.event {
+      :asked => shown.said is :asked
+      :accepted(_) => shown.said is :accepted
+      :declined => shown.said is :declined
+      :referred(to) => shown.said is :referred(name) and db.bodies.row(to)?.details.name == name
+    }
+}
+
 // The latest comes first.
 pub fn of_thing(db: State, user: User?, thing: ThingId) -> List<ShownEntry> {
+  claim if user is not none and db.has_no_gaps() { matches_keys(db, thing, result) }
+
   entries = access.entries(db, user, thing)
   latest = verdict.latest_replies(entries)
   positions = List.filled_by(entries.size, position => position)
@@ -57,6 +83,7 @@ pub fn of_thing(db: State, user: User?, thing: ThingId) -> List<ShownEntry> {
     }
   })
 
+  prove every at, one in shown { one.position == at and describes(db, entries[at], one) }
   shown.sorted_by(entry => (entry.date, entry.position)).reversed()
 }
 
