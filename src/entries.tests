@@ -68,28 +68,29 @@ test "a councillor strikes their own entry, and only the clerk strikes someone e
 
 test "councillors who record at once lose nothing, and rival claims give no contact" {
   play(() => {
-    simulate(only: [], () => {
-      council = ["Ann", "Bo", "Cy"].map(name => councillor(name))
-      lamp = add_thing(council[0], "Lamp")
-      rivals = ["County", "District", "Trust"].map(name => add_body(council[0], name))
-      sent =
-        tasks.map_index(3, i => council[i].post_call(reply(lamp, rivals[i], "2027-02-01", ours)))
-      expect sent.all(answer => answer.status() == 200)
-      page = anonymous().send(Server.directory.thing(lamp))
-      expect page.history.size == 3 and page.listing.responsible is none
+    council = ["Ann", "Bo", "Cy"].map(name => councillor(name))
+    lamp = add_thing(council[0], "Lamp")
+    rivals = ["County", "District", "Trust"].map(name => add_body(council[0], name))
+    sent = simulate(only: [], () => {
+      tasks.map_index(3, i => council[i].post_call(reply(lamp, rivals[i], "2027-02-01", ours)))
     })
+
+    expect sent.all(answer => answer.status() == 200)
+    page = anonymous().send(Server.directory.thing(lamp))
+    expect page.history.size == 3 and page.listing.responsible is none
   })
 }
 
 test "when the author and the clerk strike an entry at once, one of them does" {
   play(() => {
-    simulate(only: [], () => {
-      both = [councillor("Ann"), signed_in("clerk")]
-      lamp = add_thing(both[0], "Lamp")
-      _ = both[0].send(reply(lamp, add_body(both[0], "County"), "2027-02-01", ours))
-      sent = tasks.map_index(2, i => both[i].post_call(Server.entries.strike(lamp, 0, "")))
-      expect sent.map(answer => answer.status()).sorted() == [200, 400]
+    both = [councillor("Ann"), signed_in("clerk")]
+    lamp = add_thing(both[0], "Lamp")
+    _ = both[0].send(reply(lamp, add_body(both[0], "County"), "2027-02-01", ours))
+    sent = simulate(only: [], () => {
+      tasks.map_index(2, i => both[i].post_call(Server.entries.strike(lamp, 0, "")))
     })
+
+    expect sent.map(answer => answer.status()).sorted() == [200, 400]
   })
 }
 
