@@ -14,6 +14,7 @@ import ./village { county, district, post_office_lamp }
 import ./bodies
 import ./entries
 import ./notes
+import ./things
 
 // This finds each export by itself, and fails if a councillor can use what's only for the clerk, or
 // see or change what's another's, unless that's listed here.
@@ -92,6 +93,15 @@ test "a visitor can't tell the contact of a body that isn't responsible" with sc
     was = BodyDetails { name: "District" }
     _ = ann.send(Server.bodies.correct(district, Edit.of(was, BodyDetails { ..was, contact })))
     ann.post_call(reply(post_office_lamp, district, "2027-02-02", :accepted(contact)))
+  })
+}
+
+test "a visitor can't tell anything of a thing that's been taken out" with scenarios {
+  set_time_limit(5m)
+  expect_hidden((ann, _, is_first) => {
+    gone = add_thing(ann, if is_first { "Old pump" } else { "Old well" })
+    _ = ann.send(reply(gone, district, "2027-02-02", if is_first { ours } else { :declined }))
+    signed_in("clerk").post_call(Server.things.set_withdrawn(gone, true))
   })
 }
 

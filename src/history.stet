@@ -61,9 +61,18 @@ spec fn describes(db: State, entry: Entry, shown: ShownEntry) -> Bool {
     }
 }
 
+spec fn has_due_standing(entries: [Entry], shown: ShownEntry) -> Bool {
+  shown.said is :asked or (shown.standing is :stands) == verdict.counts(entries, shown.position)
+}
+
 // The latest comes first.
 pub fn of_thing(db: State, user: User?, thing: ThingId) -> List<ShownEntry> {
   claim if user is not none and db.has_no_gaps() { matches_keys(db, thing, result) }
+
+  // For anyone, a reply is shown as standing just when it's the one that counts.
+  claim if access.entries(db, user, thing) returns seen {
+    every shown in result { has_due_standing(seen, shown) }
+  }
 
   entries = access.entries(db, user, thing)
   latest = verdict.latest_replies(entries)
@@ -84,6 +93,7 @@ pub fn of_thing(db: State, user: User?, thing: ThingId) -> List<ShownEntry> {
   })
 
   prove every at, one in shown { one.position == at and describes(db, entries[at], one) }
+  prove every one in shown { has_due_standing(entries, one) }
   shown.sorted_by(entry => (entry.date, entry.position)).reversed()
 }
 

@@ -143,6 +143,15 @@ test "an entry is about a listed thing and listed bodies" {
   expect not is_allowed("cy", clerk, current => current.bodies.remove(county))
 }
 
+test "the store itself refuses a second body or thing with the same name" {
+  var state = State {}
+  state.bodies.insert(county, body_of("ann", "Hiram's Trust"))
+  state.things.insert(lamp, lamp_of("ann"))
+  expect state.bodies.has_conflict(district, body_of("bo", " hiram’s  TRUST"))
+  expect state.things.has_conflict(ThingId(2), lamp_of("bo", "LAMP "))
+  expect not state.bodies.has_conflict(district, body_of("bo", "District"))
+}
+
 test "notes are in their author's name, and only the clerk strikes someone else's" {
   first = (lamp, "first")
   second = (lamp, "second")

@@ -17,10 +17,24 @@ pub data Stop {
   is_in_circle: Bool,
 }
 
+// A body is drawn with its reply that counts, and is marked just when it's in a circle.
+spec fn is_true_to_record(entries: [Entry], stop: Stop) -> Bool {
+  stop.is_in_circle == (any circle: List<BodyId> {
+    runaround.is_runaround(entries, circle) and circle.has(stop.id)
+  })
+    and every at, entry in entries {
+      if verdict.counts(entries, at) and entry.exchange.body == stop.id {
+        stop.reply?.date == entry.exchange.date
+      }
+    }
+}
+
 pub fn stops(db: State, entries: [Entry]) -> List<Stop> {
+  claim every stop in result { is_true_to_record(entries, stop) }
+
   (latest, awaited) = (verdict.latest_replies(entries), runaround.awaited(entries))
   pointing = runaround.referrals(entries)
-  circles = runaround.circles(pointing)
+  circles = runaround.circles_among(entries)
   asked = entries.filter(entry => entry.strike is none).map(entry => entry.exchange.body)
   order = in_chains(asked, pointing)
   order.map(id => Stop {
