@@ -74,6 +74,15 @@ test "a visitor can't tell who recorded an entry, or when" with scenarios {
   })
 }
 
+test "a visitor can't tell who added a thing or a body" with scenarios {
+  set_time_limit(5m)
+  expect_hidden((ann, bo, is_first) => {
+    adder = if is_first { ann } else { bo }
+    (hedge, trust) = (add_thing(adder, "Hedge"), add_body(adder, "Trust"))
+    ann.post_call(reply(hedge, trust, "2027-02-02", ours))
+  })
+}
+
 test "a visitor can't tell that there is a struck entry" with scenarios {
   set_time_limit(5m)
   expect_hidden((ann, _, is_first) => {

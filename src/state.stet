@@ -12,6 +12,8 @@ import ./records {
 import ./roles { Role }
 import ./rules { Author }
 
+part proofs/state
+
 pub type State {
   pub parish: Parish = Parish {},
 
@@ -45,7 +47,7 @@ pub fn State.listed_things(self) -> List<(ThingId, ThingDetails)> {
   all.filter(((_, thing)) => not thing.is_withdrawn).map(((id, thing)) => (id, thing.details))
 }
 
-// `invariants` keeps this true.
+// Each thing's entries are numbered from 0, with none skipped. `invariants` keeps this true.
 pub spec fn State.has_no_gaps(self) -> Bool {
   every key: EntryKey {
     if @entries.row(key) is not none { 0 <= key.1 < @entries.count_in(:under(key.0)) }
@@ -87,20 +89,6 @@ pub fn State.entries_of(self, thing: ThingId) -> List<Entry> {
   }
 
   rows.map(((_, entry)) => entry)
-}
-
-// If n rising numbers are all from 0 to n - 1, then each is its own place in the list.
-proof fn rises_by_ones(numbers: [Int]) {
-  require every number in numbers { 0 <= number < numbers.size }
-  require every i in 1..numbers.size { numbers[i - 1] < numbers[i] }
-  claim every i, number in numbers { number == i }
-
-  prove every i in 0..numbers.size { numbers[i] >= i }
-  prove every i in 0..numbers.size { numbers[numbers.size - 1 - i] <= numbers.size - 1 - i }
-  prove every i in 0..numbers.size { numbers[i] <= i } by {
-    spec back = numbers.size - 1 - i
-    prove numbers[numbers.size - 1 - back] <= i
-  }
 }
 
 // For a body that an entry names, which `invariants` keeps listed.

@@ -6,6 +6,7 @@ import ./helpers { add_thing, reply }
 import ./main { play }
 import ./people { councillor }
 import ./village { county, gully, village }
+import ./entries
 
 with scenarios
 
@@ -73,6 +74,8 @@ test "the clerk takes a thing out of the directory, and puts it back with its re
     tab.click("Take out of the directory")
     expect not tab.is_visible("Record a reply")
     expect ann.send(reply(gully, county, "2027-02-01", :declined)) fails e
+      and e.message.starts_with("The clerk has taken this out")
+    expect ann.send(Server.entries.record_asking(gully, [county])) fails e
       and e.message.starts_with("The clerk has taken this out")
     expect anonymous().send(Server.directory.list()).all(listing => listing.id != gully)
     expect open_tab("/things/2", browser: "resident").is_visible("That isn't in the directory.")
