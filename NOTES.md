@@ -16,7 +16,7 @@ The brief is silent on these. Each says what the program does until the owner de
 
 1. Only each body's latest dated reply counts, whatever order the replies were recorded in. A struck reply never counts.
 2. A contact is shown as responsible only when its body alone accepts the job.
-3. Nothing that a visitor is sent depends on a working note.
+3. Nothing that a visitor is sent depends on a working note, on a struck entry or the reason for it, or on who recorded anything.
 4. Only the clerk can strike someone else's entry.
 5. Nobody can record or strike an entry in someone else's name.
 6. A reply or an enquiry is never reworded or erased. It can only be struck, once, and then stays on the council's record.
@@ -24,18 +24,22 @@ The brief is silent on these. Each says what the program does until the owner de
 8. Every entry is about a listed thing and listed bodies, and no body refers the parish to itself.
 9. No body is listed twice under one name, so its replies can't be split between two.
 10. Only the clerk, or whoever added a thing or a body, can change its details.
+11. A thing that's been taken out gains no replies or enquiries.
+12. A thing's entries are numbered from 0 with no gaps, so a strike hits the entry that the councillor was shown.
+13. No circle of referrals is missed.
 
 ## Other rules that a user would notice
 - Besides replies, councillors can record that the parish has asked a body. That never changes whose job it is. A body counts as asked once it has an enquiry or a reply that isn't struck.
 - A body is awaited until it replies on or after the day of its latest enquiry, and is overdue after 28 days. On the same day, the order of recording decides.
 - The next body to ask is one that a counting reply points to. If there's none, and nobody accepts or is awaited, it's the unasked body that looks after the most listed things of that kind, other than "Something else". Failing that, a thing with no other step lists every unasked body.
 - One acceptance settles a thing even if other bodies still point in a circle. The desk then lists it apart from the open work, and suggests nobody new.
+- A thing's status is the first of these that's true: settled, claimed twice, going in circles, passed on, awaiting a reply, nobody accepts it, and not asked yet.
 - An acceptance may give a direct contact, and its blanks are filled from the address book. To correct one, record the reply again.
 - A reply's words and reference are public. Who recorded it isn't.
 - A date before 1894, when parish councils began, is refused as a slip.
 - A strike can't be undone. A struck working note is removed for good.
 - A thing can't be listed twice with the same name and place. Case, spacing and the kind of apostrophe make no difference to a name.
-- A thing that the clerk has taken out is hidden from residents and takes no more replies. It keeps its record, and can be put back.
+- A thing that the clerk has taken out is hidden from residents. It keeps its record, which can still be struck or given a working note, and can be put back.
 - A body can only be removed while no entry names it, even a struck one.
 - The app drafts letters but doesn't send them. "I've sent it" records an enquiry to each addressee, dated today.
 - A disabled councillor's entries still count.

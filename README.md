@@ -16,16 +16,22 @@ Open http://127.0.0.1:8081, choose "Council sign-in", and sign in with those as 
 
 ## What's proved and what's tested
 Proved, by `stet prove`:
-- Of a thing's entries, only each body's latest dated reply that isn't struck counts. A responsible body is named exactly when it alone accepts, and it's that body. Fetching the entries, and filling in the phone number and the like, are only tested.
-- Every circle that's found is a real one. That none is missed is only tested, against a plain model.
-- A body that a counting reply points to, and that nobody has asked, is always found, and no body that has been asked is found with it. Putting these on the desk is only tested.
-- The directory and each thing's page are the same for a visitor whatever the working notes are, and only a function that takes a signed-in user can open a note. That no other route gives one away is tested.
-- No mutation strikes someone else's entry or note unless the clerk makes it, records in someone else's name, rewords or erases a reply, dates one after today, or names a thing or a body that isn't listed. Nor does one let a councillor change someone else's thing or body, or the parish's details. That the allowed changes succeed, and which day it is in England, are only tested.
+- **The contact.** The directory lists just the things that haven't been taken out. It and a thing's page give a contact exactly when one body alone accepts, going by each body's latest dated reply that isn't struck. The name is that body's. The date, the reference and each part of the contact are from that acceptance, with blanks filled from the address book.
+- **The status** that they give is the first of these that's true: settled, claimed twice, a circle, a body to ask, a reply awaited, a dead end, and not started.
+- **The desk** has every listed thing that isn't settled, or that has a circle. It has every circle, however long, and until a thing is settled, every rival claimant and every unasked body that a counting reply points to. It reports none of those falsely. Its suggestions, its reminders, and the names and addresses in its letters are only tested.
+- **A thing's page** shows the council every entry, with its body, date, answer, words and reference, and under the position that it's saved by. A strike by that position changes that entry and no other. A reply is marked as standing just when it counts, and a body on the trail as in a circle just when it is. The rest of the trail, the bylines, and which entries a visitor's list has and what it says of them, are only tested.
+- **What visitors can't learn.** The directory and each thing's page, and their refusals, are the same for a visitor whatever the working notes are, whoever recorded an entry and when, whatever the councillors are called, and whatever has been struck and why. Only a function that takes a signed-in user can open a note. That no other route gives these away is only tested. So is hiding who added a thing or a body, a thing that's been taken out, and the contact of a body that isn't responsible.
+- **What no mutation does.** None strikes someone else's entry or note unless the clerk makes it, records in someone else's name, rewords or erases an entry, dates one after today, names a thing or a body that isn't listed, adds an entry to a thing that's been taken out, or leaves a gap in a thing's positions. Nor does one let a councillor change someone else's thing or body, or the parish's details. These are also checked on every save.
+- **What's allowed goes through.** A valid reply or enquiry that's recorded singly is saved as it was sent, and a strike succeeds for the entry's author and for the clerk. That the other allowed changes succeed is only tested.
 
-That names are unique is checked on every save. Everything else is only tested, including all that the page shows, waits, suggestions, letters and accounts. The tests also cover people acting at once, lost replies, crashes and screens that are behind.
+The proofs are about what the server's queries and mutations return and save, in calls that don't panic. They take Stet's store and sign-in on trust. Which day it is in England is only tested.
+
+Checked as it runs: that names are unique, and that no body refers the parish to itself, on every save. A new release also won't start on saved entries that have a gap, or that name an unlisted thing or body.
+
+Everything else is only tested, including all that the page draws, each body's score, letters and accounts. The tests also cover lost replies, crashes, screens that are behind and people acting at once. A race is tried in a sample of orders: under 20 where three councillors sign in, about 40 in the shorter ones in src/races.tests, and over 150 on the store alone.
 
 ## Reading the code
-Start with src/records.stet for the data, src/verdict.stet and src/runaround.stet for the reasoning, src/state.stet for the rules, and src/access.stet for who may do what. The page starts in site/src/app.stet. src/village.tests has a made-up parish for tests and screenshots.
+Start with src/records.stet for the data, src/verdict.stet and src/runaround.stet for the reasoning, src/state.stet for the rules, src/access.stet for who may do what, and src/public_record.stet for what a visitor may know. The longer proofs are in src/proofs/. The page starts in site/src/app.stet. src/village.tests has a made-up parish for tests and screenshots.
 
 The page uses Stet's look, data_table, dialog, menus, toasts, avatar and icons. It leaves out combobox, since a parish's few bodies fit a plain select, and tabs, since the trail and the correspondence are meant to be read side by side. The directory and the desk are cards, and not tables, so they don't use data_table.
 
