@@ -75,6 +75,11 @@ pub fn keeps_record_secret(edit db: State, id: ThingId, take other: State) -> Pr
 
   prove if public_record.has_same_letters(original, db) { identical(before.1, after.1) } by {
     public_record.depends_on_letters_alone(original, db)
+    if before.1 is :replied(was) and after.1 is :replied(now) {
+      prove identical(was.listing, now.listing)
+      prove identical(was.stops, now.stops)
+      prove identical(was.history, now.history)
+    }
   }
 
   proof_only(not public_record.has_same_letters(original, db) or identical(before, after))

@@ -23,6 +23,8 @@ spec fn is_just(public: [Entry], kept: [Exchange]) -> Bool {
 }
 
 pub spec fn has_same_letters(one: State, other: State) -> Bool {
+  opaque
+
   every thing: ThingId {
     if one.entries_of(thing) returns ones {
       if other.entries_of(thing) returns others { letters(ones) == letters(others) }
