@@ -45,6 +45,16 @@ test "a body isn't listed twice, however its name is typed" {
   })
 }
 
+test "a name that's pasted from a letter is the same body as the one that was typed" {
+  play(() => {
+    ann = councillor("Ann")
+    _ = add_body(ann, "Hiram's Trust")
+    for pasted in ["Hiram's\u{a0}Trust", "Hiram's Trust\u{200b}", "Hiram‘s Trust"] {
+      expect add_body(ann, pasted) fails e and e.message == "Hiram's Trust is already listed."
+    }
+  })
+}
+
 test "only the clerk, or whoever added a body, can correct it" with test_tabs {
   play(() => {
     (county, bo) = (add_body(councillor("Ann"), "County"), councillor("Bo"))
