@@ -38,7 +38,7 @@ The brief is silent on these. Each says what the program does until the owner de
 - A reply's words and reference are public. Who recorded it isn't.
 - A date before 1894, when parish councils began, is refused as a slip.
 - A strike can't be undone. A struck working note is removed for good.
-- A thing can't be listed twice with the same name and place. Case, spacing and the kind of apostrophe make no difference to a name.
+- A thing can't be listed twice with the same name and place. Case, spacing, invisible characters and the kind of apostrophe make no difference to a name.
 - A thing that the clerk has taken out is hidden from residents. It keeps its record, which can still be struck or given a working note, and can be put back.
 - A body can only be removed while no entry names it, even a struck one.
 - The app drafts letters but doesn't send them. "I've sent it" records an enquiry to each addressee, dated today.

@@ -10,9 +10,7 @@ pub type Name = Text
   where not it.is_blank() and it.char_count() <= 100, "Enter a name of up to 100 characters."
 
 // Names that have the same key are the same, however they were typed.
-pub fn name_key(name: Str) -> Text {
-  unicode.name_key(straightened(name).words().list().join(" "))
-}
+pub fn name_key(name: Str) -> Text { unicode.name_key(straightened(name)) }
 
 pub type Line = Text where it.char_count() <= 200, "Keep this to 200 characters."
 

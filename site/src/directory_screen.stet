@@ -59,9 +59,10 @@ view DirectoryScreen(edit search: Text = "", edit kind: Kind? = none) at "/" in 
 // Each word may match a different part, as in "mill lane drain".
 fn matches(listing: Listing, search: Str) -> Bool {
   details = listing.details
-  text = "{details.name} {details.place} {details.kind.label} {listing.responsible?.name else ""}"
+  body = listing.responsible?.name else ""
+  text = straightened("{details.name} {details.place} {details.kind.label} {body}")
   typed = straightened(search)
-  typed.words().list().all(word => text_search.contains(straightened(text), word))
+  typed.words().list().all(word => text_search.contains(text, word))
 }
 
 fn summary(shown: [Listing]) -> Text {
