@@ -1,10 +1,14 @@
 // The contact that residents are given, as the directory and a thing's page show it.
+import calls { Edit }
 import test_tabs { css, open_tab }
 import server/scenarios
+import ./account { signed_in }
+import ./bodies
 import ./entries
 import ./helpers { reply }
 import ./main { play }
-import ./records { Event }
+import ./parish
+import ./records { BodyDetails, Event }
 import ./village { county, post_office_lamp, village }
 
 with scenarios
@@ -53,5 +57,45 @@ test "each part of a direct contact comes before the address book's" with test_t
     expect tab.is_visible("They accepted it on 10 February 2027. Ask for: Night crew.")
     expect tab.texts(css(".answer a")) == [direct.phone, direct.email, "Report it online"]
     expect tab.attribute("Report it online", "href") == direct.website
+  })
+}
+
+// Residents are sent a body's contact once for each thing that it looks after.
+test "a contact can't be padded out with blanks, wherever it's given" {
+  play(() => {
+    ((ann, _), clerk, blanks) = (village(), signed_in("clerk"), " ".repeat(5_000))
+    was = copy ann.send(Server.bodies.list())[0].details
+    for contact in [
+      Contact { phone: blanks },
+      Contact { email: "help@county.example{blanks}" },
+      Contact { website: "{blanks}https://county.example" },
+    ] {
+      padded = BodyDetails { name: "Shire", contact }
+      expect ann.send(Server.bodies.add(padded)) fails e and e.kind is :invalid
+      expect ann.send(Server.bodies.correct(county, Edit.of(was, padded))) fails e
+        and e.kind is :invalid
+      expect ann.send(reply(post_office_lamp, county, "2027-02-10", :accepted(contact))) fails e
+        and e.kind is :invalid
+    }
+
+    var details = clerk.send(Server.parish.details())
+    saved = copy details
+    details.phone = blanks
+    expect clerk.send(Server.parish.save(Edit.of(saved, details))) fails e and e.kind is :invalid
+  })
+}
+
+test "the longest contact that the forms take is saved" {
+  play(() => {
+    longest = Contact {
+      team: "𝔄".repeat(100),
+      phone: "0".repeat(30),
+      email: " {"a".repeat(64)}@{"{"b".repeat(60)}.".repeat(3)}gov.uk ",
+      website: " https://a.example/{"c".repeat(490)} ",
+    }
+
+    (ann, _) = village()
+    _ = ann.send(Server.bodies.add(BodyDetails { name: "Shire", contact: longest }))
+    expect ann.send(reply(post_office_lamp, county, "2027-02-10", :accepted(longest))) is :current
   })
 }
