@@ -20,6 +20,13 @@ pub data Contact {
   website: Website = "",
 }
 
+// The types above don't limit the blanks around a part. Without those, the longest contact is about
+// 1,200 bytes.
+pub fn Contact.is_short(self) -> Bool {
+  Contact { team, phone, email, website } = self  // A new part won't compile until it's listed.
+  team.size + phone.size + email.size + website.size <= 2_000
+}
+
 // Fills in what's blank from `usual`.
 pub fn Contact.over(self, usual: Contact) -> Contact {
   claim is_filled_in(result, self, usual)

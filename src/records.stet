@@ -19,6 +19,8 @@ pub type Words = Text where it.char_count() <= 2_000, "Keep this to 2,000 charac
 // The phone and the email are the clerk's. Every part is blank on a new server.
 pub data ParishDetails { name: Line = "", phone: Phone = "", email: EmailAddress = "" }
 
+pub fn ParishDetails.contact(self) -> Contact { Contact { phone: @phone, email: @email } }
+
 pub data Parish { details: ParishDetails = ParishDetails {} }
 
 // ## Things

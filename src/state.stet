@@ -168,6 +168,22 @@ pub State is saved_state.Stored {
     kept_not_ahead = tx.keeps_rule("nothing is dated after today", not_ahead)
     proved require kept_not_ahead
 
+    // Not an invariant, so that a release can start on a long one that was saved earlier.
+    short_contacts = bodies.all_new_values(
+      before.bodies,
+      body => body.details.contact,
+      it => it.is_short(),
+    )
+      and entries.all_new_values(
+        before.entries,
+        entry => entry.exchange.event,
+        event => event is not :accepted(given) or given.is_short(),
+      )
+      and (parish == before.parish or parish.details.contact().is_short())
+    kept_short_contacts =
+      tx.keeps_rule("no contact is long enough to swamp the directory", short_contacts)
+    proved require kept_short_contacts
+
     own_notes = notes.all_changes(before.notes, (_, was, now) => author.may_save_note(was, now))
     kept_own_notes = tx.keeps_rule(
       "notes are in their author's name, and only the clerk strikes someone else's",

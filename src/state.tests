@@ -1,6 +1,7 @@
 // These tests break each rule in `State.rules` on purpose. The mutations never do, so nothing else
 // would notice if a rule were weakened or removed. The same works for a rule that you add.
 
+import ../share/contacts { Contact }
 import ./records { Strike }
 import ./verdict { ours, said }
 
@@ -133,6 +134,16 @@ test "a thing's entries are numbered from 0, with no gaps" {
 test "nothing is dated after today" {
   expect may_put("ann", councillor, 2, said(1, 10, ours))
     and not may_put("ann", councillor, 2, said(1, 11, ours))
+}
+
+test "no contact is long enough to swamp the directory" {
+  size = each(2_000, 2_001)
+  contact = Contact { phone: " ".repeat(size) }
+  body = Body { details: BodyDetails { name: "District", contact }, author_id: "ann" }
+  expect (size == 2_000) == is_allowed("ann", current => current.bodies.put(district, body))
+  expect (size == 2_000) == may_put("ann", councillor, 2, said(1, 6, :accepted(contact)))
+  expect (size == 2_000)
+    == is_allowed("cy", clerk, current => { current.parish.details.phone = contact.phone })
 }
 
 test "an entry is about a listed thing and listed bodies" {
