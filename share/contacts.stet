@@ -1,4 +1,5 @@
 // How to reach a body. Any part may be blank.
+import calls
 import email { Email }
 
 pub type Team = Text where it.char_count() <= 100, "Keep this to 100 characters."
@@ -25,6 +26,10 @@ pub data Contact {
 pub fn Contact.is_short(self) -> Bool {
   Contact { team, phone, email, website } = self  // A new part won't compile until it's listed.
   team.size + phone.size + email.size + website.size <= 2_000
+}
+
+pub fn Contact.check_is_short(self) {
+  if not @is_short() { fail calls.invalid("That contact is too long. Remove the extra spaces.") }
 }
 
 // Fills in what's blank from `usual`.

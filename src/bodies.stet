@@ -49,6 +49,7 @@ fn scores(db: State) -> Map<BodyId, Score> {
 }
 
 export mutation add(user: User, edit db: State, details: BodyDetails) -> BodyId {
+  details.contact.check_is_short()
   db.bodies_added += 1
   id = BodyId(db.bodies_added)
   check_is_new(db, id, details.name)
@@ -64,6 +65,7 @@ export mutation correct(
 ) -> BodyDetails {
   var body = access.body_to_correct(db, user, id)
   body.details = change.over(body.details)
+  body.details.contact.check_is_short()
   check_is_new(db, id, body.details.name)
   db.bodies.put(id, body)
   body.details

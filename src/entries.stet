@@ -19,6 +19,7 @@ spec fn is_recordable(db: State, exchange: Exchange, now: Moment) -> Bool {
   exchange.date.year >= 1894
     and exchange.date <= calendar.today(now)
     and db.bodies.row(exchange.body) is not none
+    and (exchange.event is not :accepted(given) or given.is_short())
     and if exchange.event is :referred(to) { to != exchange.body and db.bodies.row(to) is not none }
 }
 
@@ -72,6 +73,8 @@ fn check(db: State, exchange: Exchange, now: Moment) {
   }
 
   if exchange.date.year < first_year { fail calls.invalid("Check the year.", field: "date") }
+
+  if exchange.event is :accepted(given) { given.check_is_short() }
 
   if not exchange.bodies().all(body => db.bodies.has(body)) {
     fail calls.invalid("That body is no longer listed. Choose another.")

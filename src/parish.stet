@@ -8,5 +8,6 @@ export query details(db: State) -> ParishDetails by anyone { db.parish.details }
 
 export mutation save(_: Staff, edit db: State, change: Edit<ParishDetails>) -> ParishDetails {
   db.parish.details = change.over(db.parish.details)
+  db.parish.details.contact().check_is_short()
   db.parish.details
 }
