@@ -55,3 +55,18 @@ test "the first clerk gives their own name" with scenarios, test_tabs {
     expect tab.has_text(css(".shell > header"), "Margaret Pym")
   })
 }
+
+// A name is all that a byline or a working note says of its author.
+test "nobody can take the name of someone else on the council" with scenarios {
+  play(() => {
+    (ann, _, clerk) = (councillor("Ann"), councillor("Bo"), signed_in("clerk"))
+    for taken in ["Bo", "The clerk", " the  Clerk"] {
+      expect ann.send(Server.account.rename(Edit.of("Ann", taken))) fails e and e.kind is :invalid
+    }
+
+    expect clerk.send(Server.account.rename(Edit.of("The clerk", "Bo"))) fails e
+      and e.kind is :invalid
+    expect ann.send(Server.account.rename(Edit.of("Ann", "ANN"))) == "ANN"
+    expect ann.send(Server.account.rename(Edit.of("ANN", "Bo Peep"))) == "Bo Peep"
+  })
+}
