@@ -96,6 +96,11 @@ pub fn State.body(self, id: BodyId) -> BodyDetails {
   @bodies.get(id)?.details else panic("an entry names a body that isn't listed")
 }
 
+pub fn State.is_anothers_name(self, name: Str, user_id: Str) -> Bool {
+  wanted = records.name_key(name)
+  @names.all().to_list().any(((id, theirs)) => id != user_id and records.name_key(theirs) == wanted)
+}
+
 pub const database = saved_state.Database<State>.new()
 
 // Users sign in with an email address that they've shown is theirs. Their session is in a cookie.
@@ -128,6 +133,17 @@ pub State is saved_state.Stored {
     own_name = names.all_changes(before.names, (id, _, _) => author.may_change(id))
     kept_own_name = tx.keeps_rule("only the clerk can set someone else's name", own_name)
     proved require kept_own_name
+
+    // A new account may be a namesake, as when someone comes back with another address.
+    no_disguise = names.all_changes(before.names, (id, was, now) => {
+      author.is_clerk
+        or was is none
+        or now is not some(name)
+        or not before.is_anothers_name(name, id)
+    })
+
+    kept_no_disguise = tx.keeps_rule("a councillor can't take someone else's name", no_disguise)
+    proved require kept_no_disguise
 
     own_things = things.all_changes(before.things, (_, was, now) => author.may_save_thing(was, now))
     kept_own_things = tx.keeps_rule(

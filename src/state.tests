@@ -32,6 +32,7 @@ fn is_allowed(user_id: Str, role: Int = 0, make_edit: fn(edit State)) -> Bool {
 // The rule that stops `user_id` from making this edit on 10 January, to a State that's all Ann's.
 fn broken_rule(user_id: Str, role: Int = 0, make_edit: fn(edit State)) -> Text? {
   var before = State {}
+  for (id, name) in [("ann", "Ann"), ("bo", "Bo")] { before.names.insert(id, name) }
   before.things.insert(lamp, lamp_of("ann"))
   before.bodies.insert(county, body_of("ann", "County"))
   before.bodies.insert(district, body_of("ann", "District"))
@@ -46,9 +47,16 @@ fn broken_rule(user_id: Str, role: Int = 0, make_edit: fn(edit State)) -> Text? 
 }
 
 test "only the clerk can set someone else's name" {
-  expect is_allowed("ann", current => current.names.put("ann", "Ann"))
-  expect not is_allowed("bo", current => current.names.put("ann", "Ann"))
-  expect is_allowed("bo", clerk, current => current.names.put("ann", "Ann"))
+  expect is_allowed("ann", current => current.names.put("ann", "Anne"))
+  expect not is_allowed("bo", current => current.names.put("ann", "Anne"))
+  expect is_allowed("bo", clerk, current => current.names.put("ann", "Anne"))
+}
+
+test "a councillor can't take someone else's name" {
+  expect broken_rule("ann", current => current.names.put("ann", each("Bo", "BO ")))
+    == "a councillor can't take someone else's name"
+  expect is_allowed("ann", current => current.names.put("ann", "ANN"))
+  expect is_allowed("ann", clerk, current => current.names.put("cy", "Bo"))
 }
 
 test "nobody adds a thing in someone else's name" {
