@@ -18,7 +18,7 @@ The brief is silent on these. Each says what the program does until the owner de
 2. A contact is shown as responsible only when its body alone accepts the job.
 3. Nothing that a visitor is sent depends on a working note, on a struck entry or the reason for it, or on who recorded anything.
 4. Only the clerk can strike someone else's entry.
-5. Nobody can record or strike an entry in someone else's name.
+5. Nobody can record or strike an entry in someone else's name, or change their own name to one that another account has.
 6. A reply or an enquiry is never reworded or erased. It can only be struck, once, and then stays on the council's record.
 7. Nothing is dated after today in England, so a slip of the year can't outrank every later reply.
 8. Every entry is about a listed thing and listed bodies, and no body refers the parish to itself.
@@ -43,4 +43,5 @@ The brief is silent on these. Each says what the program does until the owner de
 - A thing that the clerk has taken out is hidden from residents. It keeps its record, which can still be struck or given a working note, and can be put back.
 - A body can only be removed while no entry names it, even a struck one.
 - The app drafts letters but doesn't send them. "I've sent it" records an enquiry to each addressee, dated today.
+- The clerk may invite someone under a name that's in use. Changing one's name changes it on all of one's entries and notes.
 - A disabled councillor's entries still count.

@@ -20,6 +20,12 @@ export query my_name(user: User, db: State) -> Name {
 
 export mutation rename(user: User, edit db: State, name: Edit<Name>) -> Name {
   new_name = name.over(my_name(user, db))
+  if db.is_anothers_name(new_name, user.id) {
+    fail calls.invalid(
+      "Someone else on the council has that name. Add something to tell you apart."
+    )
+  }
+
   db.names.put(user.id, new_name)
   new_name
 }
