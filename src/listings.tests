@@ -1,7 +1,7 @@
 // The contact that residents are given, as the directory and a thing's page show it.
 import calls { Edit }
-import test_tabs { css, open_tab }
-import server/scenarios
+import test_tabs { BrowserTab, css, open_tab }
+import server/scenarios { TestClient }
 import ./account { signed_in }
 import ./bodies
 import ./entries
@@ -97,5 +97,27 @@ test "the longest contact that the forms take is saved" {
     (ann, _) = village()
     _ = ann.send(Server.bodies.add(BodyDetails { name: "Shire", contact: longest }))
     expect ann.send(reply(post_office_lamp, county, "2027-02-10", :accepted(longest))) is :current
+  })
+}
+
+// The answer for the Post Office lamp, once the county has accepted it with this web page.
+fn answer_with(ann: TestClient, website: Str) -> BrowserTab {
+  _ = ann.send(reply(post_office_lamp, county, "2027-02-10", :accepted(Contact { website })))
+  open_tab("/things/1", browser: "resident")
+}
+
+test "a web page that was pasted with a stray character still gets a resident there"
+    with test_tabs {
+  play(() => {
+    tab = answer_with(village().0, "https://county.example/lamps{each("\u{a0}", "\u{200b}")}")
+    expect tab.attribute("Report it online", "href") == "https://county.example/lamps"
+  })
+}
+
+test "a web page that can't be a link is spelled out, and isn't a dead button" with test_tabs {
+  play(() => {
+    tab = answer_with(village().0, `https://county.example\lamps`)
+    expect tab.has_text(css(".answer"), `https://county.example\lamps`)
+    expect not tab.is_visible("Report it online")
   })
 }
