@@ -1,7 +1,9 @@
 // The contact that residents are given, as the directory and a thing's page show it.
 import calls { Edit }
 import test_tabs { BrowserTab, css, open_tab }
+import unicode
 import server/scenarios { TestClient }
+import ../share/contacts { Website }
 import ./account { signed_in }
 import ./bodies
 import ./entries
@@ -119,5 +121,27 @@ test "a web page that can't be a link is spelled out, and isn't a dead button" w
     tab = answer_with(village().0, `https://county.example\lamps`)
     expect tab.has_text(css(".answer"), `https://county.example\lamps`)
     expect not tab.is_visible("Report it online")
+  })
+}
+
+test "a resident can get to any web page that the forms take" with test_tabs {
+  set_time_limit(2m)
+  play(() => {
+    (ann, _) = village()
+    for char in "\t\u{a0}\u{ad}\u{200b}\u{200e}\u{202c}\u{3000}\u{feff}@:[\\%#?<".chars {
+      is_unseen = char.is_space() or unicode.is_default_ignorable(char)
+      for tidy in ["https://county.example", "https://county.example/lamps"] {
+        website = Website.of("{tidy}{char}") else continue
+        tab = answer_with(ann, website)
+        if is_unseen {
+          expect tab.attribute("Report it online", "href") == tidy
+        } else {
+          expect tab.count(css(".answer a[href^=https]")) == 1
+            or tab.has_text(css(".answer"), website)
+        }
+
+        tab.close()
+      }
+    }
   })
 }
