@@ -36,6 +36,7 @@ The brief is silent on these. Each says what the program does until the owner de
 - A thing's status is the first of these that's true: settled, claimed twice, going in circles, passed on, awaiting a reply, nobody accepts it, and not asked yet.
 - An acceptance may give a direct contact, and its blanks are filled from the address book. To correct one, record the reply again.
 - A reply's words and reference are public. Who recorded it isn't.
+- A web page's link leaves out the invisible characters that were pasted with it. An address that can't be a link is spelled out.
 - A contact of over 2,000 bytes, which takes hundreds of stray spaces, is refused.
 - A date before 1894, when parish councils began, is refused as a slip.
 - A strike can't be undone. A struck working note is removed for good.

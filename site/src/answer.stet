@@ -1,6 +1,7 @@
 // The top of a thing's page: whom to contact, or why there's nobody yet.
 import icons { Icon }
 import ../../share/contacts { Contact }
+import ../../share/typing { as_seen }
 import ../../src/listings { Listing, Responsible }
 import ./dates
 import ./wording { status_label, status_meaning, status_tone }
@@ -41,10 +42,17 @@ pub view ContactLinks(contact: Contact) {
         <Icon name={icons.mail}/>{contact.email}
       </a>
     }
-    if not contact.website.is_blank() {
-      <a class="button" href={safe_href(contact.website)} rel="noreferrer">
-        <Icon name={icons.external_link}/>"Report it online"
-      </a>
-    }
+    if not contact.website.is_blank() { <WebLink address={as_seen(contact.website)}/> }
   </div>
+}
+
+// An address with a slip in it may not be a link, but a resident can still read it.
+view WebLink(address: Str) {
+  if safe_href(address) is some(href) {
+    <a class="button" href={href} rel="noreferrer">
+      <Icon name={icons.external_link}/>"Report it online"
+    </a>
+  } else {
+    <span>"Their web page is {address}"</span>
+  }
 }
