@@ -1,12 +1,15 @@
 // The letters that the page drafts for each step.
-import test_tabs { css }
+import test_tabs { BrowserTab, css }
 import server/scenarios { anonymous, becomes_true }
+import ../share/contacts { Contact }
 import ./account { signed_in }
+import ./bodies
 import ./directory
 import ./entries
-import ./helpers { reply }
+import ./helpers { add_thing, reply }
 import ./main { play }
-import ./records { Exchange, ThingId }
+import ./people { councillor }
+import ./records { BodyDetails, Exchange, ThingId }
 import ./verdict { ours }
 import ./village { county, district, gully, hedge, housing, village }
 
@@ -91,5 +94,37 @@ test "a joint letter is recorded for all of its addressees or none" {
     expect anonymous().send(Server.entries.record_asking(gully, [county])) fails e
       and e.kind is :signed_out
     expect ann.send(Server.directory.thing(gully)).history.size == 4
+  })
+}
+
+// The open letter to rival claimants who have these addresses. They're called Body 0, Body 1 and so
+// on.
+fn letter_to(emails: [Str]) -> BrowserTab {
+  ann = councillor("Ann")
+  lamp = add_thing(ann, "Lamp")
+  for i, email in emails {
+    body = ann.send(Server.bodies.add(BodyDetails { name: "Body {i}", contact: Contact { email } }))
+    _ = ann.send(reply(lamp, body, "2027-02-01", ours))
+  }
+
+  tab = ann.open_tab("/desk")
+  tab.click(css("#tray-claims button"))
+  tab
+}
+
+test "a letter warns of a body whose email is just a pasted blank" with test_tabs {
+  play(() => {
+    tab = letter_to(["\u{a0}", "help@district.example"])
+    expect tab.is_visible("The address book has no email for Body 0.")
+    link = tab.attribute("Open in your email", "href") else ""
+    expect link.starts_with("mailto:help@district.example?")
+  })
+}
+
+test "a letter goes to everyone, even after an address with a # in it" with test_tabs {
+  play(() => {
+    tab = letter_to(["depot#2@county.example", "help@district.example"])
+    link = tab.attribute("Open in your email", "href") else ""
+    expect link.starts_with("mailto:depot%232@county.example,help@district.example?")
   })
 }
