@@ -36,7 +36,7 @@ fn signature(me: Me, parish_name: Str) -> Text {
 
 view Letter(errand: Errand, signature: Str, on.close) {
   var text = letters.text(errand.step, errand.thing.details, signature)
-  live unreachable = errand.step.to.filter(body => body.email.is_empty()).map(body => body.name)
+  live unreachable = errand.step.to.filter(body => body.email.is_blank()).map(body => body.name)
 
   <form
     on.submit={
@@ -77,8 +77,14 @@ view Letter(errand: Errand, signature: Str, on.close) {
 }
 
 fn mail_link(errand: Errand, text: Str) -> Href? {
-  addresses = errand.step.to.map(body => body.email).filter(address => not address.is_empty())
-  blank = try safe_href("mailto:{addresses.join(",")}")
+  addresses = errand.step.to.map(body => body.email).filter(address => not address.is_blank())
+  blank = try safe_href("mailto:{addresses.map(escaped).join(",")}")
   with_subject = web.with_query_param(blank, "subject", letters.subject(errand.thing.details))
   web.with_query_param(with_subject, "body", text.replace("\n", "\r\n"))
+}
+
+// An Href escapes what's put in its holes, but it has no way to take a list.
+fn escaped(address: Text) -> Text {
+  link: Href = "mailto:{address}"
+  "{link}".replace("mailto:", "")
 }
