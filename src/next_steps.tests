@@ -128,3 +128,15 @@ test "a letter goes to everyone, even after an address with a # in it" with test
     expect link.starts_with("mailto:depot%232@county.example,help@district.example?")
   })
 }
+
+test "a reworded letter can be got back after a reload, until it's sent or put aside"
+    with test_tabs {
+  play(() => {
+    tab = letter_to(["help@county.example", "help@district.example"])
+    tab.type("Letter", "My own careful wording")
+    ending: Str? = each(none, "I've sent it", "Not now")
+    if ending is some(button) { tab.click(button) }
+    tab.reload()
+    expect tab.screen().contains("My own careful wording") == (ending is none)
+  })
+}
