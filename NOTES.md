@@ -43,6 +43,6 @@ The brief is silent on these. Each says what the program does until the owner de
 - A thing can't be listed twice with the same name and place. Case, spacing, invisible characters and the kind of apostrophe make no difference to a name.
 - A thing that the clerk has taken out is hidden from residents. It keeps its record, which can still be struck or given a working note, and can be put back.
 - A body can only be removed while no entry names it, even a struck one.
-- The app drafts letters but doesn't send them. "I've sent it" records an enquiry to each addressee, dated today.
+- The app drafts letters but doesn't send them. "I've sent it" records an enquiry to each addressee, dated today. After a reload, a letter that was being reworded is quoted back, as a reply's words are.
 - The clerk may invite someone under a name that's in use. Changing one's name changes it on all of one's entries and notes.
 - A disabled councillor's entries still count.

@@ -45,7 +45,7 @@ view Letter(errand: Errand, signature: Str, on.close) {
       on.close()
     }
   >
-    <textarea class="letter" aria-label="Letter" value={edit @text} data-never-store=""></textarea>
+    <textarea class="letter" aria-label="Letter" value={edit @text}></textarea>
     if not @unreachable.is_empty() {
       <p class="alert warning">"The address book has no email for {joined(@unreachable)}."</p>
     }
