@@ -29,7 +29,9 @@ pub fn Contact.is_short(self) -> Bool {
 }
 
 pub fn Contact.check_is_short(self) {
-  if not @is_short() { fail calls.invalid("That contact is too long. Remove the extra spaces.") }
+  if not @is_short() {
+    fail calls.invalid("That contact is too long. Remove the extra spaces.")
+  }
 }
 
 // Fills in what's blank from `usual`.

@@ -31,6 +31,9 @@ export query cases(_user: User, db: State) -> List<Case> {
     }
   }
 
+  // The page tells the clerk that any settled thing here still has a circle.
+  claim succeeds and every case in result { needs_attention(db.entries_of(case.id)) }
+
   known = next_steps.precedents(db)
   all = db.listed_things().map(((id, details)) => case_for(db, id, details, known))
   all.filter(case => case.listing.status is not :settled or not case.steps.is_empty())
@@ -71,6 +74,7 @@ pub fn casework(db: State, user: User, id: ThingId, thing: Thing) -> Casework {
 fn case_for(db: State, id: ThingId, details: ThingDetails, known: Precedents) -> Case {
   claim result.id == id
   claim if db.things.row(id)?.details == details { is_true_to_record(db, result) }
+  claim if not result.steps.is_empty() { needs_attention(db.entries_of(id)) }
 
   entries = db.entries_of(id)
   Case {

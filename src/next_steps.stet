@@ -65,9 +65,11 @@ pub spec fn misses_nothing(entries: [Entry], steps: [Step]) -> Bool {
 pub spec fn is_borne_out(entries: [Entry], step: Step) -> Bool {
   match step.purpose {
     :break_circle => runaround.is_runaround(entries, step.bodies())
-    :settle_claims => step.to.size > 1 and every body in step.bodies() {
-      any at, entry in entries { verdict.accepts(entries, at) and entry.exchange.body == body }
-    }
+    :settle_claims => step.to.size > 1
+      and step.bodies().all_distinct(body => body)
+      and every body in step.bodies() {
+        any at, entry in entries { verdict.accepts(entries, at) and entry.exchange.body == body }
+      }
     :follow_referral(_) => every body in step.bodies() { runaround.is_next_to_ask(entries, body) }
     :try_likely(_) | :chase(_) => true  // These are only tested.
   }
@@ -76,6 +78,9 @@ pub spec fn is_borne_out(entries: [Entry], step: Step) -> Bool {
 pub fn steps(db: State, entries: [Entry], kind: Kind, known: Precedents) -> List<Step> {
   claim misses_nothing(entries, result)
   claim every step in result { is_borne_out(entries, step) }
+  claim if any at in 0..entries.size { verdict.accepts_alone(entries, at) } {
+    result.is_empty() or any circle: List<BodyId> { runaround.is_runaround(entries, circle) }
+  }
 
   var found = List<Step>()
   claimants = verdict.acceptances(entries).map(at => entries[at].exchange.body)
