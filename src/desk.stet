@@ -10,7 +10,7 @@ import ./state { State }
 
 pub data Case { key id: ThingId, listing: Listing, steps: List<Step>, untried: List<Text> }
 
-spec fn is_true_to_record(db: State, case: Case) -> Bool {
+pub spec fn is_true_to_record(db: State, case: Case) -> Bool {
   case.listing.id == case.id
     and listings.is_true_to_record(db, case.listing)
     and next_steps.misses_nothing(db.entries_of(case.id), case.steps)
@@ -62,6 +62,9 @@ pub data Casework {
 }
 
 pub fn casework(db: State, user: User, id: ThingId, thing: Thing) -> Casework {
+  claim result.case.id == id
+  claim if db.things.row(id)?.details == thing.details { is_true_to_record(db, result.case) }
+
   Casework {
     case: case_for(db, id, thing.details, next_steps.precedents(db)),
     notes: notes.of_thing(db, user, id),

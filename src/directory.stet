@@ -37,6 +37,18 @@ export query thing(user: User?, db: State, id: ThingId) -> ThingPage by anyone {
     history.matches_keys(db, id, result.history)
   }
 
+  claim if succeeds and user is not none {
+    history.shows_just(db, db.entries_of(id), result.history)
+      and result.casework is some(casework)
+      and casework.case.id == id
+      and desk.is_true_to_record(db, casework.case)
+  }
+
+  claim if succeeds and public_record.of_thing(db, id) returns public {
+    (every stop in result.stops { trail.is_true_to_record(public, stop) })
+      and if user is none { history.shows_just(db, public, result.history) }
+  }
+
   saved = access.thing(db, user, id)
   ThingPage {
     listing: listings.listing(db, id, saved.details),

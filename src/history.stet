@@ -61,6 +61,19 @@ spec fn describes(db: State, entry: Entry, shown: ShownEntry) -> Bool {
     }
 }
 
+// Each of the entries is shown as it was recorded, and nothing else is. A reply is shown as
+// standing just when it's the one that counts.
+pub spec fn shows_just(db: State, entries: [Entry], history: [ShownEntry]) -> Bool {
+  (every shown in history {
+    entries.get(shown.position) is some(entry)
+      and describes(db, entry, shown)
+      and has_due_standing(entries, shown)
+  })
+    and every at in 0..entries.size {
+      any shown in history { shown.position == at }
+    }
+}
+
 spec fn has_due_standing(entries: [Entry], shown: ShownEntry) -> Bool {
   shown.said is :asked or (shown.standing is :stands) == verdict.counts(entries, shown.position)
 }
@@ -68,11 +81,7 @@ spec fn has_due_standing(entries: [Entry], shown: ShownEntry) -> Bool {
 // The latest comes first.
 pub fn of_thing(db: State, user: User?, thing: ThingId) -> List<ShownEntry> {
   claim if user is not none and db.has_no_gaps() { matches_keys(db, thing, result) }
-
-  // For anyone, a reply is shown as standing just when it's the one that counts.
-  claim if access.entries(db, user, thing) returns seen {
-    every shown in result { has_due_standing(seen, shown) }
-  }
+  claim if access.entries(db, user, thing) returns seen { shows_just(db, seen, result) }
 
   entries = access.entries(db, user, thing)
   latest = verdict.latest_replies(entries)

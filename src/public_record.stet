@@ -41,7 +41,11 @@ pub proof fn depends_on_letters_alone(one: State, other: State) {
   }
 }
 
-pub fn of_thing(db: State, thing: ThingId) -> List<Entry> { from_entries(db.entries_of(thing)) }
+pub fn of_thing(db: State, thing: ThingId) -> List<Entry> {
+  claim is_just(result, letters(db.entries_of(thing)))
+
+  from_entries(db.entries_of(thing))
+}
 
 fn from_entries(entries: [Entry]) -> List<Entry> {
   claim is_just(result, letters(entries))

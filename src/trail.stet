@@ -18,7 +18,7 @@ pub data Stop {
 }
 
 // A body is drawn with its reply that counts, and is marked just when it's in a circle.
-spec fn is_true_to_record(entries: [Entry], stop: Stop) -> Bool {
+pub spec fn is_true_to_record(entries: [Entry], stop: Stop) -> Bool {
   stop.is_in_circle == (any circle: List<BodyId> {
     runaround.is_runaround(entries, circle) and circle.has(stop.id)
   })
