@@ -3,7 +3,12 @@
 ## Open questions
 The brief is silent on these. Each says what the program does until the owner decides.
 
-- **Which counts when a body replies twice on one day?** The one that was recorded last. Replies have a date and no time.
+- **May a councillor rename a body or a thing that others have recorded replies about?** Whoever added it may, at any time, and nothing records that they did. That changes what the others' entries say. If Ann renames the county "Mr Slope", residents are told that Mr Slope accepted its jobs. The alternative is to leave the name to the clerk once someone else's entry is about it.
+- **Which counts when a body replies twice on one day?** The one that was recorded last, with no warning. Replies have a date and no time. So if the morning's "it's ours" is recorded after the afternoon's "it isn't", residents are sent to that body. Any councillor can outrank another's entry this way, though both stay on view. The alternative is to ask which came later, or to give no contact until one is struck.
+- **Should a reminder restart the four weeks?** It does. A body that has been silent for nine months is then "asked today", and isn't overdue. While it's awaited, no likely body is suggested either. The alternative is to count from the first enquiry that it hasn't answered.
+- **May councillors choose their own names?** They may, if no other account has that name. One that's only like another, such as "The clerk.", is allowed, and a byline shows nothing else. The alternative is for only the clerk to set names.
+- **Is a councillor's printout of a thing's page for the council or for residents?** It leaves out the working notes, but has the struck entries, their reasons and who recorded what. The alternative is to print just what a resident sees.
+- **Should there be a limit on how much one councillor records?** There's none, and entries are never erased. A stolen account could add enough to stop the directory from loading, until the clerk takes those things out.
 - **May residents see the runaround?** They see what each body has said, and that the parish has asked, since that's why they're given no contact. The desk, which sorts it all into work to do, is for the council.
 - **Do residents need accounts?** No. Nobody can join by themselves, and everyone who is signed in is a councillor or a clerk.
 
@@ -32,7 +37,7 @@ The brief is silent on these. Each says what the program does until the owner de
 - Besides replies, councillors can record that the parish has asked a body. That never changes whose job it is. A body counts as asked once it has an enquiry or a reply that isn't struck.
 - A body is awaited until it replies on or after the day of its latest enquiry, and is overdue after 28 days. On the same day, the order of recording decides.
 - The next body to ask is one that a counting reply points to. If there's none, and nobody accepts or is awaited, it's the unasked body that looks after the most listed things of that kind, other than "Something else". Failing that, a thing with no other step lists every unasked body.
-- One acceptance settles a thing even if other bodies still point in a circle. The desk then lists it apart from the open work, and suggests nobody new.
+- One acceptance settles a thing even if other bodies still point in a circle. The desk then lists it apart from the open work, and suggests nobody new. Nobody is chased about a settled thing.
 - A thing's status is the first of these that's true: settled, claimed twice, going in circles, passed on, awaiting a reply, nobody accepts it, and not asked yet.
 - An acceptance may give a direct contact, and its blanks are filled from the address book. To correct one, record the reply again.
 - A reply's words and reference are public. Who recorded it isn't.
