@@ -8,7 +8,7 @@ The brief is silent on these. Each says what the program does until the owner de
 - **Should a reminder restart the four weeks?** It does. A body that has been silent for nine months is then "asked today", and isn't overdue. While it's awaited, no likely body is suggested either. The alternative is to count from the first enquiry that it hasn't answered.
 - **May councillors choose their own names?** They may, if no other account has that name. One that's only like another, such as "The clerk.", is allowed, and a byline shows nothing else. The alternative is for only the clerk to set names.
 - **Is a councillor's printout of a thing's page for the council or for residents?** It leaves out the working notes, but has the struck entries, their reasons and who recorded what. The alternative is to print just what a resident sees.
-- **Should there be a limit on how much one councillor records?** There's none, and entries are never erased. A stolen account could add enough to stop the directory from loading, until the clerk takes those things out.
+- **Should there be a limit on how much one councillor records?** There's none, and entries are never erased. One account added 8,000 of the longest in four minutes, which is 64 MB, and the directory then took 0.1 s to load. The alternative is a daily limit for each account.
 - **May residents see the runaround?** They see what each body has said, and that the parish has asked, since that's why they're given no contact. The desk, which sorts it all into work to do, is for the council.
 - **Do residents need accounts?** No. Nobody can join by themselves, and everyone who is signed in is a councillor or a clerk.
 
