@@ -26,7 +26,7 @@ Proved, by `stet prove`:
 
 The proofs are about what the server's queries and mutations return and save, in calls that don't panic. They take Stet's store and sign-in on trust. Which day it is in England is only tested.
 
-Checked as it runs: that names are unique, and that no body refers the parish to itself, on every save. A new release also won't start on saved entries that have a gap, or that name an unlisted thing or body. Nor will it on two bodies, or two things, whose names it takes to be the same, so rename one in the release that's serving.
+Checked as it runs: that no body or thing is listed twice, and that no body refers the parish to itself, on every save. A new release also won't start on saved entries that have a gap, or that name an unlisted thing or body. Nor will it on two bodies, or two things, whose names it takes to be the same, so rename one in the release that's serving.
 
 Everything else is only tested, including all that the page draws, each body's score, letters and accounts. The tests also cover lost replies, crashes, screens that are behind and people acting at once. A race is tried in a sample of orders: under 20 where three councillors sign in, about 40 in the shorter ones in src/races.tests, and over 150 on the store alone.
 
