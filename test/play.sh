@@ -4,6 +4,6 @@
 # It's skipped if Chromium doesn't start. To have it fail instead, as in CI, remove --skip-without-chromium.
 cd "$(dirname "$0")/.." || exit
 if REAL_CHROME=$(command -v "${CHROME:-${CHROME_PATH:-chromium}}"); then
-  export REAL_CHROME CHROME="$PWD/test/support/chromium"
+  export REAL_CHROME CHROME="$PWD/scripts/chromium"
 fi
 exec node "$STET_ROOT/web/browser/screenshots.mjs" --skip-without-chromium "$PROGRAM" tmp/frames.png

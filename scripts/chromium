@@ -1,6 +1,6 @@
 #!/bin/sh
 # Starts $REAL_CHROME with a profile in TMPDIR, which `stet test` clears when the script has ended.
-# Chromium's helpers go on writing to a profile for a moment after it has stopped, so play.sh would
+# Chromium's helpers go on writing to a profile for a moment after it has stopped, so test/play.sh would
 # otherwise sometimes fail, with ENOTEMPTY, as it removed its own.
 for argument; do
   shift
