@@ -4,13 +4,8 @@
 The brief is silent on these. Each says what the program does until the owner decides.
 
 - **May a councillor rename a body or a thing that others have recorded replies about?** Whoever added it may, at any time, and nothing records that they did. That changes what the others' entries say. If Ann renames the county "Mr Slope", residents are told that Mr Slope accepted its jobs. The alternative is to leave the name to the clerk once someone else's entry is about it.
-- **Which counts when a body replies twice on one day?** The one that was recorded last, with no warning. Replies have a date and no time. So if the morning's "it's ours" is recorded after the afternoon's "it isn't", residents are sent to that body. Any councillor can outrank another's entry this way, though both stay on view. The alternative is to ask which came later, or to give no contact until one is struck.
 - **Should a reminder restart the four weeks?** It does. A body that has been silent for nine months is then "asked today", and isn't overdue. While it's awaited, no likely body is suggested either. The alternative is to count from the first enquiry that it hasn't answered.
-- **May councillors choose their own names?** They may, if no other account has that name. One that's only like another, such as "The clerk.", is allowed, and a byline shows nothing else. The alternative is for only the clerk to set names.
 - **Is a councillor's printout of a thing's page for the council or for residents?** It leaves out the working notes, but has the struck entries, their reasons and who recorded what. The alternative is to print just what a resident sees.
-- **Should there be a limit on how much one councillor records?** There's none, and entries are never erased. One account added 8,000 of the longest in four minutes, which is 64 MB, and the directory then took 0.1 s to load. The alternative is a daily limit for each account.
-- **May residents see the runaround?** They see what each body has said, and that the parish has asked, since that's why they're given no contact. The desk, which sorts it all into work to do, is for the council.
-- **Do residents need accounts?** No. Nobody can join by themselves, and everyone who is signed in is a councillor or a clerk.
 
 ## Rules that always hold
 | Who | May see | May do |
@@ -34,6 +29,7 @@ The brief is silent on these. Each says what the program does until the owner de
 13. No circle of referrals is missed.
 
 ## Other rules that a user would notice
+- Of a body's replies on one day, the last to be recorded counts. If it takes the place of a different answer, whoever recorded it is told so, and to record the other again if that came later. Referrals to different bodies are different answers, and two acceptances are the same whatever their contacts.
 - Besides replies, councillors can record that the parish has asked a body. That never changes whose job it is. A body counts as asked once it has an enquiry or a reply that isn't struck.
 - A body is awaited until it replies on or after the day of its latest enquiry, and is overdue after 28 days. On the same day, the order of recording decides.
 - The next body to ask is one that a counting reply points to. If there's none, and nobody accepts or is awaited, it's the unasked body that looks after the most listed things of that kind, other than "Something else". Failing that, a thing with no other step lists every unasked body.
@@ -49,5 +45,5 @@ The brief is silent on these. Each says what the program does until the owner de
 - A thing that the clerk has taken out is hidden from residents. It keeps its record, which can still be struck or given a working note, and can be put back.
 - A body can only be removed while no entry names it, even a struck one.
 - The app drafts letters but doesn't send them. "I've sent it" records an enquiry to each addressee, dated today. After a reload, a letter that was being reworded is quoted back, as a reply's words are.
-- The clerk may invite someone under a name that's in use. Changing one's name changes it on all of one's entries and notes.
-- A disabled councillor's entries still count.
+- Councillors choose their own names, even one that's like another's. The clerk may invite someone under a name that's in use. Changing one's name changes it on all of one's entries and notes.
+- There's no limit on how much a councillor records, and a disabled councillor's entries still count.
