@@ -5,7 +5,7 @@ import server/scenarios { TestClient }
 import ../share/contacts { Contact }
 import ./account { signed_in }
 import ./bodies
-import ./helpers { add_thing, reply }
+import ./helpers { add_body, add_thing, reply }
 import ./parish
 import ./people { councillor }
 import ./records { BodyDetails, BodyId, Event, ParishDetails, ThingId }
@@ -34,6 +34,16 @@ pub fn village() -> (TestClient, TestClient) {
   add_bodies(ann)
   add_tangles(ann, bo)
   add_the_rest(bo)
+  (ann, bo)
+}
+
+pub const lamp_4 = ThingId(1)
+
+// A smaller parish, with no entries. Ann has added County, District and a lamp. Returns Ann and Bo.
+pub fn mill_lane() -> (TestClient, TestClient) {
+  (ann, bo) = (councillor("Ann"), councillor("Bo"))
+  _ = (add_body(ann, "County"), add_body(ann, "District"))
+  _ = add_thing(ann, "Lamp 4", place: "Mill Lane")
   (ann, bo)
 }
 
