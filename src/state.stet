@@ -96,6 +96,34 @@ pub fn State.body(self, id: BodyId) -> BodyDetails {
   @bodies.get(id)?.details else panic("an entry names a body that isn't listed")
 }
 
+// Whether someone else has recorded a reply or an enquiry about the thing, even one that's struck.
+pub fn State.has_anothers_entry(self, thing: ThingId, user_id: Str) -> Bool {
+  claim result == any key: EntryKey {
+    key.0 == thing and @entries.row(key) is some(entry) and entry.author_id != user_id
+  }
+
+  for row in @entries.all().under(thing) {
+    if row.read(entry => entry.author_id != user_id) { return true }
+  }
+
+  false
+}
+
+// The same for a body, which may be named only as the one to ask.
+pub fn State.is_in_anothers_entry(self, body: BodyId, user_id: Str) -> Bool {
+  claim result == any key: EntryKey {
+    @entries.row(key) is some(entry)
+      and entry.exchange.bodies().has(body)
+      and entry.author_id != user_id
+  }
+
+  for row in @entries.all_with_key(it => it.body, body) {
+    if row.read(entry => entry.author_id != user_id) { return true }
+  }
+
+  false
+}
+
 pub fn State.is_anothers_name(self, name: Str, user_id: Str) -> Bool {
   wanted = records.name_key(name)
   @names.all().to_list().any(((id, theirs)) => id != user_id and records.name_key(theirs) == wanted)
@@ -155,6 +183,32 @@ pub State is saved_state.Stored {
     own_bodies = bodies.all_changes(before.bodies, (_, was, now) => author.may_save_body(was, now))
     kept_own_bodies = tx.keeps_rule("only the clerk can change someone else's body", own_bodies)
     proved require kept_own_bodies
+
+    // An entry only holds ids, so whoever changes what those stand for changes what it says.
+    same_things = things.all_changes(before.things, (id, was, now) => {
+      author.is_clerk
+        or was is not some(earlier)
+        or (now?.details.name == earlier.details.name
+          and now?.details.place == earlier.details.place)
+        or not before.has_anothers_entry(id, author.id)
+    })
+
+    kept_same_things = tx.keeps_rule(
+      "only the clerk can rename or move a thing that has someone else's entry",
+      same_things,
+    )
+    proved require kept_same_things
+
+    same_bodies = bodies.all_changes(before.bodies, (id, was, now) => {
+      author.is_clerk
+        or was is not some(earlier)
+        or now?.details.name == earlier.details.name
+        or not before.is_in_anothers_entry(id, author.id)
+    })
+
+    kept_same_bodies =
+      tx.keeps_rule("only the clerk can rename a body that someone else's entry names", same_bodies)
+    proved require kept_same_bodies
 
     own_entries =
       entries.all_changes(before.entries, (_, was, now) => author.may_save_entry(was, now))

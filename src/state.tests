@@ -3,7 +3,7 @@
 
 import ../share/contacts { Contact }
 import ./records { Strike }
-import ./verdict { ours, said }
+import ./verdict { ours, said, struck }
 
 const councillor = Role.councillor.rank()
 const clerk = Role.clerk.rank()
@@ -29,8 +29,14 @@ fn is_allowed(user_id: Str, role: Int = 0, make_edit: fn(edit State)) -> Bool {
   broken_rule(user_id, role, make_edit) is none
 }
 
-// The rule that stops `user_id` from making this edit on 10 January, to a State that's all Ann's.
-fn broken_rule(user_id: Str, role: Int = 0, make_edit: fn(edit State)) -> Text? {
+// The rule that stops `user_id` from making this edit on 10 January, to a State that's all Ann's,
+// apart from any `third` entry about her lamp.
+fn broken_rule(
+  user_id: Str,
+  role: Int = 0,
+  third: Entry? = none,
+  make_edit: fn(edit State),
+) -> Text? {
   var before = State {}
   for (id, name) in [("ann", "Ann"), ("bo", "Bo")] { before.names.insert(id, name) }
   before.things.insert(lamp, lamp_of("ann"))
@@ -38,6 +44,7 @@ fn broken_rule(user_id: Str, role: Int = 0, make_edit: fn(edit State)) -> Text? 
   before.bodies.insert(district, body_of("ann", "District"))
   before.entries.insert((lamp, 0), said(1, 5, ours))
   before.entries.insert((lamp, 1), struck_by("ann"))
+  if third is some(entry) { before.entries.insert((lamp, 2), entry) }
   before.notes.insert((lamp, "first"), note_by("ann"))
   var after = copy before
   var tx = saved_state.fake_tx(user_id, said(1, 10, ours).exchange.date.start_of_day(), role)
@@ -88,6 +95,43 @@ test "only the clerk can change someone else's body" {
   expect is_allowed("cy", clerk, current => current.bodies.put(district, renamed))
   expect not is_allowed("bo", current => current.bodies.put(district, body_of("bo", "District")))
   expect not is_allowed("ann", current => current.bodies.remove(district))
+}
+
+fn by_bo(entry: Entry) -> Entry { Entry { ..entry, author_id: "bo" } }
+
+test "only the clerk can rename or move a thing that has someone else's entry" {
+  third = by_bo(each(said(1, 6, ours), said(1, 6, :asked), struck_by("bo")))
+  was = lamp_of("ann")
+  details = each(
+    ThingDetails { ..was.details, name: "LAMP" },
+    ThingDetails { ..was.details, place: "Ford" },
+  )
+  changed = Thing { ..was, details }
+  expect broken_rule("ann", third: third, current => current.things.put(lamp, changed))
+    == "only the clerk can rename or move a thing that has someone else's entry"
+  expect broken_rule("cy", clerk, third, current => current.things.put(lamp, changed)) is none
+
+  sign = Thing { ..was, details: ThingDetails { ..was.details, kind: :sign } }
+  expect broken_rule("ann", third: third, current => current.things.put(lamp, sign)) is none
+}
+
+test "only the clerk can rename a body that someone else's entry names" {
+  entry = said(2, 6, each(ours, :asked))
+  third = by_bo(each(entry, struck(entry), said(1, 6, :referred(district))))
+  renamed = body_of("ann", each("Mr Slope", "DISTRICT"))
+  expect broken_rule("ann", third: third, current => current.bodies.put(district, renamed))
+    == "only the clerk can rename a body that someone else's entry names"
+  expect broken_rule("cy", clerk, third, current => current.bodies.put(district, renamed)) is none
+  expect broken_rule(
+    "ann",
+    third: by_bo(said(1, 6, ours)),
+    current => current.bodies.put(district, renamed),
+  ) is none
+
+  var reachable = body_of("ann", "District")
+  reachable.details.contact.phone = "105"
+  expect broken_rule("ann", third: third, current => current.bodies.put(district, reachable))
+    is none
 }
 
 fn may_put(user_id: Str, role: Int, position: Int, entry: Entry) -> Bool {
