@@ -3,7 +3,6 @@
 ## Open questions
 The brief is silent on these. Each says what the program does until the owner decides.
 
-- **May a councillor rename a body or a thing that others have recorded replies about?** Whoever added it may, at any time, and nothing records that they did. That changes what the others' entries say. If Ann renames the county "Mr Slope", residents are told that Mr Slope accepted its jobs. The alternative is to leave the name to the clerk once someone else's entry is about it.
 - **Should a reminder restart the four weeks?** It does. A body that has been silent for nine months is then "asked today", and isn't overdue. While it's awaited, no likely body is suggested either. The alternative is to count from the first enquiry that it hasn't answered.
 - **Is a councillor's printout of a thing's page for the council or for residents?** It leaves out the working notes, but has the struck entries, their reasons and who recorded what. The alternative is to print just what a resident sees.
 
@@ -23,7 +22,7 @@ The brief is silent on these. Each says what the program does until the owner de
 7. Nothing is dated after today in England, so a slip of the year can't outrank every later reply.
 8. Every entry is about a listed thing and listed bodies, and no body refers the parish to itself.
 9. No body is listed twice under one name, so its replies can't be split between two.
-10. Only the clerk, or whoever added a thing or a body, can change its details.
+10. Only the clerk, or whoever added a thing or a body, can change its details. Only the clerk can change the name of a body, or the name or place of a thing, that someone else's reply or enquiry is about. A struck one counts, and so does one that names the body as the one to ask. A working note doesn't.
 11. A thing that's been taken out gains no replies or enquiries.
 12. A thing's entries are numbered from 0 with no gaps, so a strike hits the entry that the councillor was shown.
 13. No circle of referrals is missed.
@@ -42,6 +41,7 @@ The brief is silent on these. Each says what the program does until the owner de
 - A date before 1894, when parish councils began, is refused as a slip.
 - A strike can't be undone. A struck working note is removed for good.
 - A thing can't be listed twice with the same name and place. Case, spacing, invisible characters and the kind of apostrophe make no difference to a name.
+- Where a name or a place is left to the clerk, so is a change of its case or spacing. A refused correction saves nothing, and says to ask the clerk.
 - A thing that the clerk has taken out is hidden from residents. It keeps its record, which can still be struck or given a working note, and can be put back.
 - A body can only be removed while no entry names it, even a struck one.
 - The app drafts letters but doesn't send them. "I've sent it" records an enquiry to each addressee, dated today. After a reload, a letter that was being reworded is quoted back, as a reply's words are.

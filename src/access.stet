@@ -57,12 +57,36 @@ pub fn thing_to_correct(db: State, user: User, id: ThingId) -> Thing {
   saved
 }
 
+// For someone who may correct the thing: whether that includes its name and its place.
+pub fn may_rename_thing(db: State, user: User, id: ThingId) -> Bool {
+  is_clerk(user) or not db.has_anothers_entry(id, user.id)
+}
+
+pub fn check_may_rename_thing(db: State, user: User, id: ThingId) {
+  if not may_rename_thing(db, user, id) {
+    fail calls.forbidden(
+      "Someone else has recorded an entry about this, so you can't change its name or place. Ask the clerk."
+    )
+  }
+}
+
 // ## Bodies
 
 pub fn body_to_correct(db: State, user: User, id: BodyId) -> Body {
   saved = db.bodies.get(id) else fail calls.not_found("That body has been removed.")
   check_may_correct(user, saved.author_id)
   saved
+}
+
+// For someone who may correct the body: whether that includes its name.
+pub fn may_rename_body(db: State, user: User, id: BodyId) -> Bool {
+  is_clerk(user) or not db.is_in_anothers_entry(id, user.id)
+}
+
+pub fn check_may_rename_body(db: State, user: User, id: BodyId) {
+  if not may_rename_body(db, user, id) {
+    fail calls.forbidden("Someone else's entry names this body, so you can't rename it. Ask the clerk.")
+  }
 }
 
 // ## Entries

@@ -64,7 +64,9 @@ export mutation correct(
   change: Edit<BodyDetails>,
 ) -> BodyDetails {
   var body = access.body_to_correct(db, user, id)
-  body.details = change.over(body.details)
+  details = change.over(body.details)
+  if details.name != body.details.name { access.check_may_rename_body(db, user, id) }
+  body.details = details
   body.details.contact.check_is_short()
   check_is_new(db, id, body.details.name)
   db.bodies.put(id, body)

@@ -19,7 +19,12 @@ export mutation correct(
   change: Edit<ThingDetails>,
 ) -> ThingDetails {
   var thing = access.thing_to_correct(db, user, id)
-  thing.details = change.over(thing.details)
+  details = change.over(thing.details)
+  if details.name != thing.details.name or details.place != thing.details.place {
+    access.check_may_rename_thing(db, user, id)
+  }
+
+  thing.details = details
   check_is_new(db, id, thing.details)
   db.things.put(id, thing)
   thing.details
