@@ -85,7 +85,9 @@ pub fn may_rename_body(db: State, user: User, id: BodyId) -> Bool {
 
 pub fn check_may_rename_body(db: State, user: User, id: BodyId) {
   if not may_rename_body(db, user, id) {
-    fail calls.forbidden("Someone else's entry names this body, so you can't rename it. Ask the clerk.")
+    fail calls.forbidden(
+      "Someone else's entry names this body, so you can't rename it. Ask the clerk."
+    )
   }
 }
 

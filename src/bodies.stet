@@ -15,17 +15,22 @@ pub data BodyCard {
   details: BodyDetails,
   score: Score,
   may_correct: Bool,
+  may_rename: Bool,
   may_remove: Bool,
 }
 
 export query list(user: User, db: State) -> List<BodyCard> {
   by_body = scores(db)
-  db.bodies.all_by(it => it.name).map(row => BodyCard {
-    id: row.key(),
-    details: row.value().details,
-    score: by_body.get(row.key()) else Score {},
-    may_correct: access.may_change(user, row.value().author_id),
-    may_remove: access.is_clerk(user) and not is_on_record(db, row.key()),
+  db.bodies.all_by(it => it.name).map(row => {
+    may_correct = access.may_change(user, row.value().author_id)
+    BodyCard {
+      id: row.key(),
+      details: row.value().details,
+      score: by_body.get(row.key()) else Score {},
+      may_correct,
+      may_rename: may_correct and access.may_rename_body(db, user, row.key()),
+      may_remove: access.is_clerk(user) and not is_on_record(db, row.key()),
+    }
   })
 }
 

@@ -57,6 +57,7 @@ pub data Casework {
   case: Case,
   notes: List<ShownNote>,
   may_correct: Bool,
+  may_rename: Bool,  // or move
   may_withdraw: Bool,
   is_withdrawn: Bool,
 }
@@ -65,10 +66,12 @@ pub fn casework(db: State, user: User, id: ThingId, thing: Thing) -> Casework {
   claim result.case.id == id
   claim if db.things.row(id)?.details == thing.details { is_true_to_record(db, result.case) }
 
+  may_correct = access.may_change(user, thing.author_id)
   Casework {
     case: case_for(db, id, thing.details, next_steps.precedents(db)),
     notes: notes.of_thing(db, user, id),
-    may_correct: access.may_change(user, thing.author_id),
+    may_correct,
+    may_rename: may_correct and access.may_rename_thing(db, user, id),
     may_withdraw: access.is_clerk(user),
     is_withdrawn: thing.is_withdrawn,
   }

@@ -1,5 +1,5 @@
 // Changes that meet. The shorter a test is, the more orders of its tasks there's time to try.
-import calls { Seen }
+import calls { Edit, Seen }
 import system
 import tasks
 import server/backend { Tx, User }
@@ -48,6 +48,31 @@ test "three councillors who record at once each get an entry, in their own name"
     expect answers.all(answer => answer is :current)
     expect saved.sorted_by(((name, _)) => copy name) == letters
     expect directory.thing(none, database.state(), lamp).listing.status is :claimed_twice
+  }
+}
+
+test "a renaming that meets someone else's reply is saved before it, or refused" with system {
+  with saved_state.Store = database.open_in("data") {
+    details = ThingDetails { name: "Lamp", kind: :lamp }
+    lamp = change_as("ann", (user, db, _) => things.add(user, edit db, details))
+    was = BodyDetails { name: "County" }
+    county = change_as("ann", (user, db, _) => bodies.add(user, edit db, was))
+    (letter, renaming) = (said(1, 5, ours).exchange, Edit.of(was, BodyDetails { name: "Shire" }))
+    (name_when_recorded, is_renamed) = simulate(only: [], () => {
+      tasks.all(
+        () => change_as("bo", (user, db, tx) => {
+          _ = entries.record(user, edit db, edit tx, lamp, letter)
+          db.body(county).name
+        }),
+        () => change_as("ann", (user, db, _) => {
+          _ = bodies.correct(user, edit db, county, renaming) catch _ { return false }
+          true
+        }),
+      )
+    })
+
+    expect database.state().body(county).name == name_when_recorded
+    expect (name_when_recorded, is_renamed) is ("Shire", true) | ("County", false)
   }
 }
 

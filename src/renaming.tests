@@ -1,6 +1,6 @@
 // Who may change a name that an entry is about.
 import calls { CallError, Edit }
-import test_tabs { css, open_tab }
+import test_tabs { BrowserTab, css, open_tab, role }
 import server/scenarios { TestClient }
 import ../share/contacts { Contact }
 import ./account { signed_in }
@@ -96,5 +96,69 @@ test "a form that was open before someone else's reply can't rename its body" wi
     tab.click("Save")
     expect open_tab("/things/1", browser: "resident").texts(css(".answer h2")) == ["County"]
     expect tab.has_text(css(".form-error"), "Ask the clerk.")
+
+    // She can take the name back, and go on with the rest.
+    tab.type("Name", "County")
+    tab.type("Phone", "01632 960001")
+    tab.click("Save")
+    expect saved_body(ann, county).contact.phone == "01632 960001"
+  })
+}
+
+// The labels of the open form's fields that can't be changed.
+fn fixed_fields(tab: BrowserTab) -> List<Str> {
+  ["Name", "Phone", "What is it?", "Kind", "Where is it?"].filter(label => {
+    tab.is_visible(role(:field, label))
+      and tab.attribute(role(:field, label), "readonly") is not none
+  })
+}
+
+test "a body's form says beforehand when its name is left to the clerk" with test_tabs {
+  play(() => {
+    (ann, bo) = mill_lane()
+    _ = bo.send(reply(lamp_4, county, "2027-02-01", ours))
+    _ = ann.send(reply(lamp_4, district, "2027-02-01", :declined))
+    tab = ann.open_tab("/bodies")
+    tab.click("Edit County")
+    expect tab.texts(css("dialog .alert"))
+      == ["Someone else's entry names this body, so only the clerk can change its name."]
+    expect fixed_fields(tab) == ["Name"]
+    tab.type("Phone", "01632 960001")
+    tab.click("Save")
+    expect saved_body(ann, county)
+      == BodyDetails { name: "County", contact: Contact { phone: "01632 960001" } }
+
+    office = signed_in("clerk").open_tab("/bodies")
+    for (free, button) in [(tab, "Edit District"), (office, "Edit County")] {
+      free.click(button)
+      expect free.count(css("dialog .alert")) == 0 and fixed_fields(free).is_empty()
+    }
+  })
+}
+
+fn lamp_form(client: TestClient) -> BrowserTab {
+  tab = client.open_tab("/things/1")
+  tab.click("More")
+  tab.click("Edit details")
+  tab
+}
+
+test "a thing's form says when its name and place are left to the clerk" with test_tabs {
+  play(() => {
+    (ann, bo) = mill_lane()
+    _ = ann.send(reply(lamp_4, county, "2027-02-01", ours))
+    tab = lamp_form(ann)
+    expect tab.count(css("dialog .alert")) == 0 and fixed_fields(tab).is_empty()
+
+    _ = bo.send(reply(lamp_4, county, "2027-02-02", :asked))
+    notice = "Someone else has recorded an entry about this, so only the clerk can change its name or place."
+    expect scenarios.becomes_true(5s, () => tab.texts(css("dialog .alert")) == [notice])
+    expect fixed_fields(tab) == ["What is it?", "Where is it?"]
+    tab.type("Kind", "sign")
+    tab.click("Save")
+    expect saved_lamp(ann) == ThingDetails { name: "Lamp 4", kind: :sign, place: "Mill Lane" }
+
+    office = lamp_form(signed_in("clerk"))
+    expect office.count(css("dialog .alert")) == 0 and fixed_fields(office).is_empty()
   })
 }

@@ -38,7 +38,15 @@ pub view EditBodyDialog(body: BodyCard, on.close) {
         on.close()
       }
     >
-      <BodyFields body={edit @draft}/>
+      if not body.may_rename {
+        <p class="alert">
+          "Someone else's entry names this body, so only the clerk can change its name."
+        </p>
+      }
+      <BodyFields
+        body={edit @draft}
+        fixed_name={if body.may_rename { none } else { body.details.name }}
+      />
       if body.may_remove {
         <p class="muted">
           "No entry names this body. "
@@ -56,11 +64,14 @@ pub view EditBodyDialog(body: BodyCard, on.close) {
   </FormDialog>
 }
 
-view BodyFields(edit body: Draft<BodyDetails>) {
+// `fixed_name` is the name if it's left to the clerk. If it was changed before that happened, it
+// can still be typed back.
+view BodyFields(edit body: Draft<BodyDetails>, fixed_name: Str? = none) {
   <Field
     label="Name"
     hint="A council, a company, a trust or a landowner."
     value={edit @body.name}
+    readonly={fixed_name == @body.name.text()}
     required
     autofocus
   />

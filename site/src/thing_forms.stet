@@ -24,7 +24,7 @@ pub view NewThingDialog(on.close) {
   </FormDialog>
 }
 
-pub view EditThingDialog(id: ThingId, details: ThingDetails, on.close) {
+pub view EditThingDialog(id: ThingId, details: ThingDetails, may_rename: Bool, on.close) {
   var draft = Draft.of(details)
 
   <FormDialog title="Edit this thing" on.close={on.close()}>
@@ -36,17 +36,25 @@ pub view EditThingDialog(id: ThingId, details: ThingDetails, on.close) {
         on.close()
       }
     >
-      <ThingFields thing={edit @draft}/>
+      if not may_rename {
+        <p class="alert">
+          "Someone else has recorded an entry about this, so only the clerk can change its name or place."
+        </p>
+      }
+      <ThingFields thing={edit @draft} fixed={if may_rename { none } else { details }}/>
       <FormButtons submit="Save" on.cancel={on.close()}/>
     </form>
   </FormDialog>
 }
 
-view ThingFields(edit thing: Draft<ThingDetails>) {
+// `fixed` has the name and the place if they're left to the clerk. One that was changed before that
+// happened can still be typed back.
+view ThingFields(edit thing: Draft<ThingDetails>, fixed: ThingDetails? = none) {
   <Field
     label="What is it?"
     hint="As a resident would say it, such as “Lamp outside the Post Office”."
     value={edit @thing.name}
+    readonly={fixed?.name == @thing.name.text()}
     required
     autofocus
   />
@@ -60,5 +68,6 @@ view ThingFields(edit thing: Draft<ThingDetails>) {
     label="Where is it?"
     hint="The road, a landmark, and any number that's painted on it."
     value={edit @thing.place}
+    readonly={fixed?.place == @thing.place.text()}
   />
 }

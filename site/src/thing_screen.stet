@@ -52,6 +52,7 @@ view ThingScreen(number: Int) at "/things/{number}" in Shell {
     some(:details) => <EditThingDialog
       id={@listing.id}
       details={@listing.details}
+      may_rename={@page.casework?.may_rename == true}
       on.close={@open = none}
     />
     none => {}
