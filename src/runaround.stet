@@ -220,6 +220,15 @@ pub fn awaited(entries: [Entry]) -> Map<BodyId, time.Date> {
   found
 }
 
+// Whatever its date, and whomever it's to, another enquiry ends no wait and makes none shorter.
+pub proof fn asking_shortens_no_wait(before: [Entry], after: [Entry]) {
+  require after.size == before.size + 1 and after[before.size].exchange.event is :asked
+  require every at, entry in before { after[at] == entry }
+  claim if awaited(before) returns earlier and awaited(after) returns later {
+    every body, since in earlier { later.get(body) is some(now) and now <= since }
+  }
+}
+
 // Where a thing stands. Several of these may be true, and then it's the first.
 pub type Status =
   | settled        // One body alone accepts the job.
