@@ -3,7 +3,6 @@
 ## Open questions
 The brief is silent on these. Each says what the program does until the owner decides.
 
-- **Should a reminder restart the four weeks?** It does. A body that has been silent for nine months is then "asked today", and isn't overdue. While it's awaited, no likely body is suggested either. The alternative is to count from the first enquiry that it hasn't answered.
 - **Is a councillor's printout of a thing's page for the council or for residents?** It leaves out the working notes, but has the struck entries, their reasons and who recorded what. The alternative is to print just what a resident sees.
 
 ## Rules that always hold
@@ -26,11 +25,13 @@ The brief is silent on these. Each says what the program does until the owner de
 11. A thing that's been taken out gains no replies or enquiries.
 12. A thing's entries are numbered from 0 with no gaps, so a strike hits the entry that the councillor was shown.
 13. No circle of referrals is missed.
+14. Recording a reminder never makes a wait shorter.
 
 ## Other rules that a user would notice
 - Of a body's replies on one day, the last to be recorded counts. If it takes the place of a different answer, whoever recorded it is told so, and to record the other again if that came later. Referrals to different bodies are different answers, and two acceptances are the same whatever their contacts.
 - Besides replies, councillors can record that the parish has asked a body. That never changes whose job it is. A body counts as asked once it has an enquiry or a reply that isn't struck.
-- A body is awaited until it replies on or after the day of its latest enquiry, and is overdue after 28 days. On the same day, the order of recording decides.
+- A reply answers the enquiries that are dated before it, and on the same day the order of recording decides. A body is awaited while it has an unanswered enquiry. Its wait is counted from the earliest, on every screen and in the reminder letter, and is overdue after 28 days. Struck entries count for nothing.
+- If a body has more than one unanswered enquiry, even on one day, the council's next step also gives the date of the latest.
 - The next body to ask is one that a counting reply points to. If there's none, and nobody accepts or is awaited, it's the unasked body that looks after the most listed things of that kind, other than "Something else". Failing that, a thing with no other step lists every unasked body.
 - One acceptance settles a thing even if other bodies still point in a circle. The desk then lists it apart from the open work, and suggests nobody new. Nobody is chased about a settled thing.
 - A thing's status is the first of these that's true: settled, claimed twice, going in circles, passed on, awaiting a reply, nobody accepts it, and not asked yet.

@@ -18,7 +18,8 @@ Open http://127.0.0.1:8081, choose "Council sign-in", and sign in with those as 
 Proved, by `stet prove`:
 - **The contact.** The directory lists just the things that haven't been taken out. It and a thing's page give a contact exactly when one body alone accepts, going by each body's latest dated reply that isn't struck. The name is that body's. The date, the reference and each part of the contact are from that acceptance, with blanks filled from the address book.
 - **The status** that they give is the first of these that's true: settled, claimed twice, a circle, a body to ask, a reply awaited, a dead end, and not started.
-- **The desk** has just the listed things that aren't settled, or that have a circle. It has every circle, however long, and until a thing is settled, every rival claimant and every unasked body that a counting reply points to. It reports none of those falsely. Its suggestions, its reminders, and the names and addresses in its letters are only tested.
+- **The desk** has just the listed things that aren't settled, or that have a circle. It has every circle, however long, and until a thing is settled, every rival claimant and every unasked body that a counting reply points to. It reports none of those falsely. Its suggestions, that it misses no awaited body, and the names and addresses in its letters are only tested.
+- **A wait,** on the desk or on a thing's page, is from the earliest enquiry that the body hasn't answered and that isn't struck. A next step also has the date of the latest, just when there's more than one. Another enquiry never makes a wait shorter. Counting the days, and what's overdue, are only tested.
 - **A thing's page** shows the council every entry, with its body, date, answer, words and reference, and under the position that it's saved by. A strike by that position changes that entry and no other. A visitor is shown the same of just the entries that aren't struck. A reply is marked as standing just when it counts, and a body on the trail as in a circle just when it is. The council's next steps are proved as the desk's are. Which bodies the trail has, the rest of what it says of them, the bylines and the order of the list are only tested.
 - **What visitors can't learn.** The directory and each thing's page, and their refusals, are the same for a visitor whatever the working notes are, whoever recorded an entry and when, whatever the councillors are called, and whatever has been struck and why. Only a function that takes a signed-in user can open a note. That no other route gives these away is only tested. So is hiding who added a thing or a body, a thing that's been taken out, and the contact of a body that isn't responsible.
 - **What no mutation does.** None strikes someone else's entry or note unless the clerk makes it, records in someone else's name, rewords or erases an entry, dates one after today, names a thing or a body that isn't listed, adds an entry to a thing that's been taken out, leaves a gap in a thing's positions, or saves a contact of over 2,000 bytes. Nor does one let a councillor change someone else's thing or body, or the parish's details, or change their name to one that another account has. Only the clerk's can rename a body, or rename or move a thing, that someone else's entry is about, even a struck one. Which names count as the same is only tested. These are also checked on every save.

@@ -3,7 +3,7 @@ import time
 import ../share/contacts { Contact }
 import ../share/kinds { Kind }
 import ./records { BodyId, Entry }
-import ./runaround
+import ./runaround { Wait }
 import ./state { State }
 import ./verdict
 
@@ -15,7 +15,7 @@ pub type Purpose =
   | settle_claims
   | follow_referral(List<Text>)  // from these bodies
   | try_likely(Int)              // The addressee looks after this many things of the same kind.
-  | chase(time.Date)             // since it was asked
+  | chase(Wait)
 
 pub data Step { purpose: Purpose, to: List<Addressee> }
 
@@ -61,7 +61,8 @@ pub spec fn misses_nothing(entries: [Entry], steps: [Step]) -> Bool {
     }
 }
 
-// No letter tells a body of a circle, a claim or a referral that the record doesn't bear out.
+// No letter tells a body of a circle, a claim, a referral or a wait that the record doesn't bear
+// out.
 pub spec fn is_borne_out(entries: [Entry], step: Step) -> Bool {
   match step.purpose {
     :break_circle => runaround.is_runaround(entries, step.bodies())
@@ -71,7 +72,8 @@ pub spec fn is_borne_out(entries: [Entry], step: Step) -> Bool {
         any at, entry in entries { verdict.accepts(entries, at) and entry.exchange.body == body }
       }
     :follow_referral(_) => every body in step.bodies() { runaround.is_next_to_ask(entries, body) }
-    :try_likely(_) | :chase(_) => true  // These are only tested.
+    :chase(wait) => every body in step.bodies() { runaround.is_wait_for(entries, body, wait) }
+    :try_likely(_) => true  // This is only tested.
   }
 }
 
@@ -102,7 +104,7 @@ pub fn steps(db: State, entries: [Entry], kind: Kind, known: Precedents) -> List
     ]))
   }
 
-  for body, since in awaited { found.push(step(db, entries, :chase(since), [body])) }
+  for body, wait in awaited { found.push(step(db, entries, :chase(wait), [body])) }
 
   has_no_lead = claimants.is_empty() and unasked.is_empty() and awaited.is_empty()
   if has_no_lead and likeliest(entries, kind, known) is some((body, count)) {

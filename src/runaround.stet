@@ -193,28 +193,62 @@ pub spec fn is_unanswered(entries: [Entry], at: Int) -> Bool {
     }
 }
 
-// The bodies that haven't replied since they were last asked, and when that was.
-pub fn awaited(entries: [Entry]) -> Map<BodyId, time.Date> {
-  claim every body, since in result {
-    any at, entry in entries {
-      is_unanswered(entries, at) and entry.exchange.body == body and entry.exchange.date == since
-    }
-  }
+// `since` is the date of the earliest enquiry that a body hasn't answered. If there's more than
+// one, `reminded` is the date of the latest.
+pub data Wait { since: time.Date, reminded: time.Date? = none }
 
-  claim every at, entry in entries {
-    if is_unanswered(entries, at) {
-      result.get(entry.exchange.body) is some(since) and since >= entry.exchange.date
+pub spec fn owes_answer(entries: [Entry], body: BodyId, at: Int) -> Bool {
+  is_unanswered(entries, at) and entries[at].exchange.body == body
+}
+
+pub spec fn is_wait_for(entries: [Entry], body: BodyId, wait: Wait) -> Bool {
+  is_wait_before(entries, entries.size, body, wait)
+}
+
+// Going by just the enquiries before position `end`.
+spec fn is_wait_before(entries: [Entry], end: Int, body: BodyId, wait: Wait) -> Bool {
+  latest = wait.reminded else wait.since
+  (any at in 0..end {
+    owes_answer(entries, body, at) and entries[at].exchange.date == wait.since
+  })
+    and (any at in 0..end {
+      owes_answer(entries, body, at) and entries[at].exchange.date == latest
+    })
+    and (every at in 0..end {
+      if owes_answer(entries, body, at) { wait.since <= entries[at].exchange.date <= latest }
+    })
+    and (wait.reminded is not none) == any at in 0..end {
+      owes_answer(entries, body, at) and any other in 0..at { owes_answer(entries, body, other) }
     }
+}
+
+// The bodies that haven't replied since they were last asked.
+pub fn awaited(entries: [Entry]) -> Map<BodyId, Wait> {
+  claim every body, wait in result { is_wait_for(entries, body, wait) }
+  claim every at, entry in entries {
+    if is_unanswered(entries, at) { result.has(entry.exchange.body) }
   }
 
   replies = verdict.latest_replies(entries)
-  var found = Map<BodyId, time.Date>()
+  var found = Map<BodyId, Wait>()
   for at, entry in entries {
+    invariant every body, wait in found { is_wait_before(entries, at, body, wait) }
+    invariant every done in 0..at {
+      if is_unanswered(entries, done) { found.has(entries[done].exchange.body) }
+    }
+
     (body, date) = (entry.exchange.body, entry.exchange.date)
     if entry.strike is not none or entry.exchange.event is not :asked { continue }
     is_answered =
       replies.get(body) is some(reply) and (entries[reply].exchange.date, reply) > (date, at)
-    if not is_answered and date >= (found.get(body) else date) { found[body] = date }
+    if is_answered { continue }
+    found[body] = match found.get(body) {
+      some(wait) => Wait {
+        since: min(wait.since, date),
+        reminded: max(wait.reminded else wait.since, date),
+      }
+      none => Wait { since: date }
+    }
   }
 
   found
@@ -225,7 +259,7 @@ pub proof fn asking_shortens_no_wait(before: [Entry], after: [Entry]) {
   require after.size == before.size + 1 and after[before.size].exchange.event is :asked
   require every at, entry in before { after[at] == entry }
   claim if awaited(before) returns earlier and awaited(after) returns later {
-    every body, since in earlier { later.get(body) is some(now) and now <= since }
+    every body, was in earlier { later.get(body) is some(now) and now.since <= was.since }
   }
 }
 

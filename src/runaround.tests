@@ -54,12 +54,26 @@ test "a body that has been asked is awaited, unless the enquiry is struck" {
   expect status([struck(said(2, 2, :asked))]) is :not_started
 }
 
-test "the wait is from the latest enquiry, and only a reply since then ends it" {
+// The days on which body 1's wait began, and on which it was last reminded.
+fn wait_days(entries: [Entry]) -> (Int, Int?)? {
+  wait = try awaited(entries).get(BodyId(1))
+  (Int(wait.since.day), wait.reminded.map(date => Int(date.day)))
+}
+
+test "the wait is from the earliest unanswered enquiry, and only a reply since the latest ends it" {
   chased = [said(1, 9, :asked), said(1, 2, :asked)]
-  expect awaited(chased).get(BodyId(1))?.day == 9
-  expect awaited(chased + [said(1, 8, :declined)]).get(BodyId(1))?.day == 9
+  expect wait_days(chased) == (2, some(9))
+  expect wait_days(chased + [said(1, 8, :declined)]) == (9, none)
   expect awaited(chased + [said(1, 9, :declined)]).is_empty()
   expect awaited([said(1, 9, :declined), said(1, 9, :asked)]).has(BodyId(1))
+}
+
+test "within a day, the order of recording says what's answered and what's a reminder" {
+  (asked, declined) = (said(1, 5, :asked), said(1, 5, :declined))
+  expect wait_days([asked, asked]) == (5, some(5))
+  expect wait_days([asked, declined, asked]) == (5, none)
+  expect wait_days([asked, declined, said(1, 7, :asked)]) == (7, none)
+  expect wait_days([declined, asked, said(1, 7, :asked)]) == (5, some(7))
 }
 
 // ## Against a plain model
@@ -92,6 +106,17 @@ fn last_word(steps: [Step], body: Int) -> Move? {
   history(steps, body).filter(move => move is not :asks).last()
 }
 
+// The days of the enquiries that came after a body's last reply, oldest first.
+fn unanswered_days(steps: [Step], body: Int) -> List<Int> {
+  var days = List<Int>()
+  for step in steps.sorted_by(step => step.day) {
+    if step.body != body or step.is_struck { continue }
+    if step.move is :asks { days.push(step.day) } else { days.clear() }
+  }
+
+  days
+}
+
 fn comes_back(steps: [Step], start: Int) -> Bool {
   var at = start
   for _ in 0..4 {
@@ -116,6 +141,11 @@ test "circles, next bodies and waits match a plain model" (steps: List<Step>) {
 
   silent = everyone.filter(body => history(steps, body).last() is some(:asks))
   expect numbers(awaited(entries).keys()).sorted() == silent
+  for body, wait in awaited(entries) {
+    days = unanswered_days(steps, Int(body))
+    expect wait.since.day == days[0]
+      and wait.reminded.map(date => Int(date.day)) == days[1..].last()
+  }
 
   claimants = everyone.count(body => last_word(steps, body) is some(:accepts))
   expect (status(entries) is :settled) == (claimants == 1)

@@ -2,7 +2,7 @@
 import time
 import ./history { Said }
 import ./records { BodyId, Entry }
-import ./runaround { Referrals }
+import ./runaround { Referrals, Wait }
 import ./state { State }
 import ./verdict
 
@@ -17,16 +17,27 @@ pub data Stop {
   is_in_circle: Bool,
 }
 
-// A body is drawn with its reply that counts, and is marked just when it's in a circle.
+// A body is drawn with its reply that counts and its wait, and is marked just when it's in a
+// circle.
 pub spec fn is_true_to_record(entries: [Entry], stop: Stop) -> Bool {
   stop.is_in_circle == (any circle: List<BodyId> {
     runaround.is_runaround(entries, circle) and circle.has(stop.id)
   })
+    and has_due_wait(entries, stop)
     and every at, entry in entries {
       if verdict.counts(entries, at) and entry.exchange.body == stop.id {
         stop.reply?.date == entry.exchange.date
       }
     }
+}
+
+spec fn has_due_wait(entries: [Entry], stop: Stop) -> Bool {
+  match stop.awaited_since {
+    some(since) => any wait: Wait {
+      runaround.is_wait_for(entries, stop.id, wait) and wait.since == since
+    }
+    none => every at in 0..entries.size { not runaround.owes_answer(entries, stop.id, at) }
+  }
 }
 
 pub fn stops(db: State, entries: [Entry]) -> List<Stop> {
@@ -41,7 +52,7 @@ pub fn stops(db: State, entries: [Entry]) -> List<Stop> {
     id,
     name: db.body(id).name,
     reply: latest.get(id).map(at => latest_reply(db, entries[at])),
-    awaited_since: awaited.get(id),
+    awaited_since: awaited.get(id)?.since,
     points_to: if pointing.get(id) is some(to) { order.find(to) } else { none },
     is_in_circle: circles.any(circle => circle.has(id)),
   })

@@ -34,8 +34,7 @@ fn request(step: Step) -> Text {
     :settle_claims => "More than one of you has accepted it:\n{claims(step.to)}\n\nPlease agree between you which of you residents should contact, and let us know."
     :follow_referral(referrers) => "{joined(referrers)} referred us to you. {question}"
     :try_likely(_) => "You look after similar things in the parish. {question}"
-    :chase(since) =>
-      "We asked you about this on {written(since)}, and have no record of a reply since. {question}"
+    :chase(wait) => "We asked you about this on {written(wait.since)}, and have no record of a reply since. {question}"
   }
 }
 

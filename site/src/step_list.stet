@@ -1,8 +1,8 @@
 // What to do next about one thing, as the desk and the thing's own page show it.
 import icons { Icon }
-import time
 import ../../src/desk { Case }
 import ../../src/next_steps { Step }
+import ../../src/runaround { Wait }
 import ./dates
 import ./letter_dialog { Errand }
 import ./wording { joined }
@@ -58,9 +58,9 @@ view StepRow(step: Step, about: Str, on.write) {
           ", which looks after {count.with_noun("other thing", "other things")} of this kind."
         </p>
       }
-      :chase(since) => {
+      :chase(wait) => {
         <Icon name={icons.hourglass}/>
-        <Wait name={@first} since={since}/>
+        <Waiting name={@first} wait={wait}/>
       }
     }
     <button
@@ -73,15 +73,16 @@ view StepRow(step: Step, about: Str, on.write) {
   </li>
 }
 
-view Wait(name: Str, since: time.Date) {
-  live days = Int(dates.today.day_number()) - Int(since.day_number())
+view Waiting(name: Str, wait: Wait) {
+  live days = Int(dates.today.day_number()) - Int(wait.since.day_number())
 
   <p>
     <strong>{name}</strong>
-    if @days <= 0 {
-      " was asked today. "
-    } else {
-      " was asked {@days.with_noun("day", "days")} ago. "
+    if @days <= 0 { " was asked today" } else { " was asked {@days.with_noun("day", "days")} ago" }
+    match wait.reminded {
+      some(date) if date >= dates.today => ", and was last reminded today. "
+      some(date) => ", and was last reminded on {dates.written(date)}. "
+      none => ". "
     }
     if @days > days_to_reply { <span class="badge warning">"Overdue"</span> }
   </p>
