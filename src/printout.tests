@@ -45,3 +45,40 @@ test "working notes stay off a printout" with test_tabs {
     }
   })
 }
+
+test "the clerk's printout reads the same as a resident's" with test_tabs {
+  play(() => {
+    tab = clerks_page()
+    (screen, paper) = (tab.screen(), printout(tab))
+    for private in ["District", "Ann", "Bo", "Jim", "Strike", "misread"] {
+      expect screen.contains(private) and not paper.contains(private)
+    }
+
+    expect paper == printout(open_tab("/things/1", browser: "resident"))
+    expect paper.contains("They accepted it on 10 February 2027.")
+  })
+}
+
+test "a web page's address is spelled out on paper, and only there" with test_tabs {
+  play(() => {
+    tab = clerks_page()
+    (screen, paper) = (tab.screen(), printout(tab))
+    expect paper.contains("https://county.example/lamps") and not paper.contains("Report it online")
+    expect screen.contains("Report it online") and not screen.contains("county.example/lamps")
+  })
+}
+
+test "a thing that's been taken out leaves out the same, and keeps its notice" with test_tabs {
+  play(() => {
+    tab = clerks_page()
+    residents = printout(open_tab("/things/1", browser: "resident"))
+    tab.click("More")
+    tab.click("Take out of the directory")
+    (top, rest) = printout(tab).cut_text("Where each body stands")
+    expect rest is not none and rest == residents.cut_text("Where each body stands").1
+    expect top.lines()[1..] == [
+      "Lamp 4 No. 1 · Street lamp · Mill Lane",
+      "The clerk has taken this out of the directory, so residents can't see it.",
+    ]
+  })
+}
