@@ -9,7 +9,7 @@ import ./entries
 import ./helpers { reply }
 import ./main { play }
 import ./notes
-import ./records { BodyDetails }
+import ./records { BodyDetails, Event }
 import ./verdict { ours }
 import ./village { county, district, lamp_4, mill_lane }
 
@@ -80,5 +80,119 @@ test "a thing that's been taken out leaves out the same, and keeps its notice" w
       "Lamp 4 No. 1 · Street lamp · Mill Lane",
       "The clerk has taken this out of the directory, so residents can't see it.",
     ]
+  })
+}
+
+// ## Whatever is on record, and whatever is open
+
+// The words, and where they end on a sheet's width, so that a gap can't tell of what was left out.
+fn expect_residents_printout(tab: BrowserTab) {
+  sheets = [tab, open_tab("/things/1", browser: "resident")].map(reader => {
+    reader.resize(720, 1_000)
+    reader.set_printing(true)
+    (reader.screen(), reader.bounding_box(css("main")).height)
+  })
+
+  expect sheets[0] == sheets[1]
+}
+
+type Answer = asked | accepted | accepted_with_contact | declined | referred
+type Day = Int where 1 <= it <= 3
+
+data Letter { is_countys: Bool, day: Day, answer: Answer, is_anns: Bool, is_struck: Bool }
+
+type Letters = List<Letter> where it.size <= 4
+
+fn expect_same_printouts(letters: [Letter], is_clerks: Bool) {
+  ((ann, bo), clerk) = (mill_lane(), signed_in("clerk"))
+  bo.send(Server.notes.add(lamp_4, "Ring Jim at home"))
+  for position, letter in letters {
+    (body, other) = if letter.is_countys { (county, district) } else { (district, county) }
+    event: Event = match letter.answer {
+      :asked => :asked
+      :accepted => ours
+      :accepted_with_contact => :accepted(Contact { team: "Jim", website: "https://jim.example" })
+      :declined => :declined
+      :referred => :referred(other)
+    }
+
+    author = if letter.is_anns { ann } else { bo }
+    _ = author.send(reply(lamp_4, body, "2027-02-0{letter.day}", event, "Letter {position}"))
+    if letter.is_struck {
+      clerk.send(Server.entries.strike(lamp_4, position, "A slip"))
+    }
+  }
+
+  expect_residents_printout((if is_clerks { clerk } else { ann }).open_tab("/things/1"))
+}
+
+test "whatever is on record, the council prints what a resident would" (
+  letters: Letters,
+  is_clerks: Bool,
+) with test_tabs {
+  set_time_limit(2m)
+  play(() => expect_same_printouts(letters, is_clerks))
+}
+
+test "whichever entries are struck, even all of them, a printout has no sign of it" with test_tabs {
+  set_time_limit(2m)
+  letters = [Answer.declined, :accepted_with_contact].map(answer => Letter {
+    is_countys: true,
+    day: 1,
+    answer,
+    is_anns: true,
+    is_struck: each(false, true),
+  })
+
+  play(() => expect_same_printouts(letters, is_clerks: false))
+}
+
+// Each is the buttons to press, to open something over the page.
+const ways_to_cover: List<List<Text>> = [
+  ["Record a reply"],
+  ["Record a reply", "Not listed? Add a body"],
+  ["Record an enquiry"],
+  ["More"],
+  ["More", "Edit details"],
+  ["Draft a letter to District about Lamp 4"],
+  ["Draft a letter to District about Lamp 4", "I've sent it"],
+  ["Strike the note: Ring Jim at home"],
+  ["Strike 1 February 2027: County said to ask District"],
+]
+
+fn page_with_a_lead() -> BrowserTab {
+  (ann, _) = mill_lane()
+  _ = ann.send(reply(lamp_4, county, "2027-02-01", :referred(district)))
+  ann.send(Server.notes.add(lamp_4, "Ring Jim at home"))
+  ann.open_tab("/things/1")
+}
+
+test "whatever is open over a thing's page, it prints as a resident's would" with test_tabs {
+  set_time_limit(2m)
+  play(() => {
+    tab = page_with_a_lead()
+    for button in ways_to_cover[each(0..ways_to_cover.size)] { tab.click(button) }
+    expect_residents_printout(tab)
+  })
+}
+
+test "a reason for striking that's quoted back after a reload isn't printed" with test_tabs {
+  play(() => {
+    tab = page_with_a_lead()
+    tab.click(css(".byline button"))
+    tab.type("Reason", "Bo misread the letter")
+    tab.reload()
+    expect tab.screen().contains("Bo misread the letter")
+    expect_residents_printout(tab)
+  })
+}
+
+test "the desk's printout has its steps, and a letter that's open there" with test_tabs {
+  play(() => {
+    tab = page_with_a_lead()
+    tab.click("Desk")
+    expect printout(tab).contains("Ask District, as County suggested.")
+    tab.click("Draft a letter to District about Lamp 4")
+    expect printout(tab).contains("County referred us to you.")
   })
 }
