@@ -1,9 +1,7 @@
 # Notes
 
 ## Open questions
-The brief is silent on these. Each says what the program does until the owner decides.
-
-- **Is a councillor's printout of a thing's page for the council or for residents?** It leaves out the working notes, but has the struck entries, their reasons and who recorded what. The alternative is to print just what a resident sees.
+There are none.
 
 ## Rules that always hold
 | Who | May see | May do |
@@ -26,6 +24,7 @@ The brief is silent on these. Each says what the program does until the owner de
 12. A thing's entries are numbered from 0 with no gaps, so a strike hits the entry that the councillor was shown.
 13. No circle of referrals is missed.
 14. Recording a reminder never makes a wait shorter.
+15. A thing's printout has nothing from a working note or a struck entry, and doesn't say who recorded anything.
 
 ## Other rules that a user would notice
 - Of a body's replies on one day, the last to be recorded counts. If it takes the place of a different answer, whoever recorded it is told so, and to record the other again if that came later. Referrals to different bodies are different answers, and two acceptances are the same whatever their contacts.
@@ -38,6 +37,7 @@ The brief is silent on these. Each says what the program does until the owner de
 - An acceptance may give a direct contact, and its blanks are filled from the address book. To correct one, record the reply again.
 - A reply's words and reference are public. Who recorded it isn't.
 - A web page's link leaves out the invisible characters that were pasted with it. An address that can't be a link is spelled out.
+- Whoever prints a thing's page gets just what a resident would, with the web page's address spelled out. A thing that's been taken out keeps its notice. An open dialog is left out, so a letter is printed from the desk.
 - A contact of over 2,000 bytes, which takes hundreds of stray spaces, is refused.
 - A date before 1894, when parish councils began, is refused as a slip.
 - A strike can't be undone. A struck working note is removed for good.

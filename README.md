@@ -7,12 +7,12 @@ A parish directory of who looks after each lamp, hedge and drain, built from wha
 - **The desk** shows the council which referrals go in a circle, what's claimed twice, whom nobody has asked yet and who is late. It drafts the letter for each.
 - **The clerk** invites the councillors, and is the only one who can strike someone else's entry.
 
-NOTES.md has the rules, and the questions that the brief leaves open.
+NOTES.md has the rules.
 
 ## Starting it
     ADMIN_EMAIL=clerk@example.com ADMIN_PASSWORD=a-long-password stet run --watch
 
-Open http://127.0.0.1:8081, choose "Council sign-in", and sign in with those as the clerk. Name the parish under Parish, and invite councillors under People. `stet run` prints the invitations in place of mailing them. It and `stet test` need Node 22.15 or later.
+Open http://127.0.0.1:8081, choose "Council sign-in", and sign in with those as the clerk. Name the parish under Parish, and invite councillors under People. `stet run` prints the invitations in place of mailing them. It and `stet test` need Node 22.15 or later, and the tests of printouts need Chromium.
 
 ## What's proved and what's tested
 Proved, by `stet prove`:
@@ -29,7 +29,7 @@ The proofs are about what the server's queries and mutations return and save, in
 
 Checked as it runs: that no body or thing is listed twice, and that no body refers the parish to itself, on every save. A new release also won't start on saved entries that have a gap, or that name an unlisted thing or body. Nor will it on two bodies, or two things, whose names it takes to be the same, so rename one in the release that's serving.
 
-Everything else is only tested, including all that the page draws, each body's score, letters and accounts. The tests also cover lost replies, crashes, screens that are behind and people acting at once. A race is tried in a sample of orders: under 20 where three councillors sign in, about 40 in the shorter ones in src/races.tests, and over 150 on the store alone.
+Everything else is only tested, including all that the page draws, what a printout leaves out, each body's score, letters and accounts. The tests also cover lost replies, crashes, screens that are behind and people acting at once. A race is tried in a sample of orders: under 20 where three councillors sign in, about 40 in the shorter ones in src/races.tests, and over 150 on the store alone.
 
 ## Reading the code
 Start with src/records.stet for the data, src/verdict.stet and src/runaround.stet for the reasoning, src/state.stet for the rules, src/access.stet for who may do what, and src/public_record.stet for what a visitor may know. The longer proofs are in src/proofs/. The page starts in site/src/app.stet. src/village.tests has a made-up parish for tests and screenshots.

@@ -55,7 +55,12 @@ main { overflow-wrap: anywhere }
 .kind-icon svg { width: 1.25rem; height: 1.25rem }
 
 @media screen { .print-only { display: none } }
-@media print { .no-print, .shell > header { display: none !important } }
+@media print {
+  .no-print, .shell > header { display: none !important }
+
+  /* A thing's printout is for a resident. An open dialog would be printed in its place. */
+  body:has(.thing-header) dialog { display: none !important }
+}
 
 /* A status's colors, by wording.status_tone. */
 .tone-success { --tone: var(--success); --tone-soft: var(--success-soft) }

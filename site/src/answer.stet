@@ -46,13 +46,14 @@ pub view ContactLinks(contact: Contact) {
   </div>
 }
 
-// An address with a slip in it may not be a link, but a resident can still read it.
+// The address is spelled out on paper, and wherever a slip in it means that it can't be a link.
 view WebLink(address: Str) {
-  if safe_href(address) is some(href) {
-    <a class="button" href={href} rel="noreferrer">
+  link = safe_href(address)
+
+  if link is some(href) {
+    <a class="button no-print" href={href} rel="noreferrer">
       <Icon name={icons.external_link}/>"Report it online"
     </a>
-  } else {
-    <span>"Their web page is {address}"</span>
   }
+  <span class.print-only={link is not none}>"Their web page is {address}"</span>
 }

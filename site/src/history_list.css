@@ -8,6 +8,10 @@
   border-inline-start: 2px solid var(--border);
 }
 .history > li:last-child { padding-bottom: 0; border-color: transparent }
+/* On paper, the line doesn't run on towards a struck entry. */
+@media print {
+  .history > li:not(:has(~ :not(.struck))) { padding-bottom: 0; border-color: transparent }
+}
 .history > li::before {
   content: "";
   position: absolute;

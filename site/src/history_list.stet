@@ -6,7 +6,10 @@ import ./dates
 import ./fields { Field, FormButtons, FormDialog }
 
 pub view HistoryList(thing: ThingId, shown: List<ShownEntry>) {
-  if shown.is_empty() { <p class="empty">"Nothing has been recorded yet."</p> }
+  // A printout is a resident's, and has no struck entries.
+  if shown.all(entry => entry.standing is :struck) {
+    <p class="empty" class.print-only={not shown.is_empty()}>"Nothing has been recorded yet."</p>
+  }
   <ol class="history" tabindex="-1">
     for entry in shown { <EntryRow thing={thing} entry={entry}/> }
   </ol>
@@ -24,7 +27,12 @@ fn sentence(entry: ShownEntry) -> Text {
 view EntryRow(thing: ThingId, entry: ShownEntry) {
   var is_striking = false
 
-  <li class={entry.standing.name} class.accepted={entry.said is :accepted} tabindex="-1">
+  <li
+    class={entry.standing.name}
+    class.accepted={entry.said is :accepted}
+    class.no-print={entry.standing is :struck}
+    tabindex="-1"
+  >
     <p class="when">
       <time>{dates.written(entry.date)}</time>
       match entry.standing {
@@ -38,9 +46,9 @@ view EntryRow(thing: ThingId, entry: ShownEntry) {
     if not entry.reference.is_blank() { <small>"Their reference: {entry.reference}"</small> }
     if entry.provenance is some(provenance) {
       if provenance.contact is some(contact) {
-        <small>"They gave this contact: {contact.parts().join(", ")}"</small>
+        <small class="no-print">"They gave this contact: {contact.parts().join(", ")}"</small>
       }
-      <p class="byline">
+      <p class="byline no-print">
         <small>{byline(provenance)}</small>
         if provenance.may_strike {
           <button

@@ -22,7 +22,7 @@ view ThingScreen(number: Int) at "/things/{number}" in Shell {
   var open: Form? = none
 
   <title>{@listing.details.name}</title>
-  <header>
+  <header class="thing-header">
     <Heading listing={@listing}/>
     if @page.casework is some(casework) { <Toolbar casework={casework} on.open={@open = value}/> }
   </header>
