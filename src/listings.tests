@@ -74,8 +74,8 @@ test "a contact can't be padded out with blanks, wherever it's given" {
     ] {
       padded = BodyDetails { name: "Shire", contact }
       expect ann.send(Server.bodies.add(padded)) fails e and e.kind is :invalid
-      expect ann.send(Server.bodies.correct(county, Edit.of(was, padded))) fails e
-        and e.kind is :invalid
+      correction = Edit.of(was, BodyDetails { ..was, contact })
+      expect ann.send(Server.bodies.correct(county, correction)) fails e and e.kind is :invalid
       expect ann.send(reply(post_office_lamp, county, "2027-02-10", :accepted(contact))) fails e
         and e.kind is :invalid
     }
