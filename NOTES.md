@@ -27,7 +27,7 @@ There are none.
 15. A thing's printout has nothing from a working note or a struck entry, and doesn't say who recorded anything.
 
 ## Other rules that a user would notice
-- Of a body's replies on one day, the last to be recorded counts. If it takes the place of a different answer, whoever recorded it is told so, and to record the other again if that came later. Referrals to different bodies are different answers, and two acceptances are the same whatever their contacts.
+- Whoever records a reply in place of a different answer of the same date is told so, in place of "Recorded.". Referrals to different bodies are different answers, and two acceptances are the same whatever their contacts.
 - Besides replies, councillors can record that the parish has asked a body. That never changes whose job it is. A body counts as asked once it has an enquiry or a reply that isn't struck.
 - A reply answers the enquiries that are dated before it, and on the same day the order of recording decides. A body is awaited while it has an unanswered enquiry. Its wait is counted from the earliest, on every screen and in the reminder letter, and is overdue after 28 days. Struck entries count for nothing.
 - If a body has more than one unanswered enquiry, even on one day, the council's next step also gives the date of the latest.

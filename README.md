@@ -7,6 +7,8 @@ A parish directory of who looks after each lamp, hedge and drain, built from wha
 - **The desk** shows the council which referrals go in a circle, what's claimed twice, whom nobody has asked yet and who is late. It drafts the letter for each.
 - **The clerk** invites the councillors, and is the only one who can strike someone else's entry.
 
+A reply has a date but no time. So of a body's replies on one day, the last to be recorded counts, even if it came first. Whoever records one in place of a different answer is told, and can put that right by recording the other again.
+
 NOTES.md has the rules.
 
 ## Starting it

@@ -3,13 +3,14 @@ import calls
 import server/backend { Tx, User }
 import ./access
 import ./calendar
-import ./records { BodyId, Entry, Exchange, Line, Strike, ThingId }
+import ./records { BodyId, Entry, Event, Exchange, Line, Strike, ThingId }
 import ./roles { Role }
 import ./state { State }
 import ./verdict
 
-// A reply is `outdated` if the same body's later one was already on record.
-pub type Recorded = current | outdated
+// A reply is `outdated` if the same body's later one was already on record. It's `displacing` if it
+// takes the place of a different answer of the same date, which may really have been the later.
+pub type Recorded = current | displacing | outdated
 
 // Parish councils began in 1894, so an earlier year is a slip, such as 0027 for 2027.
 const first_year = 1894
@@ -36,9 +37,34 @@ export mutation record(
     db.entries.row(key)?.exchange == exchange and db.entries.differs_only_at((old db).entries, key)
   }
 
-  position = add(edit db, user, tx.now, thing, exchange)
-  counting = verdict.latest_replies(db.entries_of(thing)).get(exchange.body)
-  if exchange.event is :asked or counting == position { :current } else { :outdated }
+  recorded = effect_of(exchange, db.entries_of(thing))
+  add(edit db, user, tx.now, thing, exchange)
+  recorded
+}
+
+// What recording an exchange will do, given the thing's entries so far.
+fn effect_of(exchange: Exchange, entries: [Entry]) -> Recorded {
+  // Nobody is told that a reply counts when a later one does.
+  claim (result is :outdated)
+    == (exchange.event is not :asked
+      and any later in entries {
+        later.exchange.body == exchange.body
+          and later.exchange.date > exchange.date
+          and later.exchange.event is not :asked
+          and later.strike is none
+      })
+
+  if exchange.event is :asked { return :current }
+  some(at) = verdict.latest_replies(entries).get(exchange.body) else return :current
+
+  counting = entries[at].exchange
+  if counting.date > exchange.date { return :outdated }
+  if counting.date < exchange.date { return :current }
+  if is_same_answer(counting.event, exchange.event) { :current } else { :displacing }
+}
+
+fn is_same_answer(a: Event, b: Event) -> Bool {
+  a == b or (a is :accepted(_) and b is :accepted(_))
 }
 
 // Records that one letter went to all of these today.
@@ -50,7 +76,7 @@ export mutation record_asking(
   bodies: List<BodyId>,
 ) {
   for body in Set.of(bodies) {
-    _ = add(edit db, user, tx.now, thing, Exchange {
+    add(edit db, user, tx.now, thing, Exchange {
       body,
       date: calendar.today(tx.now),
       event: :asked,
@@ -58,13 +84,11 @@ export mutation record_asking(
   }
 }
 
-// Returns the new entry's position.
-fn add(edit db: State, user: User, now: Moment, thing: ThingId, exchange: Exchange) -> Int {
+fn add(edit db: State, user: User, now: Moment, thing: ThingId, exchange: Exchange) {
   _ = access.thing_to_record_on(db, user, thing)
   check(db, exchange, now)
   position = db.entries.count_under(thing)
   db.entries.insert((thing, position), Entry { exchange, author_id: user.id, recorded_at: now })
-  position
 }
 
 fn check(db: State, exchange: Exchange, now: Moment) {

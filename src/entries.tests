@@ -16,7 +16,8 @@ test "a councillor is told when a reply is older than one that's on record" {
     (lamp, county) = (add_thing(ann, "Lamp"), add_body(ann, "County"))
     expect ann.send(reply(lamp, county, "2027-02-10", ours)) is :current
     expect ann.send(reply(lamp, county, "2027-02-09", :declined)) is :outdated
-    expect ann.send(reply(lamp, county, "2027-02-10", :declined)) is :current
+    expect ann.send(reply(lamp, county, "2027-02-10", :declined)) is :displacing
+    expect ann.send(reply(lamp, county, "2027-02-11", ours)) is :current
   })
 }
 

@@ -76,6 +76,10 @@ pub view ReplyDialog(thing: ThingId, on.close) {
 fn announce(recorded: Recorded) {
   match recorded {
     :current => toasts.show("Recorded.", kind: :success)
+    :displacing => toasts.show(
+      "This reply now counts, in place of a different one of the same date. If the other came later, record it again.",
+      duration: 10s,
+    )
     :outdated => toasts.show(
       "Recorded. They've replied since, so their later reply is the one that counts.",
       duration: 10s,
