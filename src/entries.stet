@@ -46,13 +46,12 @@ export mutation record(
 fn effect_of(exchange: Exchange, entries: [Entry]) -> Recorded {
   // Nobody is told that a reply counts when a later one does.
   claim (result is :outdated)
-    == (exchange.event is not :asked
-      and any later in entries {
-        later.exchange.body == exchange.body
-          and later.exchange.date > exchange.date
-          and later.exchange.event is not :asked
-          and later.strike is none
-      })
+    == (exchange.event is not :asked and any later in entries {
+      later.exchange.body == exchange.body
+        and later.exchange.date > exchange.date
+        and later.exchange.event is not :asked
+        and later.strike is none
+    })
 
   if exchange.event is :asked { return :current }
   some(at) = verdict.latest_replies(entries).get(exchange.body) else return :current
