@@ -59,7 +59,7 @@ main { overflow-wrap: anywhere }
   .no-print, .shell > header { display: none !important }
 
   /* A thing's printout is for a resident. An open dialog would be printed in its place. */
-  body:has(.thing-header) dialog { display: none !important }
+  .thing-header ~ dialog, .thing-header ~ * dialog { display: none !important }
 }
 
 /* A status's colors, by wording.status_tone. */

@@ -18,7 +18,7 @@ view Layout(children: view()) {
 
   // An invisible screen keeps its typing and its scroll position.
   <div class.signed-out={Server.session_ended}>children()</div>
-  <dialog.ConfirmDialog/>
+  <div class="no-print"><dialog.ConfirmDialog/></div>
   <toasts.ToastList/>
 
   // The last title wins, and the screen's may be private.
