@@ -7,7 +7,7 @@ There are none.
 | Who | May see | May do |
 |-|-|-|
 | A resident, who doesn't sign in | The directory, each body's replies, and the contact who alone has accepted a job | Nothing else |
-| A councillor | All of that, and working notes, struck entries, who recorded what, the address book and the desk | Add things and bodies, and correct those that they added. Record replies, enquiries and notes, and strike their own |
+| A councillor | All of that, and working notes, struck entries, who recorded what, which entries came in one letter, the address book and the desk | Add things and bodies, and correct those that they added. Record replies, enquiries and notes, and strike their own, singly or a letter at a time |
 | The clerk | All of that, and everyone's account | All of that, for anyone's entry. Invite and disable people, take a thing out of the directory, remove an unused body and set the parish's details |
 
 1. Only each body's latest dated reply counts, whatever order the replies were recorded in. A struck reply never counts.
@@ -24,7 +24,10 @@ There are none.
 12. A thing's entries are numbered from 0 with no gaps, so a strike hits the entry that the councillor was shown.
 13. No circle of referrals is missed.
 14. Recording a reminder never makes a wait shorter.
-15. A thing's printout has nothing from a working note or a struck entry, and doesn't say who recorded anything.
+15. A thing's printout has nothing from a working note or a struck entry, and doesn't say who recorded anything or what else a letter covered.
+16. A letter covers 1 to 500 things, each once. It's recorded for every thing that was chosen or for none, and never for another, then or later.
+17. Residents get just what they would if each of a letter's entries had been recorded and struck singly.
+18. Striking a letter leaves none of its entries standing and touches no other. Only its recorder or the clerk can do it.
 
 ## Other rules that a user would notice
 - Whoever records a reply in place of a different answer of the same date is told so, in place of "Recorded.". Referrals to different bodies are different answers, and two acceptances are the same whatever their contacts.
@@ -46,5 +49,14 @@ There are none.
 - A thing that the clerk has taken out is hidden from residents. It keeps its record, which can still be struck or given a working note, and can be put back.
 - A body can only be removed while no entry names it, even a struck one.
 - The app drafts letters but doesn't send them. "I've sent it" records an enquiry to each addressee, dated today. After a reload, a letter that was being reworded is quoted back, as a reply's words are.
+- Anyone on the council can tick listed things, by the directory's search and kinds: singly, all that match, or all that a body owes a reply about, even if they're settled. Each adds to what's ticked. Ticks last through a change of search, and are cleared once the letter is recorded.
+- A letter about the ticked things is one reply or one enquiry, with one body, date, words and reference. Its direct contact goes with each acceptance. The answer is set for all, and a thing that's been given its own keeps that if the answer for all is changed.
+- If any of a letter's entries would be refused on its own, nothing is saved, the message names each thing at fault, and the form keeps what was typed and ticked. A ticked thing that's taken out stays ticked until the writer unticks it.
+- Whoever records a letter is told how many were recorded, where a later reply counts, where it replaced a different answer of the same date, and what it made claimed twice. That leaves out what was claimed twice already. It stays up, on every screen, until it's dismissed or the page is reloaded.
+- On the council's screens, an entry from a letter about several things says how many, and leads to a list of them, with each one's answer and standing. Struck entries and things that have been taken out are counted and listed. Entries that were recorded singly are never grouped, however alike they are.
+- A whole letter is struck with one reason, after being told how many entries will go. That includes things since taken out. An entry that's already struck keeps its own strike and reason.
+- One letter can be drafted to any body about any ticked things, and goes to the address book's email. It lists them by number, with name and place. It gives the date that a wait for that body began, or else whose counting replies point to it. "I've sent it" records one enquiry, dated today, about just the things that were drafted. One of those that has since been taken out has to be unticked first.
+- The desk offers such a letter for each body that it says to ask, try or chase about two or more things. Those start ticked, except for waits that aren't overdue. Circles and rival claims aren't part of it.
+- A thing or a body that's renamed while a form is open still takes the entry.
 - Councillors choose their own names, even one that's like another's. The clerk may invite someone under a name that's in use. Changing one's name changes it on all of one's entries and notes.
 - There's no limit on how much a councillor records, and a disabled councillor's entries still count.
