@@ -3,7 +3,7 @@ import server/access_test { Customer }
 import server/scenarios { Reply, TestClient, anonymous, wait }
 import server/two_worlds
 import ./account { signed_in }
-import ./helpers { add_body, add_thing, reply }
+import ./helpers { add_body, add_thing, letter, reply }
 import ./main { play }
 import ./people { councillor, invited }
 import ./records { BodyDetails }
@@ -25,6 +25,7 @@ test "each route keeps users apart" with scenarios {
     :shared("/_calls/directory/* /_calls/parish/details"),
     :shared("/_calls/bodies/list /_calls/desk/*"),
     :shared("/_calls/entries/record /_calls/entries/record_asking /_calls/notes/add"),
+    :shared("/_calls/bulk_letters/record"),
 
     // These refuse a name that's taken, and say what has it.
     :shared("/_calls/things/add /_calls/bodies/add"),
@@ -43,6 +44,9 @@ test "only the clerk can tell what a councillor's email address is" with scenari
       () => clerk.post_call(Server.people.invite("Ann", "ann@example.com", :councillor)),
       () => clerk.post_call(Server.people.invite("Ann", "amy@example.com", :councillor)),
     )
+
+    // The test can't make up a letter by itself.
+    _ = bo.send(letter([add_thing(bo, "Lamp")], add_body(bo, "County"), "2027-02-01", :declined))
   })
 }
 
@@ -141,5 +145,6 @@ fn keep_a_record(user: TestClient, name: Str) {
   for day in ["2027-02-01", "2027-02-02"] { _ = user.send(reply(lamp, body, day, :declined)) }
   user.send(Server.entries.strike(lamp, 0, "{name} slip"))
   user.send(Server.entries.record_asking(lamp, [body]))
+  _ = user.send(letter([lamp], body, "2027-02-03", :declined))
   user.send(Server.notes.add(lamp, "{name} note"))
 }

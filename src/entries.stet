@@ -43,7 +43,7 @@ export mutation record(
 }
 
 // What recording an exchange will do, given the thing's entries so far.
-fn effect_of(exchange: Exchange, entries: [Entry]) -> Recorded {
+pub fn effect_of(exchange: Exchange, entries: [Entry]) -> Recorded {
   // Nobody is told that a reply counts when a later one does.
   claim (result is :outdated)
     == (exchange.event is not :asked and any later in entries {
@@ -83,14 +83,14 @@ export mutation record_asking(
   }
 }
 
-fn add(edit db: State, user: User, now: Moment, thing: ThingId, exchange: Exchange) {
+pub fn add(edit db: State, user: User, now: Moment, thing: ThingId, exchange: Exchange) {
   _ = access.thing_to_record_on(db, user, thing)
   check(db, exchange, now)
   position = db.entries.count_under(thing)
   db.entries.insert((thing, position), Entry { exchange, author_id: user.id, recorded_at: now })
 }
 
-fn check(db: State, exchange: Exchange, now: Moment) {
+pub fn check(db: State, exchange: Exchange, now: Moment) {
   if exchange.date > calendar.today(now) {
     fail calls.invalid("That day hasn't come yet. Use the date on the letter.", field: "date")
   }

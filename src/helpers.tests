@@ -5,6 +5,7 @@ import server/scenarios { TestClient }
 import ../share/contacts { Contact }
 import ../share/kinds { Kind }
 import ./bodies
+import ./bulk_letters { Answer, Item, Report, Shared }
 import ./entries { Recorded }
 import ./records { BodyDetails, BodyId, Event, Exchange, ThingDetails, ThingId }
 import ./things
@@ -27,4 +28,17 @@ pub fn reply(
 ) -> ExportCall<Recorded> {
   date = time.Date.parse(day) else panic("that isn't a date")
   Server.entries.record(thing, Exchange { body, date, event, words })
+}
+
+// The call that records one letter, with the same answer about each thing.
+pub fn letter(
+  things: [ThingId],
+  body: BodyId,
+  day: Str,
+  answer: Answer,
+  words: Str = "",
+) -> ExportCall<Report> {
+  date = time.Date.parse(day) else panic("that isn't a date")
+  items = things.map(thing => Item { thing })
+  Server.bulk_letters.record(items, Shared { body, date, answer, words })
 }

@@ -100,6 +100,22 @@ pub EntryIndexes is store.Indexes<EntryKey, Entry> {
   }
 }
 
+// ## Letters about many things
+
+pub type LetterId = distinct Int
+
+// The entries that were recorded together, one for each thing. They don't know of it themselves, so
+// it can't affect what counts or what a visitor is sent.
+pub data BulkLetter { entries: List<EntryKey> }
+
+pub data BulkLetterIndexes { entry: store.Index<EntryKey> }
+
+pub BulkLetterIndexes is store.Indexes<LetterId, BulkLetter> {
+  fn add_keys(edit self, _id: LetterId, letter: BulkLetter) {
+    for key in letter.entries { @entry.add_unique(key) }
+  }
+}
+
 // ## Working notes
 
 pub type NoteText = Text

@@ -6,8 +6,8 @@ import server/saved_state
 import server/store
 import ./calendar
 import ./records {
-  Body, BodyDetails, BodyId, BodyIndexes, Entry, EntryIndexes, EntryKey, Name, Note, Parish, Thing,
-  ThingDetails, ThingId, ThingIndexes,
+  Body, BodyDetails, BodyId, BodyIndexes, BulkLetter, BulkLetterIndexes, LetterId, Entry,
+  EntryIndexes, EntryKey, Name, Note, Parish, Thing, ThingDetails, ThingId, ThingIndexes,
 }
 import ./roles { Role }
 import ./rules { Author }
@@ -23,6 +23,8 @@ pub type State {
   pub bodies: store.Table<BodyId, Body, store.InMemory, BodyIndexes> = store.Table(),
   pub bodies_added: Int = 0,  // so that a removed body's id isn't used again
   pub entries: store.Table<EntryKey, Entry, store.InMemory, EntryIndexes> = store.Table(),
+  pub bulk_letters: store.Table<LetterId, BulkLetter, store.InMemory, BulkLetterIndexes> =
+    store.Table(),
 
   // By thing and id. A note's owner is its author.
   pub notes: store.Table<(ThingId, Text), Private<Note>> = store.Table(),
@@ -149,7 +151,7 @@ pub State is saved_state.Stored {
   // This runs after every change. If a rule is broken, nothing is saved, and each `proved require`
   // shows that no mutation ever breaks one. rules.stet has the tests for each kind of row.
   fn rules(before: State, after: State, edit tx: saved_state.Tx) {
-    State { parish, names, things, bodies, bodies_added: _, entries, notes } = after
+    State { parish, names, things, bodies, bodies_added: _, entries, bulk_letters, notes } = after
     author = Author { id: tx.user_id, is_clerk: tx.role >= Role.clerk.rank() }
 
     kept_parish = tx.keeps_rule(
@@ -229,6 +231,19 @@ pub State is saved_state.Stored {
 
     kept_still_listed = tx.keeps_rule("a thing that's taken out gains no entries", still_listed)
     proved require kept_still_listed
+
+    // So a letter never gains a thing, and all of its entries are its recorder's.
+    whole_letters = bulk_letters.all_changes(before.bulk_letters, (_, was, now) => {
+      was is none
+        and now is some(letter)
+        and letter.entries.all(key => entries.has(key) and not before.entries.has(key))
+    })
+
+    kept_whole_letters = tx.keeps_rule(
+      "a letter has only entries that were recorded with it, and never changes",
+      whole_letters,
+    )
+    proved require kept_whole_letters
 
     not_ahead = entries.all_new_values(
       before.entries,

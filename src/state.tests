@@ -45,6 +45,7 @@ fn broken_rule(
   before.entries.insert((lamp, 0), said(1, 5, ours))
   before.entries.insert((lamp, 1), struck_by("ann"))
   if third is some(entry) { before.entries.insert((lamp, 2), entry) }
+  before.bulk_letters.insert(LetterId(1), BulkLetter { entries: [(lamp, 0)] })
   before.notes.insert((lamp, "first"), note_by("ann"))
   var after = copy before
   var tx = saved_state.fake_tx(user_id, said(1, 10, ours).exchange.date.start_of_day(), role)
@@ -168,6 +169,18 @@ test "a thing that's taken out gains no entries, and those that it has can still
   expect broken_when_out(2, said(1, 6, each(ours, :asked)))
     == "a thing that's taken out gains no entries"
   expect broken_when_out(0, struck_by("ann")) is none
+}
+
+test "a letter has only entries that were recorded with it, and never changes" {
+  rule = "a letter has only entries that were recorded with it, and never changes"
+  (id, position) = (each(1, 2), each(1, 2, 3))
+  broken = broken_rule("ann", clerk, current => {
+    current.entries.put((lamp, 2), said(1, 6, ours))
+    current.bulk_letters.put(LetterId(id), BulkLetter { entries: [(lamp, position)] })
+  })
+
+  expect if id == 2 and position == 2 { broken is none } else { broken == rule }
+  expect broken_rule("ann", clerk, current => current.bulk_letters.remove(LetterId(1))) == rule
 }
 
 test "a thing's entries are numbered from 0, with no gaps" {

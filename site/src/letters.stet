@@ -1,4 +1,5 @@
 // Drafts the letter that a step calls for, from what's on record.
+import ../../share/naming
 import ../../src/next_steps { Addressee, Step }
 import ../../src/records { ThingDetails }
 import ./dates { written }
@@ -18,13 +19,7 @@ pub fn text(step: Step, thing: ThingDetails, signature: Str) -> Text {
   paragraphs.join("\n\n")
 }
 
-fn described(thing: ThingDetails) -> Text {
-  if thing.place.is_blank() {
-    thing.name.trim()
-  } else {
-    "{thing.name.trim()} ({thing.place.trim()})"
-  }
-}
+fn described(thing: ThingDetails) -> Text { naming.described(thing.name, thing.place) }
 
 const question = "Could you confirm whether it is your responsibility and, if it is not, tell us whom we should ask?"
 

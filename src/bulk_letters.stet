@@ -1,0 +1,136 @@
+// Recording one letter about many things. Each thing gains an ordinary entry, by way of
+// entries.stet, and the letter only says which entries those are.
+import calls
+import time
+import server/backend { Tx, User }
+import ../share/contacts { Contact }
+import ../share/letter_size { most_things }
+import ../share/naming { numbered }
+import ./access
+import ./entries { Recorded }
+import ./records { BodyId, BulkLetter, Entry, Exchange, LetterId, Line, ThingId, Words }
+import ./state { State }
+import ./verdict
+
+// An Event without its contact, which a letter gives once.
+pub type Answer = asked | accepted | declined | referred(BodyId)
+
+// What a letter says of all its things, unless one has an answer of its own.
+pub data Shared {
+  body: BodyId,
+  date: time.Date,
+  answer: Answer,
+  contact: Contact = Contact {},
+  words: Words = "",
+  reference: Line = "",
+}
+
+pub data Item { thing: ThingId, answer: Answer? = none }
+
+fn Shared.about(self, item: Item) -> Exchange {
+  Exchange {
+    body: @body,
+    date: @date,
+    event: match item.answer else @answer {
+      :asked => :asked
+      :accepted => :accepted(@contact)
+      :declined => :declined
+      :referred(to) => :referred(to)
+    },
+    words: @words,
+    reference: @reference,
+  }
+}
+
+// A thing that the recorder should look at. `is_newly_contested` is if this made it claimed twice.
+pub data Remark { key thing: ThingId, name: Text, recorded: Recorded, is_newly_contested: Bool }
+
+// The remarks are in order of number.
+pub data Report { key letter: LetterId, body: Text, count: Int, remarks: List<Remark> }
+
+export mutation record(
+  user: User,
+  edit db: State,
+  edit tx: Tx,
+  items: List<Item>,
+  shared: Shared,
+) -> Report {
+  check(db, user, tx.now, items, shared)
+  remarks = items.filter_map(item => remark_on(db, item.thing, shared.about(item)))
+  keys = items.map(item => (item.thing, db.entries.count_under(item.thing)))
+  for item in items {
+    entries.add(edit db, user, tx.now, item.thing, shared.about(item))
+  }
+
+  letter = LetterId(db.bulk_letters.size() + 1)  // None is ever removed, so this one is free.
+  db.bulk_letters.insert(letter, BulkLetter { entries: keys })
+  Report {
+    letter,
+    body: db.body(shared.body).name,
+    count: items.size,
+    remarks: remarks.sorted_by(remark => remark.thing),
+  }
+}
+
+fn check(db: State, user: User, now: Moment, items: [Item], shared: Shared) {
+  check_choice(items.map(item => item.thing))
+  if items.any(item => ((item.answer else shared.answer) is :asked) != (shared.answer is :asked)) {
+    fail calls.invalid("A letter is a reply or an enquiry, and can't be both.")
+  }
+
+  // A wrong date or body isn't the fault of any one thing.
+  entries.check(db, Exchange { body: shared.body, date: shared.date, event: :asked }, now)
+
+  var faults = Map<Text, List<Text>>()
+  for item in items {
+    reason = refusal(db, user, now, item.thing, shared.about(item)) else continue
+    faults.get_or_insert(reason, []).push(name_of(db, item.thing))
+  }
+
+  if not faults.is_empty() {
+    sentences = faults.map((reason, names) => "{names.join("; ")}: {reason}")
+    fail calls.invalid("Nothing was saved. {sentences.join(" ")}")
+  }
+}
+
+fn check_choice(things: [ThingId]) {
+  if not 1 <= things.size <= most_things {
+    fail calls.invalid("A letter covers 1 to {most_things} things, and {things.size} are ticked.")
+  }
+
+  if not are_distinct(things) { fail calls.invalid("A letter covers each thing once.") }
+}
+
+fn are_distinct(things: [ThingId]) -> Bool {
+  var seen = Set<ThingId>()
+  for thing in things {
+    if seen.has(thing) { return false }
+    seen.add(thing)
+  }
+
+  true
+}
+
+// Why the entry would be refused on its own.
+fn refusal(db: State, user: User, now: Moment, thing: ThingId, exchange: Exchange) -> Text? {
+  _ = access.thing_to_record_on(db, user, thing) catch refused { return refused.message }
+  entries.check(db, exchange, now) catch refused { return refused.message }
+  none
+}
+
+fn name_of(db: State, thing: ThingId) -> Text {
+  details = db.things.get(thing)?.details else return "No. {Int(thing)}"
+  numbered(Int(thing), details.name, details.place)
+}
+
+// What there will be to say about a thing, once the exchange is recorded.
+fn remark_on(db: State, thing: ThingId, exchange: Exchange) -> Remark? {
+  var record = db.entries_of(thing)
+  (recorded, was_contested) = (entries.effect_of(exchange, record), is_contested(record))
+  record.push(Entry { exchange, author_id: "", recorded_at: Moment.epoch() })
+  is_newly_contested = is_contested(record) and not was_contested
+  if recorded is :current and not is_newly_contested { return none }
+  Remark { thing, name: name_of(db, thing), recorded, is_newly_contested }
+}
+
+fn is_contested(record: [Entry]) -> Bool { verdict.acceptances(record).size > 1 }
