@@ -4,7 +4,7 @@ import calls
 import server/backend { User }
 import server/private_rows { Private }
 import ./public_record
-import ./records { Body, BodyId, Entry, Note, Thing, ThingId }
+import ./records { Body, BodyId, BulkLetter, Entry, LetterId, Note, Thing, ThingId }
 import ./roles { Role }
 import ./state { State }
 
@@ -101,6 +101,26 @@ pub fn entry_to_strike(db: State, user: User, thing_id: ThingId, position: Int) 
   saved = db.entries.get((thing_id, position)) else fail calls.not_found("There's no such entry.")
   check_may_strike(user, saved.author_id)
   if saved.strike is not none { fail calls.invalid("That entry has already been struck.") }
+  saved
+}
+
+// ## Letters about many things
+
+// The whole council may look back on any letter.
+pub fn bulk_letter(db: State, _user: User, id: LetterId) -> BulkLetter {
+  db.bulk_letters.get(id) else fail calls.not_found("There's no such letter.")
+}
+
+pub fn letter_to_strike(db: State, user: User, id: LetterId) -> BulkLetter {
+  saved = bulk_letter(db, user, id)
+  if not saved.entries.all(key => may_change(user, db.entry(key).author_id)) {
+    fail calls.forbidden("Only the clerk can strike someone else's letter.")
+  }
+
+  if saved.entries.all(key => db.entry(key).strike is not none) {
+    fail calls.invalid("All of that letter has already been struck.")
+  }
+
   saved
 }
 

@@ -1,5 +1,5 @@
-// Recording one letter about many things. Each thing gains an ordinary entry, by way of
-// entries.stet, and the letter only says which entries those are.
+// Recording one letter about many things, and striking it. Each thing gains an ordinary entry, by
+// way of entries.stet, and the letter only says which entries those are.
 import calls
 import time
 import server/backend { Tx, User }
@@ -134,3 +134,15 @@ fn remark_on(db: State, thing: ThingId, exchange: Exchange) -> Remark? {
 }
 
 fn is_contested(record: [Entry]) -> Bool { verdict.acceptances(record).size > 1 }
+
+// Returns how many entries went. A letter never gains one, so that's never more than was shown.
+export mutation strike(user: User, edit db: State, edit tx: Tx, id: LetterId, reason: Line) -> Int {
+  var struck = 0
+  for key in access.letter_to_strike(db, user, id).entries {
+    if db.entry(key).strike is not none { continue }
+    entries.strike(user, edit db, edit tx, key.0, key.1, reason)
+    struck += 1
+  }
+
+  struck
+}

@@ -4,7 +4,7 @@ import server/backend { User }
 import ../share/contacts { Contact }
 import ./access
 import ./account
-import ./records { Entry, Event, ThingId }
+import ./records { Entry, EntryKey, Event, LetterId, ThingId }
 import ./state { State }
 import ./verdict
 
@@ -17,11 +17,15 @@ pub type Standing = stands | replaced | struck
 
 pub data StrikeNote { author: Text, at: Moment, reason: Text }
 
+// A letter about several things, and how many.
+pub data LetterNote { id: LetterId, size: Int }
+
 // What only the council is told about an entry.
 pub data Provenance {
   author: Text,
   at: Moment,
   contact: Contact?,
+  letter: LetterNote?,
   strike: StrikeNote?,
   may_strike: Bool,
 }
@@ -97,7 +101,7 @@ pub fn of_thing(db: State, user: User?, thing: ThingId) -> List<ShownEntry> {
       words: exchange.words,
       reference: exchange.reference,
       standing: standing(entry, is_latest_reply: latest.get(exchange.body) == position),
-      provenance: user.map(known => provenance(db, known, entry)),
+      provenance: user.map(known => provenance(db, known, (thing, position), entry)),
     }
   })
 
@@ -115,16 +119,17 @@ pub fn said(db: State, event: Event) -> Said {
   }
 }
 
-fn standing(entry: Entry, is_latest_reply: Bool) -> Standing {
+pub fn standing(entry: Entry, is_latest_reply: Bool) -> Standing {
   if entry.strike is not none { return :struck }
   if is_latest_reply or entry.exchange.event is :asked { :stands } else { :replaced }
 }
 
-fn provenance(db: State, user: User, entry: Entry) -> Provenance {
+fn provenance(db: State, user: User, key: EntryKey, entry: Entry) -> Provenance {
   Provenance {
     author: account.name_of(db, entry.author_id),
     at: entry.recorded_at,
     contact: entry.exchange.direct_contact(),
+    letter: letter_with(db, key),
     strike: entry.strike.map(strike => StrikeNote {
       author: account.name_of(db, strike.author_id),
       at: strike.at,
@@ -132,4 +137,13 @@ fn provenance(db: State, user: User, entry: Entry) -> Provenance {
     }),
     may_strike: entry.strike is none and access.may_change(user, entry.author_id),
   }
+}
+
+fn letter_with(db: State, key: EntryKey) -> LetterNote? {
+  for row in db.bulk_letters.all_with_key(it => it.entry, key) {
+    size = row.read(letter => letter.entries.size)
+    if size > 1 { return LetterNote { id: row.key(), size } }
+  }
+
+  none
 }

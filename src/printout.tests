@@ -6,7 +6,7 @@ import ../share/contacts { Contact }
 import ./account { signed_in }
 import ./bodies
 import ./entries
-import ./helpers { reply }
+import ./helpers { add_thing, reply }
 import ./main { play }
 import ./notes
 import ./records { BodyDetails, Event }
@@ -56,6 +56,16 @@ test "the clerk's printout reads the same as a resident's" with test_tabs {
 
     expect paper == printout(open_tab("/things/1", browser: "resident"))
     expect paper.contains("They accepted it on 10 February 2027.")
+  })
+}
+
+test "an entry from a letter about several things prints as an ordinary one" with test_tabs {
+  play(() => {
+    (ann, bo) = mill_lane()
+    _ = bo.send(helpers.letter([lamp_4, add_thing(bo, "Lamp 5")], county, "2027-02-20", :accepted))
+    tab = ann.open_tab("/things/1")
+    expect tab.is_visible("From a letter about 2 things") and not printout(tab).contains("letter")
+    expect_residents_printout(tab)
   })
 }
 

@@ -8,6 +8,7 @@ import ./bulk_letters
 import ./desk
 import ./directory
 import ./entries
+import ./letter_page
 import ./notes
 import ./parish
 import ./people
@@ -30,6 +31,7 @@ pub fn add(edit router: backend.Router) {
   desk.add_routes(edit router)
   directory.add_routes(edit router)
   entries.add_routes(edit router)
+  letter_page.add_routes(edit router)
   notes.add_routes(edit router)
   parish.add_routes(edit router)
   people.add_routes(edit router)

@@ -98,6 +98,11 @@ pub fn State.body(self, id: BodyId) -> BodyDetails {
   @bodies.get(id)?.details else panic("an entry names a body that isn't listed")
 }
 
+// For an entry that a letter has, which `rules` keeps on record.
+pub fn State.entry(self, key: EntryKey) -> Entry {
+  @entries.get(key) else panic("a letter has an entry that isn't saved")
+}
+
 // Whether someone else has recorded a reply or an enquiry about the thing, even one that's struck.
 pub fn State.has_anothers_entry(self, thing: ThingId, user_id: Str) -> Bool {
   claim result == any key: EntryKey {

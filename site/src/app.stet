@@ -6,6 +6,7 @@ import ./account_screen
 import ./bodies_screen
 import ./desk_screen
 import ./directory_screen
+import ./letter_screen
 import ./parish_screen
 import ./people_screen
 import ./reset_screens

@@ -48,6 +48,11 @@ view EntryRow(thing: ThingId, entry: ShownEntry) {
       if provenance.contact is some(contact) {
         <small class="no-print">"They gave this contact: {contact.parts().join(", ")}"</small>
       }
+      if provenance.letter is some(letter) {
+        <small class="no-print">
+          <a href="/letters/{Int(letter.id)}">"From a letter about {letter.size} things"</a>
+        </small>
+      }
       <p class="byline no-print">
         <small>{byline(provenance)}</small>
         if provenance.may_strike {
