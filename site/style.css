@@ -42,6 +42,13 @@ main { overflow-wrap: anywhere }
 .choices > label:has(:checked) { border-color: var(--primary); background: var(--selected) }
 .two-lines small { display: block; color: var(--muted-foreground); font-weight: 400 }
 
+/* A whole row is the box's label, so it's easy to hit with a thumb. */
+.ticks { display: grid; gap: 0.35rem; padding: 0; list-style: none }
+.ticks > li { display: flex; flex-wrap: wrap; align-items: center; margin: 0; border: 1px solid var(--border); border-radius: var(--radius); background: var(--card) }
+.ticks > li:has(input:checked) { border-color: var(--primary); background: var(--selected) }
+.tick { display: flex; flex: 1 1 14rem; gap: 0.75rem; align-items: center; min-height: 3.25rem; padding: 0.35rem 0.75rem }
+.tick > input { flex: none; width: 1.25rem; height: 1.25rem; margin: 0 }
+
 .kind-icon {
   display: grid;
   flex: none;

@@ -23,7 +23,7 @@ test "each route keeps users apart" with scenarios {
   access_test.run(play, set_up_users, [
     :shared("/_calls/reset/*"),
     :shared("/_calls/directory/* /_calls/parish/details"),
-    :shared("/_calls/bodies/list /_calls/desk/* /_calls/letter_page/show"),
+    :shared("/_calls/bodies/list /_calls/bodies/owed /_calls/desk/* /_calls/letter_page/show"),
     :shared("/_calls/entries/record /_calls/entries/record_asking /_calls/notes/add"),
     :shared("/_calls/bulk_letters/record"),
 

@@ -2,7 +2,7 @@
 import calls { Edit, Seen }
 import server/backend { Staff, User }
 import ./access
-import ./records { Body, BodyDetails, BodyId }
+import ./records { Body, BodyDetails, BodyId, ThingId }
 import ./runaround
 import ./state { State }
 import ./verdict
@@ -51,6 +51,21 @@ fn scores(db: State) -> Map<BodyId, Score> {
   }
 
   by_body
+}
+
+// The listed things that a body owes a reply about, as its score counts them.
+pub data Owed { key id: BodyId, name: Text, things: List<ThingId> }
+
+export query owed(_user: User, db: State) -> List<Owed> {
+  var by_body = Map<BodyId, List<ThingId>>()
+  for (thing, _) in db.listed_things() {
+    for body, _ in runaround.awaited(db.entries_of(thing)) {
+      by_body.get_or_insert(body, []).push(thing)
+    }
+  }
+
+  all = by_body.map((id, things) => Owed { id, name: db.body(id).name, things })
+  all.sorted_by(body => records.name_key(body.name))
 }
 
 export mutation add(user: User, edit db: State, details: BodyDetails) -> BodyId {

@@ -1,4 +1,5 @@
 // The parish for the scenes about one letter for many things.
+import test_tabs { BrowserTab, css }
 import server/scenarios { TestClient, anonymous }
 import ../share/contacts { Contact }
 import ./bodies
@@ -40,3 +41,8 @@ pub fn contacts_given() -> List<Text> {
   listed = anonymous().send(Server.directory.list()).sorted_by(listing => listing.id)
   listed.map(listing => listing.responsible?.name else "")
 }
+
+// The box for the thing with this name, on the screen or in the dialog that's over it.
+pub fn tick_box(name: Str) -> Text { css(".tick", showing: name) }
+
+pub fn ticked(tab: BrowserTab) -> List<Text> { tab.texts(css("main > .ticks .tick:has(:checked)")) }

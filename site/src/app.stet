@@ -12,6 +12,7 @@ import ./people_screen
 import ./reset_screens
 import ./sign_in { SignInForm }
 import ./thing_screen
+import ./tick_screen
 
 // Every screen waits for the server, so there is nothing to draw at build time.
 const config = site.Config { render: :in_browser }

@@ -16,30 +16,25 @@ view DirectoryScreen(edit search: Text = "", edit kind: Kind? = none) at "/" in 
   live parish = await Server.parish.details()
   live place = if @parish.name.is_blank() { "the parish" } else { @parish.name.trim() }
   live listings = await Server.directory.list()
-  live shown =
-    @listings.filter(it => (@kind is none or it.details.kind == @kind) and matches(it, @search))
+  live shown = found(@listings, @search, @kind)
   var is_adding = false
 
-  <div class="hero">
-    <h1>"Whose job is it?"</h1>
-    <p>
-      "Who looks after each lamp, hedge and drain in {@place}, going by what the authorities have replied."
-    </p>
-    <input
-      type="search"
-      class="search"
-      aria-label="Search"
-      placeholder="Try a road name, or “lamp”"
-      value={edit @search}
-    />
-    <KindFilter listings={@listings} chosen={edit @kind}/>
-  </div>
+  <SearchBoard
+    title="Whose job is it?"
+    blurb="Who looks after each lamp, hedge and drain in {@place}, going by what the authorities have replied."
+    listings={@listings}
+    search={edit @search}
+    kind={edit @kind}
+  />
   <div class="row">
     <p role="status" class="muted">{summary(@shown)}</p>
     <button class="ghost end no-print wide-only" on.click={Window.print()}>
       <Icon name={icons.printer}/>"Print for the noticeboard"
     </button>
     if @me is not none {
+      <a class="button no-print" href="/letters/new?search={@search}&kind={@kind?.name else ""}">
+        <Icon name={icons.list_checks}/>"One letter about many"
+      </a>
       <button class="primary no-print" on.click={@is_adding = true}>
         <Icon name={icons.plus}/>"Add a thing"
       </button>
@@ -54,6 +49,31 @@ view DirectoryScreen(edit search: Text = "", edit kind: Kind? = none) at "/" in 
     for listing in @shown { <ListingCard listing={listing}/> }
   </ul>
   if @is_adding { <NewThingDialog on.close={@is_adding = false}/> }
+}
+
+pub view SearchBoard(
+  title: Str,
+  blurb: Str,
+  listings: List<Listing>,
+  edit search: Text,
+  edit kind: Kind?,
+) {
+  <div class="hero">
+    <h1>{title}</h1>
+    <p>{blurb}</p>
+    <input
+      type="search"
+      class="search"
+      aria-label="Search"
+      placeholder="Try a road name, or “lamp”"
+      value={edit @search}
+    />
+    <KindFilter listings={listings} chosen={edit @kind}/>
+  </div>
+}
+
+pub fn found(listings: [Listing], search: Str, kind: Kind?) -> List<Listing> {
+  listings.filter(it => (kind is none or it.details.kind == kind) and matches(it, search))
 }
 
 // Each word may match a different part, as in "mill lane drain".

@@ -1,0 +1,92 @@
+// Where the council ticks the things that one letter is about. The ticks are in the address, so
+// they outlast a reload, as when a phone comes back from its email.
+import ../../share/kinds { Kind }
+import ../../share/letter_size { most_things }
+import ../../src/bodies { Owed }
+import ../../src/desk
+import ../../src/directory
+import ../../src/records { ThingId }
+import ./directory_screen { SearchBoard, found }
+import ./layout { Shell }
+import ./ticks { Choice, TickBox }
+
+view TickScreen(
+  edit search: Text = "",
+  edit kind: Kind? = none,
+  edit tick: List<Int> = [],
+) at "/letters/new" in Shell {
+  live listings = await Server.directory.list()
+  live withdrawn = await Server.desk.withdrawn()
+  live owed = await Server.bodies.owed()
+  live ticked = Set.of(@tick.map(number => ThingId(number)))
+
+  // A thing that's taken out stays ticked, so that it's never left out of a letter unnoticed.
+  live taken_out = @withdrawn.map(ticks.taken_out).filter(thing => @ticked.has(thing.id))
+  live listed = @listings.map(ticks.listed).filter(thing => @ticked.has(thing.id))
+  live chosen = (@listed + @taken_out).sorted_by(thing => thing.id)
+  live matching = found(@listings, @search, @kind).map(ticks.listed).sorted_by(thing => thing.id)
+
+  fn set_ticked(things: [ThingId], is_ticked: Bool) {
+    changed = Set.of(things)
+    @tick.retain(number => not changed.has(ThingId(number)))
+    if is_ticked { @tick.append(things.map(thing => Int(thing))) }
+  }
+
+  <title>"One letter about many things"</title>
+  <SearchBoard
+    title="One letter about many things"
+    blurb="Tick what it's about. Ticks stay when you search again."
+    listings={@listings}
+    search={edit @search}
+    kind={edit @kind}
+  />
+  <div class="row">
+    <button
+      disabled={@matching.is_empty()}
+      on.click={set_ticked(@matching.map(thing => thing.id), true)}
+    >
+      "Tick all that match ({@matching.size})"
+    </button>
+    if not @owed.is_empty() { <span class="muted">"or all that are awaited from"</span> }
+    for body in @owed {
+      <OwedButton body={body} on.press={set_ticked(body.things, true)}/>
+    }
+  </div>
+  if @matching.is_empty() { <p class="empty">"Nothing that's listed matches."</p> }
+  <ul class="ticks" data-never-store="">
+    for thing in @taken_out + @matching {
+      <li>
+        <TickBox
+          thing={thing}
+          is_ticked={@ticked.has(thing.id)}
+          on.change={set_ticked([thing.id], value)}
+        />
+      </li>
+    }
+  </ul>
+  <div class="tick-bar card no-print">
+    <Count chosen={@chosen} on.clear={@tick = []}/>
+  </div>
+}
+
+view OwedButton(body: Owed, on.press) {
+  <button
+    class="owed"
+    aria-label="Tick all that {body.name} owes a reply about"
+    on.click={on.press()}
+  >
+    "{body.name} ({body.things.size})"
+  </button>
+}
+
+view Count(chosen: List<Choice>, on.clear) {
+  <div class="row">
+    <p role="status">
+      <strong>"{chosen.size} ticked"</strong>
+      if chosen.size > most_things {
+        <span class="danger">", but a letter covers at most {most_things}"</span>
+      }
+    </p>
+    <button class="ghost" disabled={chosen.is_empty()} on.click={on.clear()}>"Untick all"</button>
+  </div>
+}
