@@ -49,6 +49,9 @@ main { overflow-wrap: anywhere }
 .tick { display: flex; flex: 1 1 14rem; gap: 0.75rem; align-items: center; min-height: 3.25rem; padding: 0.35rem 0.75rem }
 .tick > input { flex: none; width: 1.25rem; height: 1.25rem; margin: 0 }
 
+/* The buttons stay in reach, however many things there are. */
+.form-dialog .ticks ~ footer { position: sticky; bottom: -1.5rem; padding-bottom: 0.75rem; background: var(--popover) }
+
 .kind-icon {
   display: grid;
   flex: none;

@@ -53,6 +53,19 @@ export query withdrawn(_user: User, db: State) -> List<WithdrawnThing> {
   found
 }
 
+// A thing that a letter might be about.
+pub data Choice { key id: ThingId, listing: Listing, is_withdrawn: Bool }
+
+// By number. Those that have been taken out come in the same list, so that a page never has a
+// ticked thing twice, or not at all.
+export query choices(_user: User, db: State) -> List<Choice> {
+  db.things.all().to_list().map(((id, thing)) => Choice {
+    id,
+    listing: listings.listing(db, id, thing.details),
+    is_withdrawn: thing.is_withdrawn,
+  })
+}
+
 pub data Casework {
   case: Case,
   notes: List<ShownNote>,

@@ -7,6 +7,7 @@ import ./account { signed_in }
 import ./bodies
 import ./entries
 import ./helpers { add_thing, reply }
+import ./high_street { begin_reply }
 import ./main { play }
 import ./notes
 import ./records { BodyDetails, Event }
@@ -65,6 +66,19 @@ test "an entry from a letter about several things prints as an ordinary one" wit
     _ = bo.send(helpers.letter([lamp_4, add_thing(bo, "Lamp 5")], county, "2027-02-20", :accepted))
     tab = ann.open_tab("/things/1")
     expect tab.is_visible("From a letter about 2 things") and not printout(tab).contains("letter")
+    expect_residents_printout(tab)
+  })
+}
+
+test "what a letter did stays off a thing's printout" with test_tabs {
+  play(() => {
+    (ann, _) = mill_lane()
+    _ = ann.send(reply(lamp_4, district, "2027-02-01", ours))
+    tab = ann.open_tab("/letters/new?tick=1")
+    begin_reply(tab, "2027-02-20", "It's their job")
+    tab.click("Record")
+    tab.click("No. 1, Lamp 4 (Mill Lane)")
+    expect tab.is_visible("1 entry recorded for County")
     expect_residents_printout(tab)
   })
 }

@@ -57,7 +57,7 @@ test "a ticked thing that's taken out stays on view until it's unticked" with te
   play(() => {
     tab = high_street().0.open_tab("/letters/new?tick=1&tick=4&tick=4&tick=99")
     signed_in("clerk").send(Server.things.set_withdrawn(lamp_4, true))
-    expect becomes_true(5s, () => ticked(tab)[0] == "Lamp 4 Taken out No. 4")
+    expect becomes_true(5s, () => ticked(tab)[0] == "Lamp 4 Taken out No. 4 · Mill Lane")
     expect count(tab) == "2 ticked"
     wait(1s)
     tab.click(tick_box("Lamp 4"))

@@ -16,7 +16,7 @@ view DirectoryScreen(edit search: Text = "", edit kind: Kind? = none) at "/" in 
   live parish = await Server.parish.details()
   live place = if @parish.name.is_blank() { "the parish" } else { @parish.name.trim() }
   live listings = await Server.directory.list()
-  live shown = found(@listings, @search, @kind)
+  live shown = @listings.filter(it => is_found(it, @search, @kind))
   var is_adding = false
 
   <SearchBoard
@@ -72,8 +72,8 @@ pub view SearchBoard(
   </div>
 }
 
-pub fn found(listings: [Listing], search: Str, kind: Kind?) -> List<Listing> {
-  listings.filter(it => (kind is none or it.details.kind == kind) and matches(it, search))
+pub fn is_found(listing: Listing, search: Str, kind: Kind?) -> Bool {
+  (kind is none or listing.details.kind == kind) and matches(listing, search)
 }
 
 // Each word may match a different part, as in "mill lane drain".

@@ -122,7 +122,7 @@ pub view EnquiryDialog(thing: ThingId, on.close) {
   if @is_adding_body { <NewBodyDialog on.close={@is_adding_body = false}/> }
 }
 
-view BodySelect(label: Str, edit body: Draft<BodyId>, on.missing) {
+pub view BodySelect(label: Str, edit body: Draft<BodyId>, on.missing) {
   live known = Server.bodies.list()
 
   <div class="field">

@@ -10,6 +10,7 @@ import ../../src/account { Me }
 import ../../src/parish
 import ../../src/records { ParishDetails }
 import ./answer { ContactLinks }
+import ./reports { Reports }
 import ./sign_in { SignInAgain }
 
 view Layout(children: view()) {
@@ -50,6 +51,7 @@ pub view Shell(children: view()) in Layout {
       }
     </header>
     <main class="flow">
+      if @me is not none { <Reports/> }
       children()
       // The council only needs this on what it prints for the noticeboard.
       <div class.print-only={@me is not none}><Colophon parish={@parish}/></div>

@@ -3,28 +3,36 @@
 import ../../share/kinds { Kind }
 import ../../share/letter_size { most_things }
 import ../../src/bodies { Owed }
-import ../../src/desk
-import ../../src/directory
+import ../../src/desk { Choice }
 import ../../src/records { ThingId }
-import ./directory_screen { SearchBoard, found }
+import ./bulk_forms { BulkEntryDialog }
+import ./directory_screen { SearchBoard, is_found }
 import ./layout { Shell }
-import ./ticks { Choice, TickBox }
+import ./ticks { TickBox }
+
+type Form = reply | enquiry
 
 view TickScreen(
   edit search: Text = "",
   edit kind: Kind? = none,
   edit tick: List<Int> = [],
 ) at "/letters/new" in Shell {
-  live listings = await Server.directory.list()
-  live withdrawn = await Server.desk.withdrawn()
+  live things = await Server.desk.choices()
   live owed = await Server.bodies.owed()
+  live listed = @things.filter(thing => not thing.is_withdrawn)
+  live matching = @listed.filter(thing => is_found(thing.listing, @search, @kind))
   live ticked = Set.of(@tick.map(number => ThingId(number)))
 
   // A thing that's taken out stays ticked, so that it's never left out of a letter unnoticed.
-  live taken_out = @withdrawn.map(ticks.taken_out).filter(thing => @ticked.has(thing.id))
-  live listed = @listings.map(ticks.listed).filter(thing => @ticked.has(thing.id))
-  live chosen = (@listed + @taken_out).sorted_by(thing => thing.id)
-  live matching = found(@listings, @search, @kind).map(ticks.listed).sorted_by(thing => thing.id)
+  live chosen = @things.filter(thing => @ticked.has(thing.id))
+  live taken_out = @chosen.filter(thing => thing.is_withdrawn)
+  live is_ready = 1 <= @chosen.size <= most_things
+  var open: Form? = none
+
+  fn finish() {
+    @open = none
+    @tick = []
+  }
 
   fn set_ticked(things: [ThingId], is_ticked: Bool) {
     changed = Set.of(things)
@@ -36,7 +44,7 @@ view TickScreen(
   <SearchBoard
     title="One letter about many things"
     blurb="Tick what it's about. Ticks stay when you search again."
-    listings={@listings}
+    listings={@listed.map(thing => thing.listing)}
     search={edit @search}
     kind={edit @kind}
   />
@@ -66,7 +74,21 @@ view TickScreen(
   </ul>
   <div class="tick-bar card no-print">
     <Count chosen={@chosen} on.clear={@tick = []}/>
+    <div class="row">
+      <button class="primary" disabled={not @is_ready} on.click={@open = :reply}>
+        "Record a reply"
+      </button>
+      <button disabled={not @is_ready} on.click={@open = :enquiry}>"Record an enquiry"</button>
+    </div>
   </div>
+  if @open is some(open) {
+    <BulkEntryDialog
+      is_reply={open is :reply}
+      things={@chosen}
+      on.recorded={finish()}
+      on.close={@open = none}
+    />
+  }
 }
 
 view OwedButton(body: Owed, on.press) {

@@ -1,0 +1,163 @@
+// The forms that record one reply or one enquiry about the ticked things.
+import editing { Draft }
+import ../../share/contacts { Contact }
+import ../../src/bodies { BodyCard }
+import ../../src/bulk_letters { Answer, Item, Shared }
+import ../../src/desk { Choice }
+import ../../src/records { BodyId, ThingId }
+import ./body_forms { ContactFields, NewBodyDialog }
+import ./dates
+import ./entry_forms { BodySelect }
+import ./fields { Field, FormButtons, FormDialog }
+import ./reports
+import ./ticks { TickBox }
+
+pub view BulkEntryDialog(is_reply: Bool, things: List<Choice>, on.recorded, on.close) {
+  live known = Server.bodies.list()
+
+  // A reply's date isn't preset, since an old letter that was given today's would outrank a newer.
+  var draft = Draft<Shared>.blank().preset((edit new) => {
+    if is_reply { return }
+    new.date.set(dates.today)
+    new.answer.set(:asked)
+  })
+
+  var unticked = Set<ThingId>()
+  var own_answers = Map<ThingId, Answer>()
+  var is_adding_body = false
+  live items = things
+    .filter(thing => not @unticked.has(thing.id))
+    .map(thing => Item { thing: thing.id, answer: @own_answers.get(thing.id) })
+  live has_acceptance =
+    @draft.answer.accepted.is_on() or @items.any(item => item.answer is some(:accepted))
+
+  <FormDialog
+    title="Record {if is_reply { "a reply" } else { "an enquiry" }} about {@items.size.with_noun("thing", "things")}"
+    on.close={on.close()}
+  >
+    <form
+      edits={edit @draft}
+      key={is_reply}
+      on.submit={
+        reports.show(await Server.bulk_letters.record(@items, form))
+        form.reset()
+        on.recorded()
+      }
+    >
+      <div class="field-pairs">
+        <BodySelect
+          label={if is_reply { "Who replied?" } else { "Who was asked?" }}
+          body={edit @draft.body}
+          on.missing={@is_adding_body = true}
+        />
+        <Field
+          label={if is_reply { "Date of their reply" } else { "Date asked" }}
+          type="date"
+          value={edit @draft.date}
+          required
+        />
+      </div>
+      if is_reply {
+        <AnswerForAll answer={edit @draft.answer} on.missing={@is_adding_body = true}/>
+      }
+
+      // One that's been begun stays, since a slip in it would stop the form.
+      if @has_acceptance or @draft.contact.value() != Contact {} {
+        <details>
+          <summary>"They gave a direct contact"</summary>
+          <p class="muted">"It goes with each thing that they accept."</p>
+          <ContactFields contact={edit @draft.contact}/>
+        </details>
+      }
+      <label>
+        if is_reply { "Their words" } else { "What was asked" }
+        <textarea value={edit @draft.words}></textarea>
+      </label>
+      <Field label="Their reference" value={edit @draft.reference} autocomplete="off"/>
+      <p class="alert">
+        "Residents can read what you record here. Anything private belongs in a working note."
+      </p>
+      <ul class="ticks" aria-label="The things">
+        for thing in things {
+          <li>
+            <TickBox
+              thing={thing}
+              is_ticked={not @unticked.has(thing.id)}
+              on.change={
+                if value { _ = @unticked.swap_remove(thing.id) } else { @unticked.add(thing.id) }
+              }
+            />
+            if is_reply and not @unticked.has(thing.id) {
+              <OwnAnswer
+                thing={thing}
+                answer={@own_answers.get(thing.id)}
+                known={@known else []}
+                on.change={
+                  if value is some(answer) {
+                    @own_answers[thing.id] = answer
+                  } else {
+                    _ = @own_answers.swap_remove(thing.id)
+                  }
+                }
+              />
+            }
+          </li>
+        }
+      </ul>
+      <FormButtons submit="Record" on.cancel={on.close()}/>
+    </form>
+  </FormDialog>
+  if @is_adding_body { <NewBodyDialog on.close={@is_adding_body = false}/> }
+}
+
+view AnswerForAll(edit answer: Draft<Answer>, on.missing) {
+  <fieldset class="choices">
+    <legend>"What did they say? You can change it for any thing below."</legend>
+    <label><input type="radio" value="accepted" checked={edit @answer}/> "It's their job"</label>
+    <label>
+      <input type="radio" value="declined" checked={edit @answer}/> "It isn't their job"
+    </label>
+    <label><input type="radio" value="referred" checked={edit @answer}/> "Ask someone else"</label>
+  </fieldset>
+  if @answer.referred.is_on() {
+    <BodySelect
+      label="Who did they say to ask?"
+      body={edit @answer.referred}
+      on.missing={on.missing()}
+    />
+  }
+}
+
+// The answer is none while the thing has the one that's set for all.
+view OwnAnswer(thing: Choice, answer: Answer?, known: List<BodyCard>, on.change: Answer?) {
+  <select
+    class="own-answer"
+    aria-label="Answer for No. {Int(thing.id)}, {thing.listing.details.name}"
+    value={option_for(answer)}
+    on.change={on.change(answer_for(value))}
+  >
+    <option value="">"The answer for all"</option>
+    <option value="accepted">"It's their job"</option>
+    <option value="declined">"It isn't their job"</option>
+    for body in known {
+      <option value="{Int(body.id)}">"Ask {body.details.name}"</option>
+    }
+  </select>
+}
+
+fn option_for(answer: Answer?) -> Text {
+  match answer {
+    some(:accepted) => "accepted"
+    some(:declined) => "declined"
+    some(:referred(to)) => "{Int(to)}"
+    some(:asked) | none => ""
+  }
+}
+
+fn answer_for(option: Str) -> Answer? {
+  match option {
+    "accepted" => :accepted
+    "declined" => :declined
+    else => :referred(BodyId(try option.to_int()))
+  }
+}
