@@ -25,7 +25,9 @@ test "each route keeps users apart" with scenarios {
     :shared("/_calls/directory/* /_calls/parish/details"),
     :shared("/_calls/bodies/list /_calls/bodies/owed /_calls/desk/* /_calls/letter_page/show"),
     :shared("/_calls/entries/record /_calls/entries/record_asking /_calls/notes/add"),
-    :shared("/_calls/bulk_letters/record"),
+    :shared(
+      "/_calls/bulk_letters/record /_calls/bulk_letters/record_asking /_calls/bulk_drafts/brief"
+    ),
 
     // These refuse a name that's taken, and say what has it.
     :shared("/_calls/things/add /_calls/bodies/add"),

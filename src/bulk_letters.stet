@@ -7,6 +7,7 @@ import ../share/contacts { Contact }
 import ../share/letter_size { most_things }
 import ../share/naming { numbered }
 import ./access
+import ./calendar
 import ./entries { Recorded }
 import ./records { BodyId, BulkLetter, Entry, Exchange, LetterId, Line, ThingId, Words }
 import ./state { State }
@@ -70,6 +71,26 @@ export mutation record(
     count: items.size,
     remarks: remarks.sorted_by(remark => remark.thing),
   }
+}
+
+// Records that one letter about all of these went to the body today.
+export mutation record_asking(
+  user: User,
+  edit db: State,
+  edit tx: Tx,
+  things: List<ThingId>,
+  body: BodyId,
+) -> Report {
+  record(user, edit db, edit tx, things.map(thing => Item { thing }), enquiry(body, tx.now))
+}
+
+// Fails as `record_asking` would.
+pub fn check_may_ask(db: State, user: User, now: Moment, things: [ThingId], body: BodyId) {
+  check(db, user, now, things.map(thing => Item { thing }), enquiry(body, now))
+}
+
+fn enquiry(body: BodyId, now: Moment) -> Shared {
+  Shared { body, date: calendar.today(now), answer: :asked }
 }
 
 fn check(db: State, user: User, now: Moment, items: [Item], shared: Shared) {

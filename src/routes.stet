@@ -4,6 +4,7 @@ import server/http
 import ./account
 import ./account_mail
 import ./bodies
+import ./bulk_drafts
 import ./bulk_letters
 import ./desk
 import ./directory
@@ -27,6 +28,7 @@ pub fn config() -> http.Config {
 pub fn add(edit router: backend.Router) {
   account.add_routes(edit router)
   bodies.add_routes(edit router)
+  bulk_drafts.add_routes(edit router)
   bulk_letters.add_routes(edit router)
   desk.add_routes(edit router)
   directory.add_routes(edit router)

@@ -15,17 +15,38 @@ import ./wording { joined }
 pub data Errand { thing: Listing, step: Step }
 
 pub view LetterDialog(errand: Errand, on.close) {
-  live me = Server.account.me()
-  live parish = Server.parish.details()
+  live envelope = Envelope {
+    to: errand.step.to.map(body => (body.name, body.email)),
+    subject: letters.subject(errand.thing.details),
+  }
 
   <FormDialog
     title="Write to {joined(errand.step.to.map(body => body.name))}"
     on.close={on.close()}
   >
-    if @me is some(some(me)) and @parish is some(parish) {
-      <Letter errand={errand} signature={signature(me, parish.name)} on.close={on.close()}/>
-    }
+    <Signed>
+      view letter(signature) {
+        <Letter
+          envelope={@envelope}
+          drafted={letters.text(errand.step, errand.thing.details, signature)}
+          on.sent={
+            await Server.entries.record_asking(errand.thing.id, errand.step.to.map(body => body.id))
+            toasts.show("Recorded as asked today.", kind: :success)
+            on.close()
+          }
+          on.close={on.close()}
+        />
+      }
+    </Signed>
   </FormDialog>
+}
+
+// Draws a letter once it's known how the writer signs it.
+pub view Signed(letter: view(Text)) {
+  live me = Server.account.me()
+  live parish = Server.parish.details()
+
+  if @me is some(some(me)) and @parish is some(parish) { letter(signature(me, parish.name)) }
 }
 
 fn signature(me: Me, parish_name: Str) -> Text {
@@ -34,23 +55,21 @@ fn signature(me: Me, parish_name: Str) -> Text {
   "{me.name}\n{office}, {council.trim()}"
 }
 
-view Letter(errand: Errand, signature: Str, on.close) {
-  var text = letters.text(errand.step, errand.thing.details, signature)
-  live unreachable = errand.step.to.filter(body => body.email.is_blank()).map(body => body.name)
+// `to` has each addressee's name and email.
+pub data Envelope { to: List<(Text, Text)>, subject: Text }
 
-  <form
-    on.submit={
-      await Server.entries.record_asking(errand.thing.id, errand.step.to.map(body => body.id))
-      toasts.show("Recorded as asked today.", kind: :success)
-      on.close()
-    }
-  >
+pub view Letter(envelope: Envelope, drafted: Str, on.sent, on.close, children: view() = view() {}) {
+  var text = Text(drafted)
+  live unreachable = envelope.to.filter(((_, email)) => email.is_blank()).map(((name, _)) => name)
+
+  <form on.submit={await on.sent()}>
     <textarea class="letter" aria-label="Letter" value={edit @text}></textarea>
     if not @unreachable.is_empty() {
       <p class="alert warning">"The address book has no email for {joined(@unreachable)}."</p>
     }
+    children()
     <div class="row">
-      <a class="button" href={mail_link(errand, @text)}>
+      <a class="button" href={mail_link(envelope, @text)}>
         <Icon name={icons.mail}/>"Open in your email"
       </a>
       <button
@@ -76,10 +95,10 @@ view Letter(errand: Errand, signature: Str, on.close) {
   </form>
 }
 
-fn mail_link(errand: Errand, text: Str) -> Href? {
-  addresses = errand.step.to.map(body => body.email).filter(address => not address.is_blank())
+fn mail_link(envelope: Envelope, text: Str) -> Href? {
+  addresses = envelope.to.map(((_, email)) => email).filter(address => not address.is_blank())
   blank = try safe_href("mailto:{addresses.map(escaped).join(",")}")
-  with_subject = web.with_query_param(blank, "subject", letters.subject(errand.thing.details))
+  with_subject = web.with_query_param(blank, "subject", envelope.subject)
   web.with_query_param(with_subject, "body", text.replace("\n", "\r\n"))
 }
 

@@ -1,5 +1,6 @@
-// Drafts the letter that a step calls for, from what's on record.
+// Drafts the letter that a step calls for, or one about many things, from what's on record.
 import ../../share/naming
+import ../../src/bulk_drafts { Brief, Topic }
 import ../../src/next_steps { Addressee, Step }
 import ../../src/records { ThingDetails }
 import ./dates { written }
@@ -51,4 +52,37 @@ fn citation(body: Addressee) -> Text {
   date = body.replied else return ""
   reference = if body.reference.is_blank() { "" } else { " (reference {body.reference})" }
   " on {written(date)}{reference}"
+}
+
+// ## One letter about many things
+
+pub fn bulk_subject(brief: Brief) -> Text {
+  if brief.topics is [only] { return subject(only.details) }
+  "Who is responsible: {brief.topics.size} things in the parish"
+}
+
+pub fn bulk_text(brief: Brief, signature: Str) -> Text {
+  paragraphs = [
+    "Dear {brief.name},",
+    "The parish council is trying to establish who looks after the following:",
+    brief.topics.map(topic_line).join("\n"),
+    if brief.topics.size == 1 {
+      Text(question)
+    } else {
+      "Could you confirm which of these are your responsibility and, for any that are not, tell us whom we should ask?"
+    },
+    "Yours faithfully,\n{signature}",
+  ]
+
+  paragraphs.join("\n\n")
+}
+
+fn topic_line(topic: Topic) -> Text {
+  line = "- {naming.numbered(Int(topic.id), topic.details.name, topic.details.place)}."
+  match topic.lead {
+    :awaited(since) =>
+      "{line} We asked you on {written(since)}, and have no record of a reply since."
+    :referred(referrers) => "{line} {joined(referrers)} referred us to you."
+    :no_lead => line
+  }
 }

@@ -6,11 +6,12 @@ import ../../src/bodies { Owed }
 import ../../src/desk { Choice }
 import ../../src/records { ThingId }
 import ./bulk_forms { BulkEntryDialog }
+import ./bulk_letter_dialog { BulkLetterDialog }
 import ./directory_screen { SearchBoard, is_found }
 import ./layout { Shell }
 import ./ticks { TickBox }
 
-type Form = reply | enquiry
+type Form = reply | enquiry | letter
 
 view TickScreen(
   edit search: Text = "",
@@ -79,15 +80,22 @@ view TickScreen(
         "Record a reply"
       </button>
       <button disabled={not @is_ready} on.click={@open = :enquiry}>"Record an enquiry"</button>
+      <button disabled={not @is_ready} on.click={@open = :letter}>"Draft a letter"</button>
     </div>
   </div>
-  if @open is some(open) {
-    <BulkEntryDialog
-      is_reply={open is :reply}
+  match @open {
+    some(:reply | :enquiry) => <BulkEntryDialog
+      is_reply={@open == :reply}
       things={@chosen}
       on.recorded={finish()}
       on.close={@open = none}
     />
+    some(:letter) => <BulkLetterDialog
+      things={@chosen}
+      on.recorded={finish()}
+      on.close={@open = none}
+    />
+    none => {}
   }
 }
 

@@ -1,0 +1,103 @@
+// Drafts one letter to a body about the ticked things.
+import editing { Draft }
+import ../../src/bulk_drafts { Brief }
+import ../../src/bulk_letters
+import ../../src/desk { Choice }
+import ../../src/records { BodyId, ThingId }
+import ./body_forms { NewBodyDialog }
+import ./entry_forms { BodySelect }
+import ./fields { FormButtons, FormDialog }
+import ./letter_dialog { Envelope, Letter, Signed }
+import ./letters
+import ./reports
+import ./ticks { TickBox }
+
+pub view BulkLetterDialog(things: List<Choice>, on.recorded, on.close) {
+  // This is fetched once, so that nobody else's change can alter the text or what it's about.
+  var brief: Brief? = none
+
+  if @brief is some(brief) {
+    <Drafted
+      brief={brief}
+      taken_out={things.filter(thing => thing.is_withdrawn)}
+      on.recorded={on.recorded()}
+      on.close={on.close()}
+    />
+  } else {
+    <AddresseeDialog
+      things={things.map(thing => thing.id)}
+      on.draft={@brief = value}
+      on.close={on.close()}
+    />
+  }
+}
+
+view AddresseeDialog(things: List<ThingId>, on.draft: Brief, on.close) {
+  var body = Draft<BodyId>.blank()
+  var is_adding_body = false
+
+  <FormDialog title="Write about {things.size.with_noun("thing", "things")}" on.close={on.close()}>
+    <form
+      edits={edit @body}
+      key={1}
+      on.submit={on.draft(await Server.bulk_drafts.brief(things, form))}
+    >
+      <BodySelect label="Who is it to?" body={edit @body} on.missing={@is_adding_body = true}/>
+      <FormButtons submit="Draft it" on.cancel={on.close()}/>
+    </form>
+  </FormDialog>
+  if @is_adding_body { <NewBodyDialog on.close={@is_adding_body = false}/> }
+}
+
+// `taken_out` has the things that the clerk has taken out since it was drafted.
+view Drafted(brief: Brief, taken_out: List<Choice>, on.recorded, on.close) {
+  var unticked = Set<ThingId>()
+  live doubtful = taken_out.map(thing => thing.id)
+  live things =
+    brief.topics.map(topic => topic.id).filter(id => not (@unticked.has(id) and @doubtful.has(id)))
+  live envelope = Envelope { to: [(brief.name, brief.email)], subject: letters.bulk_subject(brief) }
+
+  <FormDialog title="Write to {brief.name}" on.close={on.close()}>
+    <Signed>
+      view letter(signature) {
+        <Letter
+          envelope={@envelope}
+          drafted={letters.bulk_text(brief, signature)}
+          on.sent={
+            reports.show(await Server.bulk_letters.record_asking(@things, brief.body))
+            on.recorded()
+          }
+          on.close={on.close()}
+        >
+          if not brief.email.is_blank() {
+            <p class="muted no-print">
+              "It goes to {brief.email}. Some email programs cut a long letter short, so check its end there, or use Copy."
+            </p>
+          }
+          if not taken_out.is_empty() {
+            <p class="alert warning">
+              "Untick what's been taken out since this was drafted, to record the rest."
+            </p>
+            <ul class="ticks">
+              for thing in taken_out {
+                <li>
+                  <TickBox
+                    thing={thing}
+                    is_ticked={not @unticked.has(thing.id)}
+                    on.change={
+                      if value {
+                        _ = @unticked.swap_remove(thing.id)
+                      } else {
+                        @unticked.add(thing.id)
+                      }
+                    }
+                  />
+                </li>
+              }
+            </ul>
+          }
+        </Letter>
+      }
+    </Signed>
+  </FormDialog>
+}
