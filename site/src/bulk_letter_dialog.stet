@@ -12,27 +12,7 @@ import ./letters
 import ./reports
 import ./ticks { TickBox }
 
-pub view BulkLetterDialog(things: List<Choice>, on.recorded, on.close) {
-  // This is fetched once, so that nobody else's change can alter the text or what it's about.
-  var brief: Brief? = none
-
-  if @brief is some(brief) {
-    <Drafted
-      brief={brief}
-      taken_out={things.filter(thing => thing.is_withdrawn)}
-      on.recorded={on.recorded()}
-      on.close={on.close()}
-    />
-  } else {
-    <AddresseeDialog
-      things={things.map(thing => thing.id)}
-      on.draft={@brief = value}
-      on.close={on.close()}
-    />
-  }
-}
-
-view AddresseeDialog(things: List<ThingId>, on.draft: Brief, on.close) {
+pub view AddresseeDialog(things: List<ThingId>, on.draft: Brief, on.close) {
   var body = Draft<BodyId>.blank()
   var is_adding_body = false
 
@@ -50,7 +30,7 @@ view AddresseeDialog(things: List<ThingId>, on.draft: Brief, on.close) {
 }
 
 // `taken_out` has the things that the clerk has taken out since it was drafted.
-view Drafted(brief: Brief, taken_out: List<Choice>, on.recorded, on.close) {
+pub view BulkLetterDialog(brief: Brief, taken_out: List<Choice>, on.recorded, on.close) {
   var unticked = Set<ThingId>()
   live doubtful = taken_out.map(thing => thing.id)
   live things =

@@ -4,6 +4,7 @@ import ../../src/next_steps { Purpose }
 import ../../src/runaround { Status }
 import ./layout { Shell }
 import ./letter_dialog { Errand, LetterDialog }
+import ./offers { Offers }
 import ./step_list { StepList }
 import ./wording { KindIcon, status_tone }
 
@@ -58,6 +59,7 @@ view DeskScreen() at "/desk" in Shell {
       "The desk is clear. Add a thing in the directory, and it waits here until one body accepts it."
     </p>
   }
+  <Offers cases={@open}/>
   for tray in Tray.all key tray {
     held = tray.contents(@open)
     if held.is_empty() { continue }

@@ -1,5 +1,6 @@
 // What to do next about one thing, as the desk and the thing's own page show it.
 import icons { Icon }
+import time
 import ../../src/desk { Case }
 import ../../src/next_steps { Step }
 import ../../src/runaround { Wait }
@@ -9,6 +10,12 @@ import ./wording { joined }
 
 // Authorities commonly promise an answer within 20 working days.
 const days_to_reply = 28
+
+fn days_waited(wait: Wait, today: time.Date) -> Int {
+  Int(today.day_number()) - Int(wait.since.day_number())
+}
+
+pub fn is_overdue(wait: Wait, today: time.Date) -> Bool { days_waited(wait, today) > days_to_reply }
 
 pub view StepList(case: Case, on.write: Errand) {
   <ul class="steps">
@@ -74,7 +81,7 @@ view StepRow(step: Step, about: Str, on.write) {
 }
 
 view Waiting(name: Str, wait: Wait) {
-  live days = Int(dates.today.day_number()) - Int(wait.since.day_number())
+  live days = days_waited(wait, dates.today)
 
   <p>
     <strong>{name}</strong>
@@ -84,6 +91,6 @@ view Waiting(name: Str, wait: Wait) {
       some(date) => ", and was last reminded on {dates.written(date)}. "
       none => ". "
     }
-    if @days > days_to_reply { <span class="badge warning">"Overdue"</span> }
+    if is_overdue(wait, dates.today) { <span class="badge warning">"Overdue"</span> }
   </p>
 }

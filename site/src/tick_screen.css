@@ -12,3 +12,9 @@
   box-shadow: 0 2px 12px #0003;
 }
 .tick-bar p { margin: 0 }
+.awaited { margin: 0.35rem 0.75rem }
+
+@media (width < 40rem) {
+  .actions { flex: 1 1 auto; flex-wrap: nowrap; align-items: stretch }
+  .actions button { flex: 1 1 auto; height: auto; min-height: 2.75rem; white-space: normal; line-height: 1.15 }
+}

@@ -1,19 +1,24 @@
 // Where the council ticks the things that one letter is about. The ticks are in the address, so
 // they outlast a reload, as when a phone comes back from its email.
+import router
 import ../../share/kinds { Kind }
 import ../../share/letter_size { most_things }
 import ../../src/bodies { Owed }
+import ../../src/bulk_drafts { Brief }
 import ../../src/desk { Choice }
-import ../../src/records { ThingId }
+import ../../src/records { BodyId, ThingId }
 import ./bulk_forms { BulkEntryDialog }
-import ./bulk_letter_dialog { BulkLetterDialog }
+import ./bulk_letter_dialog { AddresseeDialog, BulkLetterDialog }
 import ./directory_screen { SearchBoard, is_found }
 import ./layout { Shell }
 import ./ticks { TickBox }
 
-type Form = reply | enquiry | letter
+// A letter keeps its brief, so that nobody else's change can alter its text or what it's about.
+type Form = reply | enquiry | addressee | letter(Brief)
 
+// `to` is the body, if this is a letter that the desk has offered.
 view TickScreen(
+  to: BodyId? = none,
   edit search: Text = "",
   edit kind: Kind? = none,
   edit tick: List<Int> = [],
@@ -21,7 +26,13 @@ view TickScreen(
   live things = await Server.desk.choices()
   live owed = await Server.bodies.owed()
   live listed = @things.filter(thing => not thing.is_withdrawn)
-  live matching = @listed.filter(thing => is_found(thing.listing, @search, @kind))
+  live awaited = Set.of(@owed.first_where(body => body.id == to)?.things else [])
+
+  // The desk's things come first, and stay where they are as the ticks change.
+  var suggested = Set.of(if to is none { [] } else { @tick.map(number => ThingId(number)) })
+  live matching = @listed
+    .filter(thing => is_found(thing.listing, @search, @kind))
+    .sorted_by(thing => not (@suggested.has(thing.id) or @awaited.has(thing.id)))
   live ticked = Set.of(@tick.map(number => ThingId(number)))
 
   // A thing that's taken out stays ticked, so that it's never left out of a letter unnoticed.
@@ -30,9 +41,17 @@ view TickScreen(
   live is_ready = 1 <= @chosen.size <= most_things
   var open: Form? = none
 
+  fn begin_letter() {
+    if to is some(body) {
+      @open = :letter(await Server.bulk_drafts.brief(@chosen.map(thing => thing.id), body))
+    } else {
+      @open = :addressee
+    }
+  }
+
   fn finish() {
     @open = none
-    @tick = []
+    if to is none { @tick = [] } else { router.replace("/desk") }
   }
 
   fn set_ticked(things: [ThingId], is_ticked: Bool) {
@@ -44,7 +63,13 @@ view TickScreen(
   <title>"One letter about many things"</title>
   <SearchBoard
     title="One letter about many things"
-    blurb="Tick what it's about. Ticks stay when you search again."
+    blurb={
+      if to is none {
+        "Tick what it's about. Ticks stay when you search again."
+      } else {
+        "The desk's things are ticked, unless a wait isn't overdue. Change the ticks, and then draft it."
+      }
+    }
     listings={@listed.map(thing => thing.listing)}
     search={edit @search}
     kind={edit @kind}
@@ -70,17 +95,26 @@ view TickScreen(
           is_ticked={@ticked.has(thing.id)}
           on.change={set_ticked([thing.id], value)}
         />
+        if @awaited.has(thing.id) { <span class="badge awaited">"Awaiting their reply"</span> }
       </li>
     }
   </ul>
   <div class="tick-bar card no-print">
     <Count chosen={@chosen} on.clear={@tick = []}/>
-    <div class="row">
-      <button class="primary" disabled={not @is_ready} on.click={@open = :reply}>
-        "Record a reply"
+    <div class="row actions">
+      if to is none {
+        <button class="primary" disabled={not @is_ready} on.click={@open = :reply}>
+          "Record a reply"
+        </button>
+        <button disabled={not @is_ready} on.click={@open = :enquiry}>"Record an enquiry"</button>
+      }
+      <button
+        class.primary={to is not none}
+        disabled={not @is_ready}
+        on.click={await begin_letter()}
+      >
+        "Draft a letter"
       </button>
-      <button disabled={not @is_ready} on.click={@open = :enquiry}>"Record an enquiry"</button>
-      <button disabled={not @is_ready} on.click={@open = :letter}>"Draft a letter"</button>
     </div>
   </div>
   match @open {
@@ -90,8 +124,14 @@ view TickScreen(
       on.recorded={finish()}
       on.close={@open = none}
     />
-    some(:letter) => <BulkLetterDialog
-      things={@chosen}
+    some(:addressee) => <AddresseeDialog
+      things={@chosen.map(thing => thing.id)}
+      on.draft={@open = :letter(value)}
+      on.close={@open = none}
+    />
+    some(:letter(brief)) => <BulkLetterDialog
+      brief={brief}
+      taken_out={@taken_out}
       on.recorded={finish()}
       on.close={@open = none}
     />

@@ -1,0 +1,1 @@
+.list > li :is(div, small) { overflow: visible; white-space: normal }
