@@ -35,6 +35,7 @@ main { overflow-wrap: anywhere }
 .form-dialog > h2 { margin-bottom: 1rem }
 .form-dialog:has(.letter) { width: 46rem }
 .letter { min-height: 16rem; max-height: 55vh; font: 1.05rem / 1.45 var(--font-heading) }
+p.letter { max-height: none; white-space: pre-wrap }
 .field-pairs { display: grid; grid-template-columns: repeat(auto-fit, minmax(13rem, 1fr)); gap: 0.75rem 1rem }
 .field > .link { justify-self: start }
 .choices { display: flex; flex-flow: row wrap; gap: 0.5rem }

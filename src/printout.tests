@@ -220,3 +220,14 @@ test "the desk's printout has its steps, and a letter that's open there" with te
     expect printout(tab).contains("County referred us to you.")
   })
 }
+
+test "a long letter is printed to its end, as it's been reworded" with test_tabs {
+  play(() => {
+    tab = mill_lane().0.open_tab("/letters/new?to=1&tick=1")
+    tab.click("Draft a letter")
+    tab.type("Letter", "A line\n".repeat(100) + "The end")
+    tab.resize(720, 1_000)
+    tab.set_printing(true)
+    expect tab.screen().contains("The end") and tab.bounding_box(css("p.letter")).height > 2_000.0
+  })
+}

@@ -63,7 +63,10 @@ pub view Letter(envelope: Envelope, drafted: Str, on.sent, on.close, children: v
   live unreachable = envelope.to.filter(((_, email)) => email.is_blank()).map(((name, _)) => name)
 
   <form on.submit={await on.sent()}>
-    <textarea class="letter" aria-label="Letter" value={edit @text}></textarea>
+    <textarea class="letter no-print" aria-label="Letter" value={edit @text}></textarea>
+
+    // A box that scrolls would be cut off on paper.
+    <p class="letter print-only">{@text}</p>
     if not @unreachable.is_empty() {
       <p class="alert warning">"The address book has no email for {joined(@unreachable)}."</p>
     }

@@ -87,7 +87,7 @@ view TickScreen(
     }
   </div>
   if @matching.is_empty() { <p class="empty">"Nothing that's listed matches."</p> }
-  <ul class="ticks" data-never-store="">
+  <ul class="ticks no-print" data-never-store="">
     for thing in @taken_out + @matching {
       <li>
         <TickBox
