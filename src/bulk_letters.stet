@@ -9,7 +9,8 @@ import ../share/naming { numbered }
 import ./access
 import ./calendar
 import ./entries { Recorded }
-import ./records { BodyId, BulkLetter, Entry, Exchange, LetterId, Line, ThingId, Words }
+import ./records { BodyId, BulkLetter, Entry, EntryKey, Exchange, LetterId, Line, ThingId, Words }
+import ./roles { Role }
 import ./state { State }
 import ./verdict
 
@@ -49,6 +50,59 @@ pub data Remark { key thing: ThingId, name: Text, recorded: Recorded, is_newly_c
 // The remarks are in order of number.
 pub data Report { key letter: LetterId, body: Text, count: Int, remarks: List<Remark> }
 
+// The entry that a thing is due, in the ticket's words.
+spec fn is_due(entry: Entry, item: Item, shared: Shared) -> Bool {
+  exchange = entry.exchange
+  exchange.body == shared.body
+    and exchange.date == shared.date
+    and exchange.words == shared.words
+    and exchange.reference == shared.reference
+    and entry.strike is none
+    and match item.answer else shared.answer {
+      :asked => exchange.event is :asked
+      :accepted => exchange.event is :accepted(given) and given == shared.contact
+      :declined => exchange.event is :declined
+      :referred(to) => exchange.event is :referred(named) and named == to
+    }
+}
+
+// Where a thing's next entry goes.
+spec fn next_key(db: State, thing: ThingId) -> EntryKey {
+  (thing, db.entries.count_in(:under(thing)))
+}
+
+// Each of the things has gained its entry in the author's name, and no other entry has changed.
+spec fn has_gained(
+  before: State,
+  after: State,
+  author_id: Str,
+  items: [Item],
+  shared: Shared,
+) -> Bool {
+  (every item in items {
+    key = next_key(before, item.thing)
+    before.entries.row(key) is none
+      and after.entries.row(key) is some(entry)
+      and is_due(entry, item, shared)
+      and entry.author_id == author_id
+      and key.1 < next_key(after, item.thing).1
+  })
+    and (every key: EntryKey {
+      after.entries.row(key) == before.entries.row(key)
+        or any item in items { key == next_key(before, item.thing) }
+    })
+    and every thing: ThingId { next_key(before, thing).1 <= next_key(after, thing).1 }
+}
+
+// What's needed of a letter, and no more, for it to be recorded.
+spec fn is_recordable(db: State, now: Moment, items: [Item], shared: Shared) -> Bool {
+  1 <= items.size <= 500 and items.all_distinct(item => item.thing) and every item in items {
+    db.is_listed(item.thing)
+      and entries.is_recordable(db, shared.about(item), now)
+      and ((item.answer else shared.answer) is :asked) == (shared.answer is :asked)
+  }
+}
+
 export mutation record(
   user: User,
   edit db: State,
@@ -56,10 +110,28 @@ export mutation record(
   items: List<Item>,
   shared: Shared,
 ) -> Report {
+  claim succeeds == is_recordable(old db, (old tx).now, items, shared)
+  claim if fails { identical(db, old db) }
+  claim if succeeds { has_gained(old db, db, user.id, items, shared) }
+  claim identical(db.things, (old db).things) and identical(db.bodies, (old db).bodies)
+  claim if succeeds {
+    result.count == items.size
+      and (old db).bulk_letters.row(result.letter) is none
+      and db.bulk_letters.differs_only_at((old db).bulk_letters, result.letter)
+      and db.bulk_letters.row(result.letter) is some(saved)
+      and saved.entries == items.map(item => next_key(old db, item.thing))
+  }
+
   check(db, user, tx.now, items, shared)
   remarks = items.filter_map(item => remark_on(db, item.thing, shared.about(item)))
   keys = items.map(item => (item.thing, db.entries.count_under(item.thing)))
-  for item in items {
+  spec before = db
+  for done, item in items {
+    invariant has_gained(before, db, user.id, items[..done], shared)
+    invariant every i in done..items.size {
+      next_key(db, items[i].thing) == next_key(before, items[i].thing)
+    }
+
     entries.add(edit db, user, tx.now, item.thing, shared.about(item))
   }
 
@@ -81,6 +153,16 @@ export mutation record_asking(
   things: List<ThingId>,
   body: BodyId,
 ) -> Report {
+  spec asking = Exchange { body, date: calendar.today((old tx).now), event: :asked }
+  claim every key: EntryKey {
+    db.entries.row(key) == (old db).entries.row(key)
+      or (things.has(key.0) and db.entries.row(key)?.exchange == asking)
+  }
+
+  claim if succeeds {
+    db.bulk_letters.row(result.letter) is some(saved) and saved.entries.map(key => key.0) == things
+  }
+
   record(user, edit db, edit tx, things.map(thing => Item { thing }), enquiry(body, tx.now))
 }
 
@@ -94,6 +176,8 @@ fn enquiry(body: BodyId, now: Moment) -> Shared {
 }
 
 fn check(db: State, user: User, now: Moment, items: [Item], shared: Shared) {
+  claim succeeds == is_recordable(db, now, items, shared)
+
   check_choice(items.map(item => item.thing))
   if items.any(item => ((item.answer else shared.answer) is :asked) != (shared.answer is :asked)) {
     fail calls.invalid("A letter is a reply or an enquiry, and can't be both.")
@@ -103,7 +187,11 @@ fn check(db: State, user: User, now: Moment, items: [Item], shared: Shared) {
   entries.check(db, Exchange { body: shared.body, date: shared.date, event: :asked }, now)
 
   var faults = Map<Text, List<Text>>()
-  for item in items {
+  for done, item in items {
+    invariant faults.is_empty() == every i in 0..done {
+      db.is_listed(items[i].thing) and entries.is_recordable(db, shared.about(items[i]), now)
+    }
+
     reason = refusal(db, user, now, item.thing, shared.about(item)) else continue
     faults.get_or_insert(reason, []).push(name_of(db, item.thing))
   }
@@ -123,8 +211,12 @@ fn check_choice(things: [ThingId]) {
 }
 
 fn are_distinct(things: [ThingId]) -> Bool {
+  claim result == things.all_distinct(thing => thing)
+
   var seen = Set<ThingId>()
-  for thing in things {
+  for done, thing in things {
+    invariant every other: ThingId { seen.has(other) == things[..done].has(other) }
+
     if seen.has(thing) { return false }
     seen.add(thing)
   }
@@ -134,6 +226,8 @@ fn are_distinct(things: [ThingId]) -> Bool {
 
 // Why the entry would be refused on its own.
 fn refusal(db: State, user: User, now: Moment, thing: ThingId, exchange: Exchange) -> Text? {
+  claim (result is none) == (db.is_listed(thing) and entries.is_recordable(db, exchange, now))
+
   _ = access.thing_to_record_on(db, user, thing) catch refused { return refused.message }
   entries.check(db, exchange, now) catch refused { return refused.message }
   none
@@ -158,8 +252,32 @@ fn is_contested(record: [Entry]) -> Bool { verdict.acceptances(record).size > 1 
 
 // Returns how many entries went. A letter never gains one, so that's never more than was shown.
 export mutation strike(user: User, edit db: State, edit tx: Tx, id: LetterId, reason: Line) -> Int {
+  spec keys = (old db).bulk_letters.row(id)?.entries else []
+  claim succeeds
+    == ((any key in keys { (old db).entries.row(key)?.strike is none }) and every key in keys {
+      (old db).entries.row(key)?.author_id == user.id or user.role >= Role.clerk.rank()
+    })
+
+  claim if succeeds {
+    every key in keys {
+      db.entries.row(key)?.strike is some(made)
+        and ((old db).entries.row(key)?.strike is not none or made.reason == reason)
+    }
+  }
+
+  // It touches no other entry, and one that's already struck keeps its own strike and reason.
+  claim every key: EntryKey {
+    db.entries.row(key) == (old db).entries.row(key)
+      or (keys.has(key) and (old db).entries.row(key)?.strike is none)
+  }
+
   var struck = 0
   for key in access.letter_to_strike(db, user, id).entries {
+    invariant every other: EntryKey {
+      db.entries.row(other) == (old db).entries.row(other)
+        or db.entries.row(other)?.strike?.reason == reason
+    }
+
     if db.entry(key).strike is not none { continue }
     entries.strike(user, edit db, edit tx, key.0, key.1, reason)
     struck += 1

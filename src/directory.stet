@@ -70,8 +70,9 @@ pub fn keeps_notes_secret(edit db: State, id: ThingId, take other: State) -> Pro
   proof_only(identical(before, after))
 }
 
-// Nor does it matter who recorded or struck an entry, or when, or what has been struck and why. Any
-// other record that has the same letters gives a visitor the same directory and the same pages.
+// Nor does it matter who recorded or struck an entry, or when, or with which others, or what has
+// been struck and why. Any other record that has the same letters gives a visitor the same
+// directory and the same pages.
 pub fn keeps_record_secret(edit db: State, id: ThingId, take other: State) -> ProofOnly<Bool>
     fails nothing {
   claim result
@@ -79,6 +80,7 @@ pub fn keeps_record_secret(edit db: State, id: ThingId, take other: State) -> Pr
   spec original = db
   before = (outcome(() => list(db)), outcome(() => thing(none, db, id)))
   db.entries = other.entries
+  db.bulk_letters = other.bulk_letters
   db.names = other.names
   after = (outcome(() => list(db)), outcome(() => thing(none, db, id)))
   prove if public_record.has_same_letters(original, db) { identical(before.0, after.0) } by {

@@ -16,7 +16,7 @@ pub type Recorded = current | displacing | outdated
 const first_year = 1894
 
 // What's needed of an exchange, and no more, for it to be recorded.
-spec fn is_recordable(db: State, exchange: Exchange, now: Moment) -> Bool {
+pub spec fn is_recordable(db: State, exchange: Exchange, now: Moment) -> Bool {
   exchange.date.year >= 1894
     and exchange.date <= calendar.today(now)
     and db.bodies.row(exchange.body) is not none

@@ -27,7 +27,23 @@ pub data LetterPage {
   may_strike: Bool,
 }
 
+spec fn shows(db: State, key: EntryKey, shown: Covered) -> Bool {
+  shown.thing == key.0
+    and shown.is_withdrawn == not db.is_listed(key.0)
+    and db.entries.row(key) is some(entry)
+    and (shown.standing is :struck) == (entry.strike is not none)
+    and (entry.exchange.event is :asked
+      or not db.has_no_gaps()
+      or (shown.standing is :stands) == verdict.counts(db.entries_of(key.0), key.1))
+}
+
 export query show(user: User, db: State, id: LetterId) -> LetterPage {
+  claim if succeeds {
+    db.bulk_letters.row(id) is some(saved)
+      and result.things.size == saved.entries.size
+      and every i, key in saved.entries { shows(db, key, result.things[i]) }
+  }
+
   letter = access.bulk_letter(db, user, id)
   first = db.entry(letter.entries[0])
   things = letter.entries.map(key => covered(db, key))
@@ -45,6 +61,8 @@ export query show(user: User, db: State, id: LetterId) -> LetterPage {
 }
 
 fn covered(db: State, key: EntryKey) -> Covered {
+  claim shows(db, key, result)
+
   (id, position) = key
   thing = db.things.get(id) else panic("an entry is about a thing that isn't listed")
   entry = db.entry(key)
