@@ -40,7 +40,7 @@ There are none.
 - An acceptance may give a direct contact, and its blanks are filled from the address book. To correct one, record the reply again.
 - A reply's words and reference are public. Who recorded it isn't.
 - A web page's link leaves out the invisible characters that were pasted with it. An address that can't be a link is spelled out.
-- Whoever prints a thing's page gets just what a resident would, with the web page's address spelled out. A thing that's been taken out keeps its notice. An open dialog is left out, so a letter is printed from the desk.
+- Whoever prints a thing's page gets just what a resident would, with the web page's address spelled out. A thing that's been taken out keeps its notice. An open dialog is left out, so a letter is printed from the desk, or from where its things are ticked.
 - A contact of over 2,000 bytes, which takes hundreds of stray spaces, is refused.
 - A date before 1894, when parish councils began, is refused as a slip.
 - A strike can't be undone. A struck working note is removed for good.
@@ -49,13 +49,13 @@ There are none.
 - A thing that the clerk has taken out is hidden from residents. It keeps its record, which can still be struck or given a working note, and can be put back.
 - A body can only be removed while no entry names it, even a struck one.
 - The app drafts letters but doesn't send them. "I've sent it" records an enquiry to each addressee, dated today. After a reload, a letter that was being reworded is quoted back, as a reply's words are.
-- Anyone on the council can tick listed things, by the directory's search and kinds: singly, all that match, or all that a body owes a reply about, even if they're settled. Each adds to what's ticked. Ticks last through a change of search, and are cleared once the letter is recorded.
+- Anyone on the council can tick listed things, by the directory's search and kinds: singly, all that match, or all that a body owes a reply about, even if they're settled. Each adds to what's ticked. Ticks last through a change of search and a reload, and are cleared once the letter is recorded.
 - A letter about the ticked things is one reply or one enquiry, with one body, date, words and reference. Its direct contact goes with each acceptance. The answer is set for all, and a thing that's been given its own keeps that if the answer for all is changed.
 - If any of a letter's entries would be refused on its own, nothing is saved, the message names each thing at fault, and the form keeps what was typed and ticked. A ticked thing that's taken out stays ticked until the writer unticks it.
 - Whoever records a letter is told how many were recorded, where a later reply counts, where it replaced a different answer of the same date, and what it made claimed twice. That leaves out what was claimed twice already. It stays up, on every screen, until it's dismissed or the page is reloaded.
 - On the council's screens, an entry from a letter about several things says how many, and leads to a list of them, with each one's answer and standing. Struck entries and things that have been taken out are counted and listed. Entries that were recorded singly are never grouped, however alike they are.
 - A whole letter is struck with one reason, after being told how many entries will go. That includes things since taken out. An entry that's already struck keeps its own strike and reason.
-- One letter can be drafted to any body about any ticked things, and goes to the address book's email. It lists them by number, with name and place. It gives the date that a wait for that body began, or else whose counting replies point to it. "I've sent it" records one enquiry, dated today, about just the things that were drafted. One of those that has since been taken out has to be unticked first.
+- One letter can be drafted to any body about any ticked things, and goes to the address book's email. It lists them by number, with name and place. It gives the date that a wait for that body began, or else whose counting replies point to it. "I've sent it" records one enquiry, dated today, about just the things that were drafted. A thing that has been taken out has to be unticked before the letter is drafted, or before it's recorded as sent.
 - The desk offers such a letter for each body that it says to ask, try or chase about two or more things. Those start ticked, except for waits that aren't overdue. Circles and rival claims aren't part of it.
 - A thing or a body that's renamed while a form is open still takes the entry.
 - Councillors choose their own names, even one that's like another's. The clerk may invite someone under a name that's in use. Changing one's name changes it on all of one's entries and notes.
