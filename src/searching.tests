@@ -1,6 +1,7 @@
 // What a search finds, in the directory and where things are ticked.
 import test_tabs { BrowserTab, css, open_tab }
 import server/scenarios { TestClient }
+import ../share/kinds { Kind }
 import ./helpers { add_body, add_thing, letter }
 import ./main { play }
 import ./people { councillor }
@@ -47,5 +48,18 @@ test "a resident finds the lamps by what their button says" with test_tabs {
     expect found_by(tab, "lamps") == lamps(1, 11)
     expect found_by(tab, "street lamp") == lamps(1, 11)
     expect found_by(tab, "mill lane lamps") == lamps(4, 6)
+  })
+}
+
+// The names are read off the screens, so this holds however those come to word them.
+test "every kind is found by what a thing's page and its button call it" with test_tabs {
+  play(() => {
+    _ = add_thing(councillor("Ann"), "Exhibit", Kind.all[each(0..Kind.all.size)])
+    tab = open_tab("/things/1", browser: "resident")
+    on_page = tab.texts(css("hgroup p"))[0].trim_prefix("No. 1 · ")
+    tab.click("All things")
+    on_button = tab.texts(css(".chips button"))[1]
+    expect found_by(tab, on_page) == ["Exhibit"]
+    expect found_by(tab, on_button) == ["Exhibit"]
   })
 }
