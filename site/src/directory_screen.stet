@@ -80,7 +80,8 @@ pub fn is_found(listing: Listing, search: Str, kind: Kind?) -> Bool {
 fn matches(listing: Listing, search: Str) -> Bool {
   details = listing.details
   body = listing.responsible?.name else ""
-  text = straightened("{details.name} {details.place} {details.kind.label} {body}")
+  kind = "{details.kind.label} {details.kind.plural}"
+  text = straightened("{details.name} {details.place} {kind} {body}")
   typed = straightened(search)
   typed.words().list().all(word => text_search.contains(text, word))
 }
