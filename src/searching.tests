@@ -2,10 +2,14 @@
 import test_tabs { BrowserTab, css, open_tab }
 import server/scenarios { TestClient }
 import ../share/kinds { Kind }
+import ./account { signed_in }
+import ./directory
 import ./helpers { add_body, add_thing, letter }
+import ./high_street { begin_reply, contacts_given, report }
 import ./main { play }
 import ./people { councillor }
 import ./records { ThingId }
+import ./things
 
 with scenarios
 
@@ -39,6 +43,99 @@ fn names(tab: BrowserTab) -> List<Text> { tab.texts(css(".listings h2")) }
 fn found_by(tab: BrowserTab, search: Str) -> List<Text> {
   tab.type("Search", search)
   names(tab)
+}
+
+fn is_called_looser(tab: BrowserTab) -> Bool { tab.screen().contains("These are looser matches.") }
+
+const nothing_matches = "Nothing matches. Try just the name of the road."
+
+test "a search for a road finds what's in that road, and nothing else" with test_tabs {
+  play(() => {
+    _ = five_roads()
+    tab = open_tab("/", browser: "resident")
+    for search in ["High Street", " high  STREET ", "high st"] {
+      expect found_by(tab, search) == lamps(1, 3) and not is_called_looser(tab)
+    }
+
+    expect found_by(tab, "Church Street") == lamps(7, 8) and not is_called_looser(tab)
+    expect found_by(tab, "church lane") == ["Gully", "Hedge", "Lamp 10", "Lamp 9"]
+    expect not is_called_looser(tab)
+  })
+}
+
+test "a reply about all of one road's lamps leaves the other roads' alone" with test_tabs {
+  play(() => {
+    ann = five_roads()
+    tab = ann.open_tab("/letters/new")
+    tab.type("Search", "High Street")
+    tab.click("Lamps")
+    tab.click("Tick all that match (3)")
+    expect tab.is_visible("3 ticked") and not is_called_looser(tab)
+    begin_reply(tab, "2027-02-20", "It's their job")
+    tab.click("Record")
+    expect report(tab) == ["3 entries recorded for County"]
+    given = contacts_given()
+    expect given[..3] == ["County", "County", "County"]
+    expect given[3..6] == ["Barset Highways", "Barset Highways", "Barset Highways"]
+    expect ann.send(Server.directory.list()).all(listing => listing.status is not :claimed_twice)
+    expect ann.send(Server.directory.thing(ThingId(11))).history == []
+  })
+}
+
+test "a search begins at the start of a word, in a name, a kind or a body" with test_tabs {
+  play(() => {
+    _ = five_roads()
+    tab = open_tab("/", browser: "resident")
+    expect found_by(tab, "tree") == ["Hedge"] and not is_called_looser(tab)
+    expect found_by(tab, "highways") == lamps(4, 6) and not is_called_looser(tab)
+    expect found_by(tab, "Lamp 1") == ["Lamp 1", "Lamp 10", "Lamp 11"] and not is_called_looser(tab)
+    expect found_by(tab, "") == ["Gully", "Hedge"] + lamps(1, 11) and not is_called_looser(tab)
+  })
+}
+
+test "if nothing has the whole search, its words give what are called looser matches"
+    with test_tabs {
+  play(() => {
+    _ = five_roads()
+    tab = open_tab("/", browser: "resident")
+    expect found_by(tab, "gully church") == ["Gully"] and is_called_looser(tab)
+    expect found_by(tab, "mill lane lamps") == lamps(4, 6) and is_called_looser(tab)
+    expect found_by(tab, "field") == ["Lamp 11"] and is_called_looser(tab)
+    tab.click("Drains")
+    expect tab.is_visible(nothing_matches) and not is_called_looser(tab)
+    tab.click("All")
+    expect found_by(tab, "Station Road") == []
+    expect tab.is_visible(nothing_matches) and not is_called_looser(tab)
+  })
+}
+
+test "a search turns looser once nothing that's listed has it, whatever the kind" with test_tabs {
+  play(() => {
+    (ann, clerk) = (five_roads(), signed_in("clerk"))
+    _ = add_thing(ann, "Street light 12", :lamp, "Church Lane")
+    drain = add_thing(ann, "Gully outside 9 Church Street", :drain)
+    tab = open_tab("/", browser: "resident")
+    expect found_by(tab, "Church Street") == ["Gully outside 9 Church Street", "Lamp 7", "Lamp 8"]
+
+    for lamp in 7..=8 { clerk.send(Server.things.set_withdrawn(ThingId(lamp), true)) }
+    tab.reload()
+    expect names(tab) == ["Gully outside 9 Church Street"] and not is_called_looser(tab)
+    tab.click("Lamps")
+    expect names(tab) == [] and tab.is_visible(nothing_matches) and not is_called_looser(tab)
+
+    clerk.send(Server.things.set_withdrawn(drain, true))
+    tab.reload()
+    tab.click("All")
+    expect names(tab) == ["Lamp 10", "Lamp 9", "Street light 12"] and is_called_looser(tab)
+    ticking = ann.open_tab("/letters/new")
+    ticking.type("Search", "Church Street")
+    expect is_called_looser(ticking)
+    expect ticking.texts(css(".tick")) == [
+      "Lamp 9 No. 9 · Church Lane",
+      "Lamp 10 No. 10 · Church Lane",
+      "Street light 12 No. 14 · Church Lane",
+    ]
+  })
 }
 
 test "a resident finds the lamps by what their button says" with test_tabs {
