@@ -1,12 +1,11 @@
 // The first screen, where a resident looks something up.
 import icons { Icon }
-import text_search
 import ../../share/kinds { Kind }
-import ../../share/typing { straightened }
 import ../../src/account
 import ../../src/directory
 import ../../src/listings { Listing }
 import ../../src/parish
+import ./finding
 import ./layout { Shell }
 import ./thing_forms { NewThingDialog }
 import ./wording { KindIcon, StatusBadge }
@@ -16,7 +15,7 @@ view DirectoryScreen(edit search: Text = "", edit kind: Kind? = none) at "/" in 
   live parish = await Server.parish.details()
   live place = if @parish.name.is_blank() { "the parish" } else { @parish.name.trim() }
   live listings = await Server.directory.list()
-  live shown = @listings.filter(it => is_found(it, @search, @kind))
+  live found = finding.find(@listings, @search, @kind)
   var is_adding = false
 
   <SearchBoard
@@ -27,7 +26,7 @@ view DirectoryScreen(edit search: Text = "", edit kind: Kind? = none) at "/" in 
     kind={edit @kind}
   />
   <div class="row">
-    <p role="status" class="muted">{summary(@shown)}</p>
+    <p role="status" class="muted">{summary(@found.listings)}</p>
     <button class="ghost end no-print wide-only" on.click={Window.print()}>
       <Icon name={icons.printer}/>"Print for the noticeboard"
     </button>
@@ -42,11 +41,11 @@ view DirectoryScreen(edit search: Text = "", edit kind: Kind? = none) at "/" in 
   </div>
   if @listings.is_empty() {
     <p class="empty">"Nothing has been listed yet."</p>
-  } else if @shown.is_empty() {
+  } else if @found.listings.is_empty() {
     <p class="empty">"Nothing matches. Try just the name of the road."</p>
   }
   <ul class="listings">
-    for listing in @shown { <ListingCard listing={listing}/> }
+    for listing in @found.listings { <ListingCard listing={listing}/> }
   </ul>
   if @is_adding { <NewThingDialog on.close={@is_adding = false}/> }
 }
@@ -70,20 +69,6 @@ pub view SearchBoard(
     />
     <KindFilter listings={listings} chosen={edit @kind}/>
   </div>
-}
-
-pub fn is_found(listing: Listing, search: Str, kind: Kind?) -> Bool {
-  (kind is none or listing.details.kind == kind) and matches(listing, search)
-}
-
-// Each word may match a different part, as in "mill lane drain".
-fn matches(listing: Listing, search: Str) -> Bool {
-  details = listing.details
-  body = listing.responsible?.name else ""
-  kind = "{details.kind.label} {details.kind.plural}"
-  text = straightened("{details.name} {details.place} {kind} {body}")
-  typed = straightened(search)
-  typed.words().list().all(word => text_search.contains(text, word))
 }
 
 fn summary(shown: [Listing]) -> Text {

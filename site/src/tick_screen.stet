@@ -9,7 +9,8 @@ import ../../src/desk { Choice }
 import ../../src/records { BodyId, ThingId }
 import ./bulk_forms { BulkEntryDialog }
 import ./bulk_letter_dialog { AddresseeDialog, BulkLetterDialog }
-import ./directory_screen { SearchBoard, is_found }
+import ./directory_screen { SearchBoard }
+import ./finding
 import ./layout { Shell }
 import ./ticks { TickBox }
 
@@ -25,13 +26,15 @@ view TickScreen(
 ) at "/letters/new" in Shell {
   live things = await Server.desk.choices()
   live owed = await Server.bodies.owed()
-  live listed = @things.filter(thing => not thing.is_withdrawn)
+  live listed = @things.filter(thing => not thing.is_withdrawn).map(thing => thing.listing)
+  live found = finding.find(@listed, @search, @kind)
+  live found_ids = Set.of(@found.listings.map(listing => listing.id))
   live awaited = Set.of(@owed.first_where(body => body.id == to)?.things else [])
 
   // The desk's things come first, and stay where they are as the ticks change.
   var suggested = Set.of(if to is none { [] } else { @tick.map(number => ThingId(number)) })
-  live matching = @listed
-    .filter(thing => is_found(thing.listing, @search, @kind))
+  live matching = @things
+    .filter(thing => @found_ids.has(thing.id))
     .sorted_by(thing => not (@suggested.has(thing.id) or @awaited.has(thing.id)))
   live ticked = Set.of(@tick.map(number => ThingId(number)))
 
@@ -70,7 +73,7 @@ view TickScreen(
         "The desk's things are ticked, unless a wait isn't overdue. Change the ticks, and then draft it."
       }
     }
-    listings={@listed.map(thing => thing.listing)}
+    listings={@listed}
     search={edit @search}
     kind={edit @kind}
   />
