@@ -28,6 +28,8 @@ There are none.
 16. A letter covers 1 to 500 things, each once. It's recorded for every thing that was chosen or for none, and never for another, then or later.
 17. Residents get just what they would if each of a letter's entries had been recorded and struck singly.
 18. Striking a letter leaves none of its entries standing and touches no other. Only its recorder or the clerk can do it.
+19. A listed thing is always found by its own name, and by its own place.
+20. The directory and the list for ticking find the same things, and "Tick all that match" adds just those.
 
 ## Other rules that a user would notice
 - Whoever records a reply in place of a different answer of the same date is told so, in place of "Recorded.". Referrals to different bodies are different answers, and two acceptances are the same whatever their contacts.
@@ -49,6 +51,8 @@ There are none.
 - A thing that the clerk has taken out is hidden from residents. It keeps its record, which can still be struck or given a working note, and can be put back.
 - A body can only be removed while no entry names it, even a struck one.
 - The app drafts letters but doesn't send them. "I've sent it" records an enquiry to each addressee, dated today. After a reload, a letter that was being reworded is quoted back, as a reply's words are.
+- For a search, a word starts after a space or punctuation, as "Trent" does in "Stoke-on-Trent", but not after an apostrophe inside a word, as in "O'Neill". Punctuation is part of the search, so "St Johns" doesn't find "St John's".
+- If a chosen kind leaves none of the looser matches, the page says only that nothing matches.
 - Anyone on the council can tick listed things, by the directory's search and kinds: singly, all that match, or all that a body owes a reply about, even if they're settled. Each adds to what's ticked. Ticks last through a change of search and a reload, and are cleared once the letter is recorded.
 - A letter about the ticked things is one reply or one enquiry, with one body, date, words and reference. Its direct contact goes with each acceptance. The answer is set for all, and a thing that's been given its own keeps that if the answer for all is changed.
 - If any of a letter's entries would be refused on its own, nothing is saved, the message names each thing at fault, and the form keeps what was typed and ticked. A ticked thing that's taken out stays ticked until the writer unticks it.

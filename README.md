@@ -12,6 +12,15 @@ A reply has a date but no time. So of a body's replies on one day, the last to b
 
 NOTES.md has the rules.
 
+## Searching
+The directory and the list for ticking have one rule.
+1. It looks for the whole search, starting at the start of a word, within a thing's name, its place, its kind or the name of its responsible body. The last word may be unfinished. If any listed thing has it, just those that do are found.
+2. Only if none has it, it looks for each word separately, anywhere in those. The page then says that these are looser matches.
+
+A kind is known both by its name on a thing's page and by its button's name. A chosen kind only narrows what the search has found. Case, accents, extra spaces and the kind of apostrophe make no difference, and an empty search finds everything.
+
+No search can always tell what was meant. **A road with nothing listed in it, or a road typed with other words, can still bring up things elsewhere.** If nothing is listed in Church Street, "Church Street" finds the street lamps in Church Lane, and "high street lamps" can find those of Barset Highways. Both are called looser matches, so read the list before ticking all of it. "High Street" also finds "Upper High Street", which isn't called looser.
+
 ## Starting it
     ADMIN_EMAIL=clerk@example.com ADMIN_PASSWORD=a-long-password stet run --watch
 

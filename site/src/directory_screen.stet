@@ -43,6 +43,8 @@ view DirectoryScreen(edit search: Text = "", edit kind: Kind? = none) at "/" in 
     <p class="empty">"Nothing has been listed yet."</p>
   } else if @found.listings.is_empty() {
     <p class="empty">"Nothing matches. Try just the name of the road."</p>
+  } else if @found.is_loose {
+    <LooserMatches/>
   }
   <ul class="listings">
     for listing in @found.listings { <ListingCard listing={listing}/> }
@@ -69,6 +71,12 @@ pub view SearchBoard(
     />
     <KindFilter listings={listings} chosen={edit @kind}/>
   </div>
+}
+
+pub view LooserMatches() {
+  <p class="alert warning" role="status">
+    "These are looser matches. Each word was looked for separately, so some may not be what you meant."
+  </p>
 }
 
 fn summary(shown: [Listing]) -> Text {

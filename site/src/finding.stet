@@ -1,22 +1,30 @@
 // The one search, for the directory and for the list where things are ticked.
 import text_search
+import unicode
 import ../../share/kinds { Kind }
 import ../../share/typing { straightened }
 import ../../src/listings { Listing }
 
+// `is_loose` says that there are listings, and that none of them has the whole search.
 pub data Found { listings: List<Listing>, is_loose: Bool }
 
+// `listed` has to be every listed thing, of any kind, since one that has the whole search shuts out
+// all that only have its words.
 pub fn find(listed: [Listing], search: Str, kind: Kind?) -> Found {
   // So a search for one road never passes off a thing in another as a match.
   claim if not result.is_loose {
     every listing in result.listings { mentions(listing, search) }
   }
 
-  matching = listed.filter(listing => matches(listing, search))
-  Found {
-    listings: matching.filter(listing => kind is none or listing.details.kind == kind),
-    is_loose: false,
+  typed = comparable(search)
+  var listings = listed.filter(listing => has_whole(listing, typed))
+  has_no_whole = listings.is_empty()
+  if has_no_whole {
+    listings = listed.filter(listing => has_each_word(listing, typed))
   }
+
+  listings.retain(listing => kind is none or listing.details.kind == kind)
+  Found { is_loose: has_no_whole and not listings.is_empty(), listings }
 }
 
 spec fn mentions(listing: Listing, search: Str) -> Bool {
@@ -42,12 +50,35 @@ pub proof fn kind_only_narrows(listed: [Listing], search: Str, kind: Kind) {
 // Case, accents, extra spaces and the kind of apostrophe make no difference to this.
 fn comparable(text: Str) -> Text { text_search.fold(straightened(text)) }
 
-// Each word may match a different part, as in "mill lane drain".
-fn matches(listing: Listing, search: Str) -> Bool {
+fn parts(listing: Listing) -> List<Str> {
   details = listing.details
   body = listing.responsible?.name else ""
-  kind = "{details.kind.label} {details.kind.plural}"
-  text = straightened("{details.name} {details.place} {kind} {body}")
-  typed = straightened(search)
-  typed.words().list().all(word => text_search.contains(text, word))
+  [details.name, details.place, details.kind.label, details.kind.plural, body]
+}
+
+fn has_whole(listing: Listing, typed: Str) -> Bool {
+  parts(listing).any(part => has_at_word_start(comparable(part), typed))
+}
+
+// Each word may match a different part, as in "mill lane drain".
+fn has_each_word(listing: Listing, typed: Str) -> Bool {
+  text = comparable(parts(listing).join(" "))
+  typed.words().list().all(word => text.contains(word))
+}
+
+// An apostrophe inside a word doesn't start another, so "neill" isn't a word of "o'neill".
+fn has_at_word_start(text: Str, typed: Str) -> Bool {
+  claim if result { text.contains(typed) }
+  claim if text.starts_with(typed) { result }
+
+  prove if text.starts_with(typed) { appears_at(text, typed, 0) }
+  if not text.contains(typed) { return false }
+  if text.starts_with(typed) { return true }
+  var is_in_word = false
+  for (at, char) in unicode.char_indices(text) {
+    if not is_in_word and text.bytes[at..].starts_with(typed) { return true }
+    is_in_word = unicode.is_word_char(char) or (is_in_word and char == '\'')
+  }
+
+  false
 }

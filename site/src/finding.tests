@@ -100,3 +100,20 @@ test "a search finds just what the rule says, however it's typed" (
     expect found.is_loose == (not is_whole and not due.is_empty())
   }
 }
+
+test has_at_word_start {
+  "high street", "street"        => true
+  "high street", "gh street"     => false
+  "high street", "hi street"     => false
+  "high street", "high street 4" => false
+  "street tree", "tree"          => true
+  "stoke-on-trent", "trent"      => true
+  "lamp (north end)", "north"    => true
+  "lamp (north end)", "(north"   => true
+  "the 'old forge'", "old"       => true
+  "st john's road", "s road"     => false
+  "lamp 14", "4"                 => false
+  "άγιος νικόλαος", "ος"         => false
+  "#4", "#4"                     => true
+  "", ""                         => true
+}

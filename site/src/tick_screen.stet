@@ -9,7 +9,7 @@ import ../../src/desk { Choice }
 import ../../src/records { BodyId, ThingId }
 import ./bulk_forms { BulkEntryDialog }
 import ./bulk_letter_dialog { AddresseeDialog, BulkLetterDialog }
-import ./directory_screen { SearchBoard }
+import ./directory_screen { LooserMatches, SearchBoard }
 import ./finding
 import ./layout { Shell }
 import ./ticks { TickBox }
@@ -77,6 +77,7 @@ view TickScreen(
     search={edit @search}
     kind={edit @kind}
   />
+  if @found.is_loose { <LooserMatches/> }
   <div class="row">
     <button
       disabled={@matching.is_empty()}
