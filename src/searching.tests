@@ -5,7 +5,7 @@ import ../share/kinds { Kind }
 import ./account { signed_in }
 import ./directory
 import ./helpers { add_body, add_thing, letter }
-import ./high_street { begin_reply, contacts_given, report }
+import ./high_street { begin_reply, contacts_given, report, ticked }
 import ./main { play }
 import ./people { councillor }
 import ./records { ThingId }
@@ -158,5 +158,44 @@ test "every kind is found by what a thing's page and its button call it" with te
     on_button = tab.texts(css(".chips button"))[1]
     expect found_by(tab, on_page) == ["Exhibit"]
     expect found_by(tab, on_button) == ["Exhibit"]
+  })
+}
+
+// The link to the list for ticking has to carry the last of these unchanged.
+const searches: List<Text> = [
+  "", "High Street", "Church Street", "tree", "highways", "lamps mill", "Station Road",
+  "#2 & 3+4 = 100%",
+]
+
+// A row for ticking is its name, and then its number and place.
+fn names_in(rows: [Text]) -> List<Text> { rows.map(row => "{row.cut_text(" No. ").0}").sorted() }
+
+test "both screens find the same things, and ticking all that match adds just those"
+    with test_tabs {
+  play(() => {
+    (ann, clerk) = (five_roads(), signed_in("clerk"))
+    earlier = add_thing(ann, "Stile", :path, "Glebe")
+    _ = add_thing(ann, "Culvert", :drain, "Plots #2 & 3+4 = 100%")
+    for lamp in [1, 7, 8] { clerk.send(Server.things.set_withdrawn(ThingId(lamp), true)) }
+    button = each("All", "Lamps", "Drains")
+    (resident, tab) = (open_tab("/", browser: "resident"), ann.open_tab("/"))
+    resident.click(button)
+    for search in searches {
+      found = found_by(resident, search)
+      tab.visit("/")
+      tab.type("Search", search)
+      tab.click(button)
+      tab.click("One letter about many")
+      expect names_in(tab.texts(css(".tick"))) == found
+      expect is_called_looser(tab) == is_called_looser(resident)
+
+      tab.visit("{tab.address()}&tick={Int(earlier)}")
+      tick_all = "Tick all that match ({found.size})"
+      if found.is_empty() { expect tab.is_disabled(tick_all) } else { tab.click(tick_all) }
+      tab.type("Search", "")
+      tab.click("All")
+      due = (found.filter(name => name != "Stile") + ["Stile"]).sorted()
+      expect names_in(ticked(tab)) == due and tab.is_visible("{due.size} ticked")
+    }
   })
 }
