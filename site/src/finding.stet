@@ -17,14 +17,11 @@ pub fn find(listed: [Listing], search: Str, kind: Kind?) -> Found {
   }
 
   typed = comparable(search)
-  var listings = listed.filter(listing => has_whole(listing, typed))
-  has_no_whole = listings.is_empty()
-  if has_no_whole {
-    listings = listed.filter(listing => has_each_word(listing, typed))
-  }
-
-  listings.retain(listing => kind is none or listing.details.kind == kind)
-  Found { is_loose: has_no_whole and not listings.is_empty(), listings }
+  fits = listed.map(listing => (listing, fit(listing, typed)))
+  needed: Fit = if fits.any(it => it.1 is :whole) { :whole } else { :each_word }
+  matching = fits.filter(it => it.1 == needed).map(it => it.0)
+  listings = matching.filter(listing => kind is none or listing.details.kind == kind)
+  Found { is_loose: needed is :each_word and not listings.is_empty(), listings }
 }
 
 spec fn mentions(listing: Listing, search: Str) -> Bool {
@@ -50,20 +47,18 @@ pub proof fn kind_only_narrows(listed: [Listing], search: Str, kind: Kind) {
 // Case, accents, extra spaces and the kind of apostrophe make no difference to this.
 fn comparable(text: Str) -> Text { text_search.fold(straightened(text)) }
 
-fn parts(listing: Listing) -> List<Str> {
+type Fit = whole | each_word | neither
+
+fn fit(listing: Listing, typed: Str) -> Fit {
   details = listing.details
   body = listing.responsible?.name else ""
-  [details.name, details.place, details.kind.label, details.kind.plural, body]
-}
+  texts: [Str] = [details.name, details.place, details.kind.label, details.kind.plural, body]
+  parts = texts.map(comparable)
+  if parts.any(part => has_at_word_start(part, typed)) { return :whole }
 
-fn has_whole(listing: Listing, typed: Str) -> Bool {
-  parts(listing).any(part => has_at_word_start(comparable(part), typed))
-}
-
-// Each word may match a different part, as in "mill lane drain".
-fn has_each_word(listing: Listing, typed: Str) -> Bool {
-  text = comparable(parts(listing).join(" "))
-  typed.words().list().all(word => text.contains(word))
+  // Each word may be in a different part, as in "mill lane drain".
+  has_each = typed.words().list().all(word => parts.any(part => part.contains(word)))
+  if has_each { :each_word } else { :neither }
 }
 
 // An apostrophe inside a word doesn't start another, so "neill" isn't a word of "o'neill".
