@@ -37,18 +37,19 @@ Proved, by `stet prove`:
 - **Striking a letter** succeeds just for its recorder or the clerk, while any of it is unstruck. Then all of its entries are struck, with the reason unless they already were. No other entry changes, and nor does an earlier strike. How many it says will go, or went, is only tested.
 - **A letter's list** has each of its things, and rightly says which have been taken out, which entries are struck and which replies count. The answers that it shows, and the link and count on an entry, are only tested.
 - **A draft about many things** is made from just the things that the page sends, in order of number. It has the date that a wait began just where that body is awaited, and otherwise a referral just where a counting reply points to it. Whose referral, the address, the wording, the desk's offers and what a body owes a reply about are only tested.
+- **A search** with no kind chosen finds each thing in the list by its own name and by its own place, and not as a looser match. Unless the matches are marked as looser, each has the whole search within its name, its place, a name of its kind or its body's name. A chosen kind leaves just the things of that kind among those found. The rest of the rule is only tested, against a model: where a word starts, which spellings count as the same, that no other match is missed, and which the looser matches are. It's also only tested that both screens search just the listed things and say when matches are looser, and that "Tick all that match" adds just what was found.
 - **What visitors can't learn.** The directory and each thing's page, and their refusals, are the same for a visitor whatever the working notes are, whoever recorded an entry and when, whichever entries came in one letter, whatever the councillors are called, and whatever has been struck and why. Only a function that takes a signed-in user can open a note. That no other route gives these away is only tested. So is hiding who added a thing or a body, a thing that's been taken out, and the contact of a body that isn't responsible.
 - **What no mutation does.** None strikes someone else's entry or note unless the clerk makes it, records in someone else's name, rewords or erases an entry, dates one after today, names a thing or a body that isn't listed, adds an entry to a thing that's been taken out, leaves a gap in a thing's positions, changes what a letter covers, puts an earlier entry in a new letter, or saves a contact of over 2,000 bytes. Nor does one let a councillor change someone else's thing or body, or the parish's details, or change their name to one that another account has. Only the clerk's can rename a body, or rename or move a thing, that someone else's entry is about, even a struck one. Which names count as the same is only tested. These are also checked on every save.
 - **What's allowed goes through.** A valid reply or enquiry that's recorded singly is saved as it was sent, and a strike succeeds for the entry's author and for the clerk. That the other allowed changes succeed is only tested.
 
-The proofs are about what the server's queries and mutations return and save, in calls that don't panic. They take Stet's store and sign-in on trust. Which day it is in England is only tested.
+The proofs are about what the server's queries and mutations return and save, and what the page's search returns, in calls that don't panic. They take Stet's store and sign-in on trust. Which day it is in England is only tested.
 
 Checked as it runs: that no body or thing is listed twice, and that no body refers the parish to itself, on every save. A new release also won't start on saved entries that have a gap, or that name an unlisted thing or body. Nor will it on two bodies, or two things, whose names it takes to be the same, so rename one in the release that's serving.
 
 Everything else is only tested, including all that the page draws, what a printout leaves out, each body's score, the wording of letters and accounts. Generated runs compare a parish that records and strikes letters whole with one that does it an entry at a time. The tests also cover lost replies, crashes, screens that are behind and people acting at once. A race is tried in a sample of orders: under 20 where three councillors sign in, about 40 in the shorter ones in src/races.tests, and over 150 on the store alone.
 
 ## Reading the code
-Start with src/records.stet for the data, src/verdict.stet and src/runaround.stet for the reasoning, src/state.stet for the rules, src/access.stet for who may do what, src/bulk_letters.stet for a letter about many things, and src/public_record.stet for what a visitor may know. The longer proofs are in src/proofs/. The page starts in site/src/app.stet. src/village.tests has a made-up parish for tests and screenshots.
+Start with src/records.stet for the data, src/verdict.stet and src/runaround.stet for the reasoning, src/state.stet for the rules, src/access.stet for who may do what, src/bulk_letters.stet for a letter about many things, and src/public_record.stet for what a visitor may know. The longer proofs are in src/proofs/. The page starts in site/src/app.stet, and its search is in site/src/finding.stet. src/village.tests has a made-up parish for tests and screenshots.
 
 The page uses Stet's look, data_table, dialog, menus, toasts, avatar and icons. It leaves out combobox, since a parish's few bodies fit a plain select, and tabs, since the trail and the correspondence are meant to be read side by side. The directory and the desk are cards, and not tables, so they don't use data_table. Nor does the list for ticking things, which has to use the directory's own search and kinds. It leaves out MultiSelect too, since 500 chips wouldn't fit a phone. What a letter did is a panel, and not a toast, since it may link to hundreds of things.
 
