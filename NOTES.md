@@ -1,7 +1,7 @@
 # Notes
 
 ## Open questions
-There are none.
+- **Should residents be able to tell that the council is still working on a thing?** The ticket for "Last updated" counts working notes and strikes, but a date that moved would tell a resident that there is one, against rules 3 and 15. Those rules were kept, so only the council's screens count them. A thing with a new note and an old letter still looks quiet to residents and on the noticeboard. Changing that means relaxing those rules.
 
 ## Rules that always hold
 | Who | May see | May do |
@@ -30,6 +30,8 @@ There are none.
 18. Striking a letter leaves none of its entries standing and touches no other. Only its recorder or the clerk can do it.
 19. A listed thing is always found by its own name, and by its own place.
 20. The directory and the list for ticking find the same things, and "Tick all that match" adds just those.
+21. A thing's card and its page never give a reader two different dates for when it was last updated.
+22. Recording a reply or an enquiry never makes that date earlier, and it's never after today.
 
 ## Other rules that a user would notice
 - Whoever records a reply in place of a different answer of the same date is told so, in place of "Recorded.". Referrals to different bodies are different answers, and two acceptances are the same whatever their contacts.
@@ -39,6 +41,9 @@ There are none.
 - The next body to ask is one that a counting reply points to. If there's none, and nobody accepts or is awaited, it's the unasked body that looks after the most listed things of that kind, other than "Something else". Failing that, a thing with no other step lists every unasked body.
 - One acceptance settles a thing even if other bodies still point in a circle. The desk then lists it apart from the open work, and suggests nobody new. Nobody is chased about a settled thing.
 - A thing's status is the first of these that's true: settled, claimed twice, going in circles, passed on, awaiting a reply, nobody accepts it, and not asked yet.
+- A thing's card in the directory, and its page, say when it was last updated. For a resident, that's the latest date on a reply or an enquiry that isn't struck, even one that's been replaced. So a strike can move their date back, or remove the line.
+- On the council's screens, the day in England on which an entry was struck counts too, and so does the day on which a working note was written, for as long as the note is there. Nothing else is an update, and a thing with none has no such line.
+- A printout of the directory or of a thing's page has the residents' date, whoever prints it. So a councillor's screen may have a later date than their printout.
 - An acceptance may give a direct contact, and its blanks are filled from the address book. To correct one, record the reply again.
 - A reply's words and reference are public. Who recorded it isn't.
 - A web page's link leaves out the invisible characters that were pasted with it. An address that can't be a link is spelled out.
