@@ -5,6 +5,7 @@ import ./public_record
 import ./records { Entry, Exchange, ThingDetails, ThingId }
 import ./runaround { Status }
 import ./state { State }
+import ./updates
 import ./verdict { is_sole_acceptance }
 
 pub data Responsible { name: Text, contact: Contact, since: time.Date, reference: Text }
@@ -14,6 +15,7 @@ pub data Listing {
   details: ThingDetails,
   status: Status,
   responsible: Responsible?,
+  updated: time.Date?,
 }
 
 // The brief's rule: there's a contact just when one body alone accepts, and all of it comes from
@@ -48,7 +50,13 @@ pub fn listing(db: State, id: ThingId, details: ThingDetails) -> Listing {
   claim result.status == runaround.due_status(db.entries_of(id))
 
   entries = public_record.of_thing(db, id)
-  Listing { id, details, status: runaround.status(entries), responsible: responsible(db, entries) }
+  Listing {
+    id,
+    details,
+    status: runaround.status(entries),
+    responsible: responsible(db, entries),
+    updated: updates.latest(entries),
+  }
 }
 
 fn responsible(db: State, entries: [Entry]) -> Responsible? {

@@ -16,7 +16,7 @@ import ./village { county, district, lamp_4, mill_lane }
 
 with scenarios
 
-fn printout(tab: BrowserTab) -> Text {
+pub fn printout(tab: BrowserTab) -> Text {
   tab.set_printing(true)
   paper = tab.screen()
   tab.set_printing(false)
@@ -101,7 +101,7 @@ test "a thing that's been taken out leaves out the same, and keeps its notice" w
     (top, rest) = printout(tab).cut_text("Where each body stands")
     expect rest is not none and rest == residents.cut_text("Where each body stands").1
     expect top.lines()[1..] == [
-      "Lamp 4 No. 1 · Street lamp · Mill Lane",
+      "Lamp 4 No. 1 · Street lamp · Mill Lane Last updated 10 February 2027",
       "The clerk has taken this out of the directory, so residents can't see it.",
     ]
   })

@@ -6,6 +6,7 @@ import ../../src/directory
 import ../../src/listings { Listing }
 import ../../src/parish
 import ./finding
+import ./last_updated { LastUpdated }
 import ./layout { Shell }
 import ./thing_forms { NewThingDialog }
 import ./wording { KindIcon, StatusBadge }
@@ -106,6 +107,7 @@ view ListingCard(listing: Listing) {
       <div>
         <h2><a href="/things/{Int(listing.id)}">{listing.details.name}</a></h2>
         <small>{listing.details.place}</small>
+        <LastUpdated listing={listing}/>
       </div>
     </div>
     <div class="who">

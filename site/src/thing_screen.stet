@@ -10,6 +10,7 @@ import ./answer { Answer }
 import ./casework_panel { CaseworkPanel }
 import ./entry_forms { EnquiryDialog, ReplyDialog }
 import ./history_list { HistoryList }
+import ./last_updated { LastUpdated }
 import ./layout { Shell }
 import ./thing_forms { EditThingDialog }
 import ./trail_drawing { TrailDrawing }
@@ -97,5 +98,6 @@ view Heading(listing: Listing) {
       "No. {Int(listing.id)} · {@details.kind.label}"
       if not @details.place.is_blank() { " · {@details.place}" }
     </p>
+    <LastUpdated listing={listing}/>
   </hgroup>
 }

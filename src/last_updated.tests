@@ -1,0 +1,94 @@
+// The line that says when a thing was last updated, as each reader sees it.
+import calls { Edit }
+import test_tabs { BrowserTab, css, open_tab }
+import server/scenarios { TestClient }
+import ../share/contacts { Contact }
+import ./account { signed_in }
+import ./bodies
+import ./helpers { add_body, add_thing, letter, reply }
+import ./main { play }
+import ./people { councillor }
+import ./printout { printout }
+import ./records { BodyDetails, ThingDetails, ThingId }
+import ./things
+import ./verdict { ours }
+import ./village { county, district }
+
+with scenarios
+
+const lamp_1 = ThingId(1)
+const lamp_2 = ThingId(2)
+
+// County has accepted the first of three lamps. Returns Ann and Bo.
+fn three_lamps() -> (TestClient, TestClient) {
+  (ann, bo) = (councillor("Ann"), councillor("Bo"))
+  _ = (add_body(ann, "County"), add_body(ann, "District"))
+  for number in 1..=3 { _ = add_thing(ann, "Lamp {number}", place: "Mill Lane") }
+  _ = ann.send(reply(lamp_1, county, "2027-02-20", ours))
+  (ann, bo)
+}
+
+fn resident() -> BrowserTab { open_tab("/", browser: "resident") }
+
+// Each lamp's card and its page have just this date, or no such line if it's "".
+fn expect_dates(tab: BrowserTab, days: [Str]) {
+  for i, day in days {
+    lines: List<Text> = if day == "" { [] } else { ["Last updated {day}"] }
+    tab.visit("/")
+    expect tab.texts(css(".listings > li:nth-child({i + 1}) .updated")) == lines
+    tab.click(css(".listings > li:nth-child({i + 1}) a"))
+    expect tab.address() == "/things/{i + 1}" and tab.texts(css("hgroup .updated")) == lines
+  }
+}
+
+test "a thing's card and its page have its letter's date, on screen and on paper" with test_tabs {
+  play(() => {
+    (ann, _) = three_lamps()
+    tab = resident()
+    for reader in [tab, ann.open_tab("/")] { expect_dates(reader, ["20 February 2027", "", ""]) }
+    for address in ["/", "/things/1"] {
+      tab.visit(address)
+      expect printout(tab).contains("Last updated 20 February 2027")
+    }
+  })
+}
+
+test "an old letter doesn't change the date, and a later enquiry does" with test_tabs {
+  play(() => {
+    ((_, bo), tab) = (three_lamps(), resident())
+    _ = bo.send(reply(lamp_1, district, "2026-11-03", :declined))
+    expect_dates(tab, ["20 February 2027"])
+    _ = bo.send(reply(lamp_1, district, "2027-02-25", :asked))
+    expect_dates(tab, ["25 February 2027"])
+    expect tab.screen().contains("They accepted it on 20 February 2027.")
+  })
+}
+
+test "a letter about many things dates each of them, and no other" with test_tabs {
+  play(() => {
+    ((ann, _), tab) = (three_lamps(), resident())
+    _ = ann.send(letter([lamp_1, lamp_2], district, "2027-02-10", :declined))
+    expect_dates(tab, ["20 February 2027", "10 February 2027", ""])
+
+    desk = ann.open_tab("/letters/new?tick=2&tick=3")
+    desk.click("Draft a letter")
+    desk.type("Who is it to?", "County")
+    desk.click("Draft it")
+    desk.click("I've sent it")
+    expect_dates(tab, ["20 February 2027", "1 March 2027", "1 March 2027"])
+  })
+}
+
+test "correcting details, taking a thing out and putting it back aren't updates" with test_tabs {
+  play(() => {
+    (_, clerk) = (three_lamps(), signed_in("clerk"))
+    lamp = ThingDetails { name: "Lamp 1", kind: :lamp, place: "Mill Lane" }
+    renamed = ThingDetails { ..lamp, name: "Lamp 1a" }
+    _ = clerk.send(Server.things.correct(lamp_1, Edit.of(lamp, renamed)))
+    body = BodyDetails { name: "County" }
+    contact = Contact { phone: "01632 960001" }
+    _ = clerk.send(Server.bodies.correct(county, Edit.of(body, BodyDetails { ..body, contact })))
+    for is_out in [true, false] { clerk.send(Server.things.set_withdrawn(lamp_1, is_out)) }
+    for tab in [clerk.open_tab("/"), resident()] { expect_dates(tab, ["20 February 2027", "", ""]) }
+  })
+}
