@@ -10,14 +10,14 @@ import ./state { State }
 import ./trail { Stop }
 
 // In order of name.
-export query list(db: State) -> List<Listing> by anyone {
+export query list(user: User?, db: State) -> List<Listing> by anyone {
   claim succeeds and every listing in result { listings.is_true_to_record(db, listing) }
   claim succeeds and every id: ThingId {
     db.is_listed(id) == any listing in result { listing.id == id }
   }
 
   by_name = db.listed_things().sorted_by(((_, details)) => details.identity())
-  by_name.map(((id, details)) => listings.listing(db, id, details))
+  by_name.map(((id, details)) => listings.listing(db, id, details, reader: user))
 }
 
 pub data ThingPage {
@@ -51,7 +51,7 @@ export query thing(user: User?, db: State, id: ThingId) -> ThingPage by anyone {
 
   saved = access.thing(db, user, id)
   ThingPage {
-    listing: listings.listing(db, id, saved.details),
+    listing: listings.listing(db, id, saved.details, reader: user),
     stops: trail.stops(db, public_record.of_thing(db, id)),
     history: history.of_thing(db, user, id),
     casework: user.map(known => desk.casework(db, known, id, saved)),
@@ -64,9 +64,9 @@ pub fn keeps_notes_secret(edit db: State, id: ThingId, take other: State) -> Pro
     fails nothing {
   claim result
 
-  before = (outcome(() => list(db)), outcome(() => thing(none, db, id)))
+  before = (outcome(() => list(none, db)), outcome(() => thing(none, db, id)))
   db.notes = other.notes
-  after = (outcome(() => list(db)), outcome(() => thing(none, db, id)))
+  after = (outcome(() => list(none, db)), outcome(() => thing(none, db, id)))
   proof_only(identical(before, after))
 }
 
@@ -78,11 +78,11 @@ pub fn keeps_record_secret(edit db: State, id: ThingId, take other: State) -> Pr
   claim result
 
   spec original = db
-  before = (outcome(() => list(db)), outcome(() => thing(none, db, id)))
+  before = (outcome(() => list(none, db)), outcome(() => thing(none, db, id)))
   db.entries = other.entries
   db.bulk_letters = other.bulk_letters
   db.names = other.names
-  after = (outcome(() => list(db)), outcome(() => thing(none, db, id)))
+  after = (outcome(() => list(none, db)), outcome(() => thing(none, db, id)))
   prove if public_record.has_same_letters(original, db) { identical(before.0, after.0) } by {
     public_record.depends_on_letters_alone(original, db)
   }

@@ -3,6 +3,7 @@ import server/scenarios { anonymous, wait }
 import ./account { signed_in }
 import ./directory
 import ./helpers { add_body, add_thing, reply }
+import ./listings { Listing }
 import ./main { play }
 import ./people { councillor }
 import ./verdict { ours }
@@ -116,6 +117,7 @@ test "a visitor's entries have no gap where one was struck, and no byline" {
     expect public.history.map(it => (it.position, it.provenance))
       == [(2, none), (1, none), (0, none)]
     expect whole.history.map(it => it.position) == [3, 2, 1, 0]
-    expect public.listing == whole.listing and public.stops == whole.stops
+    expect public.listing == Listing { ..whole.listing, updated_for_council: none }
+    expect public.stops == whole.stops
   })
 }

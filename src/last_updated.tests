@@ -1,12 +1,15 @@
 // The line that says when a thing was last updated, as each reader sees it.
 import calls { Edit }
 import test_tabs { BrowserTab, css, open_tab }
-import server/scenarios { TestClient }
+import time
+import server/scenarios { TestClient, wait }
 import ../share/contacts { Contact }
 import ./account { signed_in }
 import ./bodies
+import ./entries
 import ./helpers { add_body, add_thing, letter, reply }
 import ./main { play }
+import ./notes
 import ./people { councillor }
 import ./printout { printout }
 import ./records { BodyDetails, ThingDetails, ThingId }
@@ -18,6 +21,7 @@ with scenarios
 
 const lamp_1 = ThingId(1)
 const lamp_2 = ThingId(2)
+const lamp_3 = ThingId(3)
 
 // County has accepted the first of three lamps. Returns Ann and Bo.
 fn three_lamps() -> (TestClient, TestClient) {
@@ -90,5 +94,78 @@ test "correcting details, taking a thing out and putting it back aren't updates"
     _ = clerk.send(Server.bodies.correct(county, Edit.of(body, BodyDetails { ..body, contact })))
     for is_out in [true, false] { clerk.send(Server.things.set_withdrawn(lamp_1, is_out)) }
     for tab in [clerk.open_tab("/"), resident()] { expect_dates(tab, ["20 February 2027", "", ""]) }
+  })
+}
+
+// ## Working notes and strikes
+
+test "a working note is an update for the council alone, until it's struck" with test_tabs {
+  play(() => {
+    (ann, bo) = three_lamps()
+    (anns, bos) = (ann.open_tab("/things/1"), bo.open_tab("/"))
+    anns.type("New note", "Ring Jim")
+    anns.click("Add note")
+    expect_dates(bos, ["1 March 2027", "", ""])
+    expect_dates(resident(), ["20 February 2027", "", ""])
+    anns.click("Strike the note: Ring Jim")
+    anns.click("Strike it")
+    expect_dates(bos, ["20 February 2027", "", ""])
+  })
+}
+
+test "a strike is an update for the council, and leaves residents no trace" with test_tabs {
+  play(() => {
+    (ann, _) = three_lamps()
+    tabs = [ann.open_tab("/"), resident()]
+    _ = ann.send(reply(lamp_2, county, "2027-02-12", :declined))
+    for tab in tabs { expect_dates(tab, ["20 February 2027", "12 February 2027"]) }
+    ann.send(Server.entries.strike(lamp_2, 0, "The wrong lamp"))
+    expect_dates(tabs[0], ["20 February 2027", "1 March 2027"])
+    expect_dates(tabs[1], ["20 February 2027", ""])
+  })
+}
+
+test "half past midnight in summer is the new day, as it is in England" with test_tabs {
+  play(() => {
+    _ = three_lamps()
+    wait((time.parse("2027-06-30T23:30:00Z") else never) - Clock.now())
+    ann = signed_in("ann")
+    ann.send(Server.notes.add(lamp_3, "Still dark"))
+    ann.send(Server.entries.strike(lamp_1, 0, "The wrong lamp"))
+    expect_dates(ann.open_tab("/"), ["1 July 2027", "", "1 July 2027"])
+  })
+}
+
+test "the council's printouts have the residents' dates, or none" with test_tabs {
+  set_time_limit(2m)
+  play(() => {
+    (ann, _) = three_lamps()
+    for lamp in [lamp_1, lamp_2] { ann.send(Server.notes.add(lamp, "Ring Jim")) }
+    _ = ann.send(reply(lamp_3, county, "2027-02-12", :declined))
+    ann.send(Server.entries.strike(lamp_3, 0, "The wrong lamp"))
+    (anns, residents) = (ann.open_tab("/"), resident())
+    for address in ["/", "/things/1", "/things/2", "/things/3"] {
+      for tab in [anns, residents] { tab.visit(address) }
+      (screen, paper) = (anns.screen(), printout(anns))
+      expect screen.contains("Last updated 1 March 2027")
+        and not screen.contains("Last updated 20 February 2027")
+      expect paper == printout(residents) and not paper.contains("March")
+      expect paper.contains("Last updated 20 February 2027") == (address is "/" | "/things/1")
+    }
+  })
+}
+
+test "a card keeps up with its page after going back, and after signing out" with test_tabs {
+  play(() => {
+    tab = three_lamps().0.open_tab("/")
+    tab.click("Lamp 1")
+    tab.type("New note", "Ring Jim")
+    tab.click("Add note")
+    expect tab.texts(css(".updated")) == ["Last updated 1 March 2027"]
+    tab.back()
+    expect tab.texts(css(".updated")) == ["Last updated 1 March 2027"]
+    tab.click("Account menu")
+    tab.click("Sign out")
+    expect tab.texts(css(".updated")) == ["Last updated 20 February 2027"]
   })
 }

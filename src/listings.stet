@@ -1,5 +1,6 @@
 // What a resident is told about a thing. This is the only way that a body's contact reaches them.
 import time
+import server/backend { User }
 import ../share/contacts { Contact, is_filled_in }
 import ./public_record
 import ./records { Entry, Exchange, ThingDetails, ThingId }
@@ -16,6 +17,7 @@ pub data Listing {
   status: Status,
   responsible: Responsible?,
   updated: time.Date?,
+  updated_for_council: time.Date?,  // none for a visitor
 }
 
 // The brief's rule: there's a contact just when one body alone accepts, and all of it comes from
@@ -44,7 +46,8 @@ pub spec fn is_true_to_record(db: State, listing: Listing) -> Bool {
     and listing.status == runaround.due_status(db.entries_of(listing.id))
 }
 
-pub fn listing(db: State, id: ThingId, details: ThingDetails) -> Listing {
+// With no `reader`, it's just what a visitor gets.
+pub fn listing(db: State, id: ThingId, details: ThingDetails, reader: User? = none) -> Listing {
   claim result.id == id and result.details == details
   claim is_answer(db, db.entries_of(id), result.responsible)
   claim result.status == runaround.due_status(db.entries_of(id))
@@ -55,7 +58,12 @@ pub fn listing(db: State, id: ThingId, details: ThingDetails) -> Listing {
     details,
     status: runaround.status(entries),
     responsible: responsible(db, entries),
-    updated: updates.latest(entries),
+    updated: updates.for_residents(entries),
+    updated_for_council: if reader is some(user) {
+      updates.for_council(db, user, id)
+    } else {
+      none
+    },
   }
 }
 

@@ -133,8 +133,8 @@ test "residents get just what they would if each entry were recorded and struck 
     expect twins.whole.entries.all().to_list() == twins.singly.entries.all().to_list()
   }
 
-  listed = directory.list(twins.whole)
-  expect listed == directory.list(twins.singly)
+  listed = directory.list(none, twins.whole)
+  expect listed == directory.list(none, twins.singly)
   for listing in listed {
     expect directory.thing(none, twins.whole, listing.id)
       == directory.thing(none, twins.singly, listing.id)
