@@ -12,6 +12,7 @@ import ./trail { Stop }
 // In order of name.
 export query list(user: User?, db: State) -> List<Listing> by anyone {
   claim succeeds and every listing in result { listings.is_true_to_record(db, listing) }
+  claim succeeds and every listing in result { listings.has_due_dates(db, user, listing) }
   claim succeeds and every id: ThingId {
     db.is_listed(id) == any listing in result { listing.id == id }
   }
@@ -33,6 +34,7 @@ export query thing(user: User?, db: State, id: ThingId) -> ThingPage by anyone {
     result.listing.id == id and listings.is_true_to_record(db, result.listing)
   }
 
+  claim if succeeds { listings.has_due_dates(db, user, result.listing) }
   claim if succeeds and user is not none and db.has_no_gaps() {
     history.matches_keys(db, id, result.history)
   }
@@ -55,6 +57,15 @@ export query thing(user: User?, db: State, id: ThingId) -> ThingPage by anyone {
     stops: trail.stops(db, public_record.of_thing(db, id)),
     history: history.of_thing(db, user, id),
     casework: user.map(known => desk.casework(db, known, id, saved)),
+  }
+}
+
+// A thing's card and its page never give a reader two different dates.
+pub proof fn card_agrees_with_page(user: User?, db: State, card: Listing) {
+  require list(user, db).has(card)
+  claim if thing(user, db, card.id) returns page {
+    page.listing.updated == card.updated
+      and page.listing.updated_for_council == card.updated_for_council
   }
 }
 

@@ -40,6 +40,11 @@ spec fn is_drawn_from(db: State, acceptance: Exchange, shown: Responsible) -> Bo
     and shown.reference == acceptance.reference
 }
 
+pub spec fn has_due_dates(db: State, reader: User?, listing: Listing) -> Bool {
+  updates.is_residents_date(db.entries_of(listing.id), listing.updated)
+    and updates.is_councils_date(db, reader, listing.id, listing.updated_for_council)
+}
+
 pub spec fn is_true_to_record(db: State, listing: Listing) -> Bool {
   db.things.row(listing.id)?.details == listing.details
     and is_answer(db, db.entries_of(listing.id), listing.responsible)
@@ -51,6 +56,7 @@ pub fn listing(db: State, id: ThingId, details: ThingDetails, reader: User? = no
   claim result.id == id and result.details == details
   claim is_answer(db, db.entries_of(id), result.responsible)
   claim result.status == runaround.due_status(db.entries_of(id))
+  claim has_due_dates(db, reader, result)
 
   entries = public_record.of_thing(db, id)
   Listing {
