@@ -1,13 +1,18 @@
 // The directory, which anyone may read.
-import server/backend { User }
+import time
+import server/backend { Tx, User }
 import ./access
+import ./bulk_letters { Item, Shared }
 import ./desk { Casework }
+import ./entries
 import ./history { ShownEntry }
 import ./listings { Listing }
 import ./public_record
-import ./records { ThingId }
+import ./records { EntryKey, Exchange, ThingId }
 import ./state { State }
 import ./trail { Stop }
+
+part proofs/directory
 
 // In order of name.
 export query list(user: User?, db: State) -> List<Listing> by anyone {
