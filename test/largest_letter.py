@@ -71,6 +71,11 @@ def send_letters():
     assert call("bulk_letters/strike", id=report["letter"], reason=wide(200)) == 500
     assert contacts_given() == 500
 
+    # The strike is an update, but only for the council.
+    dated = [listing for listing in call("directory/list") if listing["id"] != extra]
+    assert len(dated) == 500
+    assert all(it["updated"] == "2020-02-20" < it["updated_for_council"] for it in dated)
+
     assert len(call("bulk_drafts/brief", things=things, body=county)["topics"]) == 500
     assert call("bulk_letters/record_asking", things=things, body=county)["count"] == 500
     assert [len(body["things"]) for body in call("bodies/owed")] == [500]
