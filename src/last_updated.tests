@@ -83,6 +83,13 @@ test "a letter about many things dates each of them, and no other" with test_tab
   })
 }
 
+test "a letter about one thing that's sent today moves its date on" with test_tabs {
+  play(() => {
+    three_lamps().0.send(Server.entries.record_asking(lamp_1, [county, district]))
+    expect_dates(resident(), ["1 March 2027", "", ""])
+  })
+}
+
 test "correcting details, taking a thing out and putting it back aren't updates" with test_tabs {
   play(() => {
     (_, clerk) = (three_lamps(), signed_in("clerk"))
