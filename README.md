@@ -6,6 +6,7 @@ A parish directory of who looks after each lamp, hedge and drain, built from wha
 - **Councillors** record each body's dated reply, and keep working notes that residents never see.
 - **The desk** shows the council which referrals go in a circle, what's claimed twice, whom nobody has asked yet and who is late. It drafts the letter for each, and offers one letter to a body that it has several things for.
 - **One letter can cover up to 500 things.** Choose "One letter about many" in the directory and tick them. Then record a reply or an enquiry, or draft a letter. Each of its entries leads to the list, where it can be struck whole.
+- **Each thing says when it was last updated,** on its card and its page. For residents, and on any printout, that's the date on its latest reply or enquiry. The council's screens also count working notes and strikes, so they may have a later date.
 - **The clerk** invites the councillors, and is the only one who can strike someone else's entry.
 
 A reply has a date but no time. So of a body's replies on one day, the last to be recorded counts, even if it came first. Whoever records one in place of a different answer is told, and can put that right by recording the other again.
@@ -38,6 +39,7 @@ Proved, by `stet prove`:
 - **A letter's list** has each of its things, and rightly says which have been taken out, which entries are struck and which replies count. The answers that it shows, and the link and count on an entry, are only tested.
 - **A draft about many things** is made from just the things that the page sends, in order of number. It has the date that a wait began just where that body is awaited, and otherwise a referral just where a counting reply points to it. Whose referral, the address, the wording, the desk's offers and what a body owes a reply about are only tested.
 - **A search** with no kind chosen finds each thing in the list by its own name and by its own place, and not as a looser match. Unless the matches are marked as looser, each has the whole search within its name, its place, a name of its kind or its body's name. A chosen kind leaves just the things of that kind among those found. The rest of the rule is only tested, against a model: where a word starts, which spellings count as the same, that no other match is missed, and which the looser matches are. It's also only tested that both screens search just the listed things and say when matches are looser, and that "Tick all that match" adds just what was found.
+- **When a thing was last updated.** The directory and a thing's page give residents the latest date on a reply or an enquiry that isn't struck, and none if there's none. Only someone who is signed in is also sent the council's date, which is the latest of that, the day of each strike and the day of each working note that's there. A card and its page are sent the same dates. Recording a reply or an enquiry, singly or as a letter about many things, makes neither date earlier for any thing. That's only tested of "I've sent it". It's also only tested that a date is never after today, which relies on the server's clock not being set back, and that the screen and the printout each draw the right one.
 - **What visitors can't learn.** The directory and each thing's page, and their refusals, are the same for a visitor whatever the working notes are, whoever recorded an entry and when, whichever entries came in one letter, whatever the councillors are called, and whatever has been struck and why. Only a function that takes a signed-in user can open a note. That no other route gives these away is only tested. So is hiding who added a thing or a body, a thing that's been taken out, and the contact of a body that isn't responsible.
 - **What no mutation does.** None strikes someone else's entry or note unless the clerk makes it, records in someone else's name, rewords or erases an entry, dates one after today, names a thing or a body that isn't listed, adds an entry to a thing that's been taken out, leaves a gap in a thing's positions, changes what a letter covers, puts an earlier entry in a new letter, or saves a contact of over 2,000 bytes. Nor does one let a councillor change someone else's thing or body, or the parish's details, or change their name to one that another account has. Only the clerk's can rename a body, or rename or move a thing, that someone else's entry is about, even a struck one. Which names count as the same is only tested. These are also checked on every save.
 - **What's allowed goes through.** A valid reply or enquiry that's recorded singly is saved as it was sent, and a strike succeeds for the entry's author and for the clerk. That the other allowed changes succeed is only tested.
@@ -49,7 +51,7 @@ Checked as it runs: that no body or thing is listed twice, and that no body refe
 Everything else is only tested, including all that the page draws, what a printout leaves out, each body's score, the wording of letters and accounts. Generated runs compare a parish that records and strikes letters whole with one that does it an entry at a time. The tests also cover lost replies, crashes, screens that are behind and people acting at once. A race is tried in a sample of orders: under 20 where three councillors sign in, about 40 in the shorter ones in src/races.tests, and over 150 on the store alone.
 
 ## Reading the code
-Start with src/records.stet for the data, src/verdict.stet and src/runaround.stet for the reasoning, src/state.stet for the rules, src/access.stet for who may do what, src/bulk_letters.stet for a letter about many things, and src/public_record.stet for what a visitor may know. The longer proofs are in src/proofs/. The page starts in site/src/app.stet, and its search is in site/src/finding.stet. src/village.tests has a made-up parish for tests and screenshots.
+Start with src/records.stet for the data, src/verdict.stet and src/runaround.stet for the reasoning, src/state.stet for the rules, src/access.stet for who may do what, src/bulk_letters.stet for a letter about many things, src/updates.stet for when a thing was last updated, and src/public_record.stet for what a visitor may know. The longer proofs are in src/proofs/. The page starts in site/src/app.stet, and its search is in site/src/finding.stet. src/village.tests has a made-up parish for tests and screenshots.
 
 The page uses Stet's look, data_table, dialog, menus, toasts, avatar and icons. It leaves out combobox, since a parish's few bodies fit a plain select, and tabs, since the trail and the correspondence are meant to be read side by side. The directory and the desk are cards, and not tables, so they don't use data_table. Nor does the list for ticking things, which has to use the directory's own search and kinds. It leaves out MultiSelect too, since 500 chips wouldn't fit a phone. What a letter did is a panel, and not a toast, since it may link to hundreds of things.
 
