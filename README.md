@@ -28,27 +28,76 @@ No search can always tell what was meant. **A road with nothing listed in it, or
 Open http://127.0.0.1:8081, choose "Council sign-in", and sign in with those as the clerk. Name the parish under Parish, and invite councillors under People. `stet run` prints the invitations in place of mailing them. It and `stet test` need Node 22.15 or later, the tests of printouts and phone layouts need Chromium, and test/largest_letter.py needs Python 3.9.
 
 ## What's proved and what's tested
-Proved, by `stet prove`:
-- **The contact.** The directory lists just the things that haven't been taken out. It and a thing's page give a contact exactly when one body alone accepts, going by each body's latest dated reply that isn't struck. The name is that body's. The date, the reference and each part of the contact are from that acceptance, with blanks filled from the address book.
-- **The status** that they give is the first of these that's true: settled, claimed twice, a circle, a body to ask, a reply awaited, a dead end, and not started.
-- **The desk** has just the listed things that aren't settled, or that have a circle. It has every circle, however long, and until a thing is settled, every rival claimant and every unasked body that a counting reply points to. It reports none of those falsely. Its suggestions, that it misses no awaited body, and the names and addresses in its letters are only tested.
-- **A wait,** on the desk or on a thing's page, is from the earliest enquiry that the body hasn't answered and that isn't struck. A next step also has the date of the latest, just when there's more than one. Another enquiry never makes a wait shorter. Counting the days, and what's overdue, are only tested.
-- **A thing's page** shows the council every entry, with its body, date, answer, words and reference, and under the position that it's saved by. A strike by that position changes that entry and no other. A visitor is shown the same of just the entries that aren't struck. A reply is marked as standing just when it counts, and a body on the trail as in a circle just when it is. The council's next steps are proved as the desk's are. Which bodies the trail has, the rest of what it says of them, the bylines and the order of the list are only tested.
-- **Recording a letter about many things** succeeds just when it has 1 to 500 things, each once, is all reply or all enquiry, and each entry would be accepted on its own. Then each of those things gains one entry in the recorder's name, with the letter's body, date, words and reference, its own answer or else the one for all, and the contact if it's an acceptance. No other entry changes, and the letter is saved as just those entries. A refusal changes nothing. "I've sent it" saves a letter about just the things that the page sends, as an enquiry dated today. That the page sends what was ticked or drafted, whom a refusal names, and what the recorder is told beyond the count, are only tested.
-- **Striking a letter** succeeds just for its recorder or the clerk, while any of it is unstruck. Then all of its entries are struck, with the reason unless they already were. No other entry changes, and nor does an earlier strike. How many it says will go, or went, is only tested.
-- **A letter's list** has each of its things, and rightly says which have been taken out, which entries are struck and which replies count. The answers that it shows, and the link and count on an entry, are only tested.
-- **A draft about many things** is made from just the things that the page sends, in order of number. It has the date that a wait began just where that body is awaited, and otherwise a referral just where a counting reply points to it. Whose referral, the address, the wording, the desk's offers and what a body owes a reply about are only tested.
-- **A search** with no kind chosen finds each thing in the list by its own name and by its own place, and not as a looser match. Unless the matches are marked as looser, each has the whole search within its name, its place, a name of its kind or its body's name. A chosen kind leaves just the things of that kind among those found. The rest of the rule is only tested, against a model: where a word starts, which spellings count as the same, that no other match is missed, and which the looser matches are. It's also only tested that both screens search just the listed things and say when matches are looser, and that "Tick all that match" adds just what was found.
-- **When a thing was last updated.** The directory and a thing's page give residents the latest date on a reply or an enquiry that isn't struck, and none if there's none. Only someone who is signed in is also sent the council's date, which is the latest of that, the day of each strike and the day of each working note that's there. A card and its page are sent the same dates. Recording a reply or an enquiry, singly or as a letter about many things, makes neither date earlier for any thing. That's only tested of "I've sent it". It's also only tested that a date is never after today, which relies on the server's clock not being set back, and that the screen and the printout each draw the right one.
-- **What visitors can't learn.** The directory and each thing's page, and their refusals, are the same for a visitor whatever the working notes are, whoever recorded an entry and when, whichever entries came in one letter, whatever the councillors are called, and whatever has been struck and why. Only a function that takes a signed-in user can open a note. That no other route gives these away is only tested. So is hiding who added a thing or a body, a thing that's been taken out, and the contact of a body that isn't responsible.
-- **What no mutation does.** None strikes someone else's entry or note unless the clerk makes it, records in someone else's name, rewords or erases an entry, dates one after today, names a thing or a body that isn't listed, adds an entry to a thing that's been taken out, leaves a gap in a thing's positions, changes what a letter covers, puts an earlier entry in a new letter, or saves a contact of over 2,000 bytes. Nor does one let a councillor change someone else's thing or body, or the parish's details, or change their name to one that another account has. Only the clerk's can rename a body, or rename or move a thing, that someone else's entry is about, even a struck one. Which names count as the same is only tested. These are also checked on every save.
-- **What's allowed goes through.** A valid reply or enquiry that's recorded singly is saved as it was sent, and a strike succeeds for the entry's author and for the clerk. That the other allowed changes succeed is only tested.
+`stet prove` proves the rules below. Apart from the search, they're about what the server sends and saves. **All that the page draws, prints or sends is only tested.** The proofs take Stet's store and sign-in on trust, and say nothing of a call that panics.
 
-The proofs are about what the server's queries and mutations return and save, and what the page's search returns, in calls that don't panic. They take Stet's store and sign-in on trust. Which day it is in England is only tested.
+A reply *counts* if it's its body's latest dated reply that isn't struck.
 
-Checked as it runs: that no body or thing is listed twice, and that no body refers the parish to itself, on every save. A new release also won't start on saved entries that have a gap, or that name an unlisted thing or body. Nor will it on two bodies, or two things, whose names it takes to be the same, so rename one in the release that's serving.
+### Proved
+**What residents are told**
+- The directory lists just the things that haven't been taken out.
+- A thing has a contact exactly when one body alone accepts it, going by the replies that count. The name is that body's. The date, the reference and the contact are from its acceptance, with blanks filled from the address book.
+- A thing's status is the first of these that's true: settled, claimed twice, going in circles, passed on, awaiting a reply, nobody accepts it, and not asked yet.
 
-Everything else is only tested, including all that the page draws, what a printout leaves out, each body's score, the wording of letters and accounts. Generated runs compare a parish that records and strikes letters whole with one that does it an entry at a time. The tests also cover lost replies, crashes, screens that are behind and people acting at once. A race is tried in a sample of orders: under 20 where three councillors sign in, about 40 in the shorter ones in src/races.tests, and over 150 on the store alone.
+**What residents can't learn**
+- The directory and each thing's page tell a visitor nothing of working notes, struck entries or the reasons for striking them. Nor do they tell who recorded an entry, on what day, or in which letter.
+- The code can only open a working note for someone who is signed in.
+- Only tested: that no other route gives these away. So is hiding who added a thing or a body, a thing that's been taken out, and the contact of a body that isn't responsible.
+
+**The desk, and a thing's next steps**
+- The desk has just the things in the directory that aren't settled, or that have a circle.
+- No circle is missed, however long. Until a thing is settled, nor is a rival claimant, or an unasked body that a counting reply points to. None of these is reported falsely.
+- A wait runs from the earliest enquiry that the body hasn't answered and that isn't struck. If there's more than one, the next step also has the date of the latest. Another enquiry never makes a wait shorter.
+- Only tested: that no awaited body is missed, counting the days, what's overdue, which body is suggested, and the offers of one letter to a body.
+
+**A thing's page**
+- The council is shown every entry, with its body, date, answer, words and reference. A visitor is shown just those that aren't struck.
+- A reply is marked as standing just when it counts, and a body as in a circle just when it is.
+- Only tested: the order of the entries, their bylines and links to letters, which bodies are drawn, and the answer that's drawn for each.
+
+**Recording and striking one entry**
+- A valid reply or enquiry from "Record a reply" or "Record an enquiry" is saved as it was sent.
+- An entry's author or the clerk can always strike it, once. That changes the entry that they were shown, and no other.
+- Only tested: what "I've sent it" records for a letter that's drafted from a thing's next step.
+
+**A letter about many things**
+- It's saved just when it has 1 to 500 things, each once, is all reply or all enquiry, and each entry would be accepted on its own. Otherwise nothing changes.
+- Each of its things gains one entry, in the recorder's name, with the letter's body, date, words and reference. The answer is the thing's own, or else the one for all, and each acceptance has the letter's contact. No other entry changes.
+- Its list has each of its things, and rightly says which have been taken out, which entries are struck and which replies count.
+- Just its recorder or the clerk can strike it, while any of it is unstruck. That strikes what's left of it, with the reason, and changes no other entry or earlier strike.
+- A draft has just the things that were asked for, in order of number. It gives the start of a wait just where that body is awaited, and otherwise a referral just where a counting reply points to it.
+- If "I've sent it" is accepted, it saves one enquiry, dated today, about just the things that the page sent.
+- Only tested: that drafting and "I've sent it" are accepted when they should be, which things a body owes a reply about, the rest of what the list shows, and what the recorder is told, apart from how many entries were saved.
+
+**When a thing was last updated**
+- Residents get the latest date on a reply or an enquiry that isn't struck, or none if there's none.
+- Only someone who is signed in also gets the council's date. That's the latest of the residents' date, the day of each strike and the day of each working note that's still there.
+- A thing's card and its page get the same dates.
+- Recording a reply or an enquiry, singly or about many things, makes no date earlier.
+- Only tested: that "I've sent it" makes no date earlier, and that no date is after today, which relies on the server's clock not being set back.
+
+**The search**
+- With no kind chosen, each thing is found by its own name and by its own place, and not as a looser match.
+- A match that isn't called looser has the whole search within its name, its place, its kind or its body's name.
+- Choosing a kind only narrows what was found.
+- Only tested: the rest of the rule under "Searching", and that "Tick all that match" adds just what was found.
+
+**What nobody can do.** Each save is also checked against these.
+- Nobody can record in someone else's name, reword or erase an entry, or date one after today.
+- No entry names a thing or a body that doesn't exist, or is added to a thing that's been taken out.
+- A letter never gains or loses an entry, or takes in one that was recorded before it.
+- Only the clerk can strike someone else's entry or note, take a thing out, or change someone else's thing or body, or the parish's details.
+- Only the clerk can rename a body, or rename or move a thing, that someone else's entry is about, even a struck one.
+- A councillor can't change their name to one that's found to be another account's, and nobody can save a contact that's found to be too long. Finding that a name is taken, and the limit of 2,000 bytes, are only tested.
+
+### Checked as it runs
+No save can list a body or a thing twice, or have a body refer the parish to itself. Which names count as the same is only tested.
+
+A new release won't start if a thing's saved entries have a gap in their numbers, or name a thing or a body that doesn't exist. Nor will it on two bodies, or two things, whose names it takes to be the same, so rename one in the release that's serving.
+
+### Only tested
+Everything else. That includes which day it is in England, who may invite someone or make them a clerk, each body's score, the names, addresses and wording in a drafted letter, and that the other allowed changes go through.
+
+Generated runs compare the search and the dates with models, and a parish that records and strikes letters whole with one that does it an entry at a time. The tests also cover lost replies, crashes, screens that are behind and people acting at once. A race is tried in a sample of orders: under 20 where three councillors sign in, about 40 in the shorter ones in src/races.tests, and over 150 on the store alone.
 
 ## Reading the code
 Start with src/records.stet for the data, src/verdict.stet and src/runaround.stet for the reasoning, src/state.stet for the rules, src/access.stet for who may do what, src/bulk_letters.stet for a letter about many things, src/updates.stet for when a thing was last updated, and src/public_record.stet for what a visitor may know. The longer proofs are in src/proofs/. The page starts in site/src/app.stet, and its search is in site/src/finding.stet. src/village.tests has a made-up parish for tests and screenshots.
