@@ -28,6 +28,6 @@ I saw each of these. README.md or NOTES.md allows the first six, but they could 
 
 ### What I tried
 - **On the built server:** a stranger's calls to the council's routes, the first and last dates that are allowed, and four callers recording letters about 499 things while the server was killed. After the restart, each of the 82 letters that had been answered was there, whole.
-- **In Chromium:** 5,000 things and 60 bodies, where no screen or press took over 5 seconds. Real PDFs of the directory and of a thing's page, which were the same for the clerk as for a resident, with a note and a strike on record. A resident's live connection, which stirred for a reply and not for a note.
+- **In Chromium:** 5,000 things and 60 bodies, where each screen opened within 4 seconds, and a letter about 500 things was recorded in 6. Real PDFs of the directory and of a thing's page, which were the same for the clerk as for a resident, with a note and a strike on record. A resident's live connection, which stirred for a reply and not for a note.
 - **In scenes:** lost replies, double presses, reloads, a restart and an ended session, each with a form half filled. A thing taken out, or a body removed, under an open letter. Two clerks demoting or disabling each other at once, and inviting an address that's in use. Odd addresses, emails, phone numbers and searches.
 - **The proofs:** four slips, planted together in a copy, passed `stet prove`, and the tests caught each. They let a councillor take another's name, raised the limit on a contact to 2 MB, saved "I've sent it" about one thing as a refusal, and refused every "I've sent it" about many.
