@@ -31,3 +31,24 @@ I saw each of these. README.md or NOTES.md allows the first six, but they could 
 - **In Chromium:** 5,000 things and 60 bodies, where each screen opened within 4 seconds, and a letter about 500 things was recorded in 6. Real PDFs of the directory and of a thing's page, which were the same for the clerk as for a resident, with a note and a strike on record. A resident's live connection, which stirred for a reply and not for a note.
 - **In scenes:** lost replies, double presses, reloads, a restart and an ended session, each with a form half filled. A thing taken out, or a body removed, under an open letter. Two clerks demoting or disabling each other at once, and inviting an address that's in use. Odd addresses, emails, phone numbers and searches.
 - **The proofs:** four slips, planted together in a copy, passed `stet prove`, and the tests caught each. They let a councillor take another's name, raised the limit on a contact to 2 MB, saved "I've sent it" about one thing as a refusal, and refused every "I've sent it" about many.
+
+## 9 January 2027, a second review, at ee1cf1e
+I found no new bug. The code hasn't changed, so the two above still stand.
+
+### For the owner to decide
+I saw each of these, and the first three matter most. NOTES.md allows the first two, and no rule covers the others.
+1. **A second acceptance takes away residents' direct line, with no warning.** Ann recorded County's acceptance with "Lighting", 01632 960777 and the reference SL/14. Bo then recorded a letter from County with the same date and answer, and no contact or reference. Residents got the address book's number, with no team or reference, and Bo's report had no remark on it.
+2. **A body that never replies stops anyone else from being suggested.** A lamp's next step was "Try County, which looks after 1 other thing of this kind". Once an enquiry to Water from 2019 was recorded, its only step was "Water was asked 2,930 days ago". The parish can't give up on a body, short of striking a true entry.
+3. **A half-filled reply about many things is easily lost.** Escape closed it without asking, and its words and each thing's own answer were gone. After a reload, or Back and Forward, the date and the words were quoted. But the own answers were gone with no mention, and a thing that had been unticked in the form was ticked again.
+4. **A thing can't be searched for by the number that letters give it.** With "Lamp 10" listed as No. 7, "No. 7" and "7" found nothing, and "10" found it. So a body's answer about "No. 10" can lead to the wrong lamp.
+5. **The sheet for the noticeboard doesn't say that it's only part of the directory.** With a search and a kind chosen, it printed 3 of 203 things under "Who looks after each lamp, hedge and drain in the parish", and showed neither the search nor the kind.
+6. **A tab that has just woken can date an enquiry days ago.** I moved a tab's clock on from 6 to 9 January, as a laptop's sleep would. Twenty seconds later, "Record an enquiry" still offered 6 January. Saved so, it counted as answered by County's refusal of the 7th, and County wasn't awaited. The date was right after a minute.
+7. **The address book doesn't show a body's team or web page, except to those who can edit it.** Ann added a body with only those, and Bo saw no way to reach it.
+8. **Some phone numbers are accepted, and then dial something else.** A resident's button for "01632 960123 (9-5)" links to 0163296012395, and that for "+44 (01632) 960123" to +4401632960123. "01632 960123 01632 960124" is taken as one number.
+9. **A disabled clerk's invitations still work.** A deputy invited another address as a clerk, and was then disabled. The link still made a clerk. People lists an invitation, but not who sent it.
+
+### What I tried
+- **What's only tested, against a model of my own:** 1,500 random steps of letters, strikes and withdrawals on the built server, with 60 things, 5 bodies and many ties of date. After each, it agreed on the scores, what's owed, whom to chase or try, who referred, who is unasked, and what the recorder is told.
+- **Accounts and mail:** inviting someone again, withdrawing or disabling an invitation, 25 invitations in a row, a relay that's down, and no mail settings. A councillor who was disabled with a page open got no later note. Restarts with ADMIN_EMAIL naming a demoted, disabled, invited or ordinary account gave none of them the clerk's role.
+- **Saved data:** an upgrade from the build of ead674c, before letters about many things, with a reply half typed in an open tab. The records I had made were there with their dates, and the reply was saved. With its log cut short, the server refused to start and said why.
+- **In Chromium:** Back after signing out, Back with a strike half made, and a session that ends with a note half typed, which only its writer got back. Bodies renamed or removed under a letter's own answers. Odd page addresses, contacts and email links. Eleven screens at 320 pixels wide, and real PDFs in dark mode and of a letter about 200 things.
