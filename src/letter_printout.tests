@@ -1,10 +1,12 @@
 // What's on paper when a letter is printed. These run in Chromium, with the print styles.
-import test_tabs { BrowserTab, css }
-import server/scenarios
+import test_tabs { BrowserTab, css, in_row }
+import server/scenarios { wait }
+import ./account { signed_in }
 import ./helpers { add_thing, letter }
 import ./main { play }
 import ./printout { printout }
-import ./village { county, district, lamp_4, mill_lane }
+import ./things
+import ./village { county, district, gully, lamp_4, mill_lane, village }
 
 with scenarios
 
@@ -64,4 +66,62 @@ test "a letter about many things is printed alone, and runs on to the sheets tha
     tab.type("Letter", drafted + List.filled_by(100, i => "\nLine {i + 1}").join(""))
     expect expect_just_the_letter(tab) == 3
   })
+}
+
+// ## Whichever letter it is, and whatever else is on the screen
+
+test "each letter that the desk drafts is printed alone" with test_tabs {
+  set_time_limit(2m)
+  play(() => {
+    tab = village().0.open_tab("/desk")
+    steps = tab.texts(css(".steps li:has(button) p"))
+    expect steps.size >= 5
+    for step in steps {
+      tab.click(in_row(step, css("button")))
+      expect expect_just_the_letter(tab) == 1
+      tab.click("Not now")
+    }
+  })
+}
+
+type Clutter = toast | quoted_typing | report | refusal
+
+test "whatever else the page is saying, a letter is printed alone" with test_tabs {
+  set_time_limit(2m)
+  play(() => {
+    tab = village().0.open_tab("/letters/new?tick=1&tick=2")
+    draft_to_the_county(tab)
+    match each(Clutter.toast, :quoted_typing, :report, :refusal) {
+      :toast => {
+        tab.click("Copy")
+        expect tab.is_visible("Copied.")
+      }
+      :quoted_typing => {
+        tab.type("Letter", "An angry first try")
+        tab.reload()
+        draft_to_the_county(tab)
+        expect tab.screen().contains("An angry first try")
+      }
+      :report => {
+        tab.click("I've sent it")
+        tab.click("Tick all that match (8)")
+        draft_to_the_county(tab)
+        expect tab.count(css(".report")) == 1
+      }
+      :refusal => {
+        signed_in("clerk").send(Server.things.set_withdrawn(gully, true))
+        wait(2s)
+        tab.click("I've sent it")
+        expect tab.count(css(".form-error, dialog .tick")) == 2
+      }
+    }
+
+    expect expect_just_the_letter(tab) == 1
+  })
+}
+
+fn draft_to_the_county(tab: BrowserTab) {
+  tab.click("Draft a letter")
+  tab.type("Who is it to?", "Barset County Council")
+  tab.click("Draft it")
 }
