@@ -32,6 +32,7 @@
 20. The directory and the list for ticking find the same things, and "Tick all that match" adds just those.
 21. A thing's card and its page never give a reader two different dates for when it was last updated.
 22. Recording a reply or an enquiry never makes that date earlier, and it's never after today.
+23. A letter's printout or PDF has nothing but the letter, seen or hidden.
 
 ## Other rules that a user would notice
 - Whoever records a reply in place of a different answer of the same date is told so, in place of "Recorded.". Referrals to different bodies are different answers, and two acceptances are the same whatever their contacts.
@@ -48,6 +49,7 @@
 - A reply's words and reference are public. Who recorded it isn't.
 - A web page's link leaves out the invisible characters that were pasted with it. An address that can't be a link is spelled out.
 - Whoever prints a thing's page gets just what a resident would, with the web page's address spelled out. A thing that's been taken out keeps its notice. An open dialog is left out, so a letter is printed from the desk, or from where its things are ticked.
+- A letter that's open is printed as it's been reworded, in place of the page. The tab is titled "Letter" meanwhile, since a PDF keeps the title. Chromium leaves out its own header and footer, but another browser may have to be told to.
 - A contact of over 2,000 bytes, which takes hundreds of stray spaces, is refused.
 - A date before 1894, when parish councils began, is refused as a slip.
 - A strike can't be undone. A struck working note is removed for good.

@@ -34,8 +34,9 @@ main { overflow-wrap: anywhere }
 .form-dialog { width: 36rem; scroll-padding-block: 4rem }
 .form-dialog > h2 { margin-bottom: 1rem }
 .form-dialog:has(.letter) { width: 46rem }
-.letter { min-height: 16rem; max-height: 55vh; font: 1.05rem / 1.45 var(--font-heading) }
-p.letter { max-height: none; white-space: pre-wrap }
+.letter { font: 1.05rem / 1.45 var(--font-heading) }
+textarea.letter { min-height: 16rem; max-height: 55vh }
+p.letter { margin: 0; white-space: pre-wrap; overflow-wrap: anywhere }
 .field-pairs { display: grid; grid-template-columns: repeat(auto-fit, minmax(13rem, 1fr)); gap: 0.75rem 1rem }
 .field > .link { justify-self: start }
 .choices { display: flex; flex-flow: row wrap; gap: 0.5rem }
@@ -71,6 +72,17 @@ p.letter { max-height: none; white-space: pre-wrap }
 
   /* A thing's printout is for a resident. An open dialog would be printed in its place. */
   .thing-header ~ dialog, .thing-header ~ * dialog { display: none !important }
+
+  /* A letter goes to an outside body, and whatever was only covered would still be in its PDF. */
+  p.letter ~ * { display: none !important }
+  :root:has(p.letter) { page: letter }
+}
+
+/* These take the place of the browser's own header and footer, which have the screen's address. */
+@page letter {
+  margin: 2cm;
+  @top-center { content: "" }
+  @bottom-center { content: "" }
 }
 
 /* A status's colors, by wording.status_tone. */

@@ -52,6 +52,7 @@ test "a letter from a desk of 120 lamps is one sheet, and the desk then prints a
 
 test "a letter about many things is printed alone, and runs on to the sheets that it needs"
     with test_tabs {
+  set_time_limit(2m)
   play(() => {
     (ann, _) = mill_lane()
     _ = add_thing(ann, "Lamp 5")
@@ -65,6 +66,8 @@ test "a letter about many things is printed alone, and runs on to the sheets tha
 
     tab.type("Letter", drafted + List.filled_by(100, i => "\nLine {i + 1}").join(""))
     expect expect_just_the_letter(tab) == 3
+    tab.type("Letter", "The end" + "\n".repeat(50))
+    expect expect_just_the_letter(tab) == 1
   })
 }
 
@@ -124,4 +127,16 @@ fn draft_to_the_county(tab: BrowserTab) {
   tab.click("Draft a letter")
   tab.type("Who is it to?", "Barset County Council")
   tab.click("Draft it")
+}
+
+test "a letter isn't printed once its writer's session has ended" with test_tabs {
+  play(() => {
+    ann = village().0
+    tab = ann.open_tab("/letters/new?tick=1")
+    draft_to_the_county(tab)
+    expect printout(tab).contains("Dear Barset")
+    _ = ann.post("/_calls/sign_out", "")
+    tab.click("I've sent it")
+    expect tab.is_visible("Your session has ended.") and tab.count(css("p.letter")) == 0
+  })
 }

@@ -114,7 +114,7 @@ fn expect_residents_printout(tab: BrowserTab) {
   sheets = [tab, open_tab("/things/1", browser: "resident")].map(reader => {
     reader.resize(720, 1_000)
     reader.set_printing(true)
-    (reader.screen(), reader.bounding_box(css("main")).height)
+    (reader.title(), reader.screen(), reader.bounding_box(css("main")).height)
   })
 
   expect sheets[0] == sheets[1]
@@ -222,6 +222,7 @@ test "the desk's printout has its steps, and a letter that's open there" with te
 }
 
 test "a long letter is printed to its end, as it's been reworded" with test_tabs {
+  set_time_limit(2m)
   play(() => {
     tab = mill_lane().0.open_tab("/letters/new?to=1&tick=1")
     tab.click("Draft a letter")

@@ -50,7 +50,7 @@ pub view BulkLetterDialog(brief: Brief, taken_out: List<Choice>, on.recorded, on
           on.close={on.close()}
         >
           if not brief.email.is_blank() {
-            <p class="muted no-print">
+            <p class="muted">
               "It goes to {brief.email}. Some email programs cut a long letter short, so check its end there, or use Copy."
             </p>
           }

@@ -35,7 +35,8 @@ pub view CaseworkPanel(casework: Casework) {
     </div>
   </aside>
   if @errand is some(errand) {
-    <LetterDialog errand={errand} on.close={@errand = none}/>
+    // A thing's printout is a resident's, whatever is open over it.
+    <LetterDialog errand={errand} is_printable={false} on.close={@errand = none}/>
   }
 }
 

@@ -10,12 +10,13 @@ import ../../src/account { Me }
 import ../../src/parish
 import ../../src/records { ParishDetails }
 import ./answer { ContactLinks }
+import ./paper { Paper }
 import ./reports { Reports }
 import ./sign_in { SignInAgain }
 
 view Layout(children: view()) {
   <title>"Whose Job Is It"</title>
-  if Server.session_ended { <SignInAgain/> }
+  if Server.session_ended { <SignInAgain/> } else { <Paper/> }
 
   // An invisible screen keeps its typing and its scroll position.
   <div class.signed-out={Server.session_ended}>children()</div>

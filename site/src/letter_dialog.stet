@@ -9,12 +9,13 @@ import ../../src/next_steps { Step }
 import ../../src/parish
 import ./fields { FormDialog }
 import ./letters
+import ./paper { OnPaper }
 import ./wording { joined }
 
 // A screen keeps its own copy, so that someone else's change can't swap the addressees meanwhile.
 pub data Errand { thing: Listing, step: Step }
 
-pub view LetterDialog(errand: Errand, on.close) {
+pub view LetterDialog(errand: Errand, is_printable: Bool = true, on.close) {
   live envelope = Envelope {
     to: errand.step.to.map(body => (body.name, body.email)),
     subject: letters.subject(errand.thing.details),
@@ -29,6 +30,7 @@ pub view LetterDialog(errand: Errand, on.close) {
         <Letter
           envelope={@envelope}
           drafted={letters.text(errand.step, errand.thing.details, signature)}
+          is_printable={is_printable}
           on.sent={
             await Server.entries.record_asking(errand.thing.id, errand.step.to.map(body => body.id))
             toasts.show("Recorded as asked today.", kind: :success)
@@ -58,15 +60,20 @@ fn signature(me: Me, parish_name: Str) -> Text {
 // `to` has each addressee's name and email.
 pub data Envelope { to: List<(Text, Text)>, subject: Text }
 
-pub view Letter(envelope: Envelope, drafted: Str, on.sent, on.close, children: view() = view() {}) {
+pub view Letter(
+  envelope: Envelope,
+  drafted: Str,
+  is_printable: Bool = true,
+  on.sent,
+  on.close,
+  children: view() = view() {},
+) {
   var text = Text(drafted)
   live unreachable = envelope.to.filter(((_, email)) => email.is_blank()).map(((name, _)) => name)
 
   <form on.submit={await on.sent()}>
-    <textarea class="letter no-print" aria-label="Letter" value={edit @text}></textarea>
-
-    // A box that scrolls would be cut off on paper.
-    <p class="letter print-only">{@text}</p>
+    <textarea class="letter" aria-label="Letter" value={edit @text}></textarea>
+    if is_printable { <OnPaper text={@text}/> }
     if not @unreachable.is_empty() {
       <p class="alert warning">"The address book has no email for {joined(@unreachable)}."</p>
     }
