@@ -21,7 +21,7 @@ pub fn invited(name: Str, role: Role = :councillor) -> (TestClient, Text) {
 
 pub fn councillor(name: Str) -> TestClient { invited(name).0 }
 
-fn id_of(staff: TestClient, name: Str) -> Text {
+pub fn id_of(staff: TestClient, name: Str) -> Text {
   everyone = staff.send(Server.people.list())
   copy (everyone.first_where(it => it.email == "{name.lower_ascii()}@example.com")
     else panic("not listed")).id
