@@ -33,6 +33,7 @@
 21. A thing's card and its page never give a reader two different dates for when it was last updated.
 22. Recording a reply or an enquiry never makes that date earlier, and it's never after today.
 23. A letter's printout or PDF has nothing but the letter, seen or hidden.
+24. Nobody joins by an invitation whose last sender is no longer a working clerk. That leaves out those from before senders were saved.
 
 ## Other rules that a user would notice
 - Whoever records a reply in place of a different answer of the same date is told so, in place of "Recorded.". Referrals to different bodies are different answers, and two acceptances are the same whatever their contacts.
@@ -70,4 +71,5 @@
 - The desk offers such a letter for each body that it says to ask, try or chase about two or more things. Those start ticked, except for waits that aren't overdue. Circles and rival claims aren't part of it.
 - A thing or a body that's renamed while a form is open still takes the entry.
 - Councillors choose their own names, even one that's like another's. The clerk may invite someone under a name that's in use. Changing one's name changes it on all of one's entries and notes.
+- Disabling or demoting a clerk withdraws each unaccepted invitation that they were the last to send, which frees its address. Restoring the clerk doesn't restore those. Changing an invitee's role, or their asking for another link, doesn't change who sent it.
 - There's no limit on how much a councillor records, and a disabled councillor's entries still count.

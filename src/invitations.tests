@@ -1,4 +1,5 @@
 // What becomes of the invitations that a clerk has sent, once they're no longer a working clerk.
+import tasks
 import server/scenarios { TestClient, anonymous, checkpoint, kill, start }
 import ./account { mailed_code, signed_in }
 import ./main { play }
@@ -54,6 +55,33 @@ test "a clerk who is disabled or demoted loses the open invitations that they we
 
     clerk.send(restoration)
     expect not joins(cy) and joins(invite(clerk, "Cy", :clerk))
+  })
+}
+
+test "an invitation that meets its sender's removal is refused or withdrawn" {
+  play(() => {
+    (clerk, (bo, bo_id)) = (signed_in("clerk"), invited("Bo", :clerk))
+    inviting = Server.people.invite("Cy", "cy@example.com", :clerk)
+    removal =
+      each(Server.people.set_disabled(bo_id, true), Server.people.set_role(bo_id, :councillor))
+    (_, removed) = simulate(only: [], () => {
+      tasks.all(() => bo.post_call(inviting), () => clerk.post_call(removal))
+    })
+
+    expect removed.status() == 200 and listed(clerk) == ["Bo", "The clerk"]
+  })
+}
+
+test "an acceptance that meets its sender's removal makes an account that stays, or none" {
+  play(() => {
+    (clerk, (bo, bo_id)) = (signed_in("clerk"), invited("Bo", :clerk))
+    accepting = Server.reset.set_password(invite(bo, "Cy"), "a-password")
+    removal = Server.people.set_disabled(bo_id, true)
+    (accepted, removed) = simulate(only: [], () => {
+      tasks.all(() => anonymous().post_call(accepting), () => clerk.post_call(removal))
+    })
+
+    expect removed.status() == 200 and listed(clerk).has("Cy") == (accepted.status() == 200)
   })
 }
 

@@ -19,6 +19,9 @@ pub type State {
 
   // By user id. Show these to others, and not email addresses.
   pub names: store.Table<Text, Name> = store.Table(),
+
+  // By user id, the clerk who was last to send their invitation. The earliest accounts have none.
+  pub inviters: store.Table<Text, Text> = store.Table(),
   pub things: store.Table<ThingId, Thing, store.InMemory, ThingIndexes> = store.Table(),
   pub bodies: store.Table<BodyId, Body, store.InMemory, BodyIndexes> = store.Table(),
   pub bodies_added: Int = 0,  // so that a removed body's id isn't used again
@@ -156,7 +159,18 @@ pub State is saved_state.Stored {
   // This runs after every change. If a rule is broken, nothing is saved, and each `proved require`
   // shows that no mutation ever breaks one. rules.stet has the tests for each kind of row.
   fn rules(before: State, after: State, edit tx: saved_state.Tx) {
-    State { parish, names, things, bodies, bodies_added: _, entries, bulk_letters, notes } = after
+    State {
+      parish,
+      names,
+      inviters,
+      things,
+      bodies,
+      bodies_added: _,
+      entries,
+      bulk_letters,
+      notes,
+    } = after
+
     author = Author { id: tx.user_id, is_clerk: tx.role >= Role.clerk.rank() }
 
     kept_parish = tx.keeps_rule(
@@ -179,6 +193,16 @@ pub State is saved_state.Stored {
 
     kept_no_disguise = tx.keeps_rule("a councillor can't take someone else's name", no_disguise)
     proved require kept_no_disguise
+
+    // This tests every row, since it's a change to the sender's account that would break it.
+    vouched_for = inviters.all().to_list().all(((id, sender_id)) => {
+      tx.members.get(id)?.invited != true
+        or (tx.members.get(sender_id) is some(sender)
+          and sender.role >= Role.clerk.rank()
+          and not sender.disabled)
+    })
+
+    tx.guard_rule("an open invitation's sender is a working clerk", vouched_for)
 
     own_things = things.all_changes(before.things, (_, was, now) => author.may_save_thing(was, now))
     kept_own_things = tx.keeps_rule(

@@ -1,6 +1,7 @@
 // These tests break each rule in `State.rules` on purpose. The mutations never do, so nothing else
 // would notice if a rule were weakened or removed. The same works for a rule that you add.
 
+import server/password_reset
 import ../share/contacts { Contact }
 import ./records { Strike }
 import ./verdict { ours, said, struck }
@@ -65,6 +66,23 @@ test "a councillor can't take someone else's name" {
     == "a councillor can't take someone else's name"
   expect is_allowed("ann", current => current.names.put("ann", "ANN"))
   expect is_allowed("ann", clerk, current => current.names.put("cy", "Bo"))
+}
+
+test "an open invitation's sender is a working clerk" {
+  (role, is_disabled, is_recorded) = (each(councillor, clerk), each(false, true), each(false, true))
+  var tx = saved_state.fake_tx("ann", Moment.epoch(), clerk), after = State {}
+  [sender, guest] = ["bo@example.com", "cy@example.com"].map(address => {
+    password_reset.invite(edit tx, address, members.allowed_by_app(), database).id
+  }) else panic("there are two")
+
+  members.set_role(edit tx, sender, role, members.allowed_by_app(), database)
+  if is_disabled {
+    members.disable(edit tx, sender, members.allowed_by_app(), database)
+  }
+
+  if is_recorded { after.inviters.insert(guest, sender) }
+  saved_state.run_rules(State {}, after, edit tx)
+  expect (tx.broken_rule is none) == (not is_recorded or (role == clerk and not is_disabled))
 }
 
 test "nobody adds a thing in someone else's name" {
