@@ -1,0 +1,85 @@
+// Which phone numbers can be entered, and what a resident's button dials.
+import test_tabs { BrowserTab, css, open_tab }
+import server/scenarios
+import ../share/contacts { Contact }
+import ./account { signed_in }
+import ./helpers { reply }
+import ./high_street { begin_reply }
+import ./main { play }
+import ./village { county, lamp_4, mill_lane }
+
+with scenarios
+
+// Where the number that a resident is shown leads, or none if it isn't a link.
+fn dialled(tab: BrowserTab, phone: Str) -> Text? {
+  expect tab.texts(css(".contact-links > *")).has(phone.words().list().join(" "))
+  if tab.count(css(".contact-links a")) == 0 { return none }
+  tab.attribute(css(".contact-links a"), "href") else "a link with no address"
+}
+
+type Form = new_body | old_body | one_reply | many_replies | parish
+
+// Fills in all of the form but its phone number. Returns that field's label, and the button's.
+fn begin(tab: BrowserTab, form: Form) -> (Text, Text) {
+  match form {
+    :new_body => {
+      tab.visit("/bodies")
+      tab.click("Add a body")
+      tab.type("Name", "Trust")
+      ("Phone", "Add")
+    }
+    :old_body => {
+      tab.visit("/bodies")
+      tab.click("Edit County")
+      ("Phone", "Save")
+    }
+    :one_reply | :many_replies => {
+      tab.visit(if form is :one_reply { "/things/1" } else { "/letters/new?tick=1" })
+      begin_reply(tab, "2027-02-20", "It's their job")
+      tab.click("They gave a direct contact")
+      ("Phone", "Record")
+    }
+    :parish => {
+      tab.visit("/parish")
+      ("Clerk's phone", "Save")
+    }
+  }
+}
+
+test "a number with too many digits is refused at its field, in every form" with test_tabs {
+  set_time_limit(2m)
+  play(() => {
+    _ = mill_lane()
+    tab = signed_in("clerk").open_tab("/")
+    (field, button) = begin(tab, Form.all[each(0..Form.all.size)])
+    for phone in ["01632 960123 (9-5)", "01632 960123-4", "01632 960123 01632 960124"] {
+      tab.type(field, phone)
+      tab.click(button)
+      expect tab.texts(css(".field-error")) == ["Enter one phone number, such as 01632 960123."]
+      expect tab.attribute(field, "aria-invalid") == "true" and tab.value(field) == phone
+    }
+
+    tab.type(field, "01632 960123")
+    tab.click(button)
+    expect tab.count(css("dialog, .field-error, .form-error")) == 0
+  })
+}
+
+test "a resident's button dials the number that's shown" with test_tabs {
+  play(() => {
+    (ann, _) = mill_lane()
+    for (phone, number) in [
+      ("101", "101"),
+      ("0800 1111", "08001111"),
+      ("(01632) 960123", "01632960123"),
+      ("+44 1632 960123", "+441632960123"),
+      ("+44 (0)1632 960123", "+441632960123"),
+      ("+44 (01632) 960123", "+441632960123"),
+      ("+44 01632 960123", "+441632960123"),
+      ("+353 1 555 0123", "+35315550123"),
+    ] {
+      _ = ann.send(reply(lamp_4, county, "2027-02-20", :accepted(Contact { phone })))
+      expect dialled(open_tab("/things/1", browser: "resident"), phone) == "tel:{number}"
+    }
+  })
+}
