@@ -1,11 +1,17 @@
 // Which phone numbers can be entered, and what a resident's button dials.
+import calls { Edit }
 import test_tabs { BrowserTab, css, open_tab }
 import server/scenarios
 import ../share/contacts { Contact }
 import ./account { signed_in }
+import ./bodies
+import ./bulk_letters { Item, Shared }
 import ./helpers { reply }
 import ./high_street { begin_reply }
 import ./main { play }
+import ./parish
+import ./records { BodyDetails, ParishDetails }
+import ./verdict { ours, said }
 import ./village { county, lamp_4, mill_lane }
 
 with scenarios
@@ -80,6 +86,60 @@ test "a resident's button dials the number that's shown" with test_tabs {
     ] {
       _ = ann.send(reply(lamp_4, county, "2027-02-20", :accepted(Contact { phone })))
       expect dialled(open_tab("/things/1", browser: "resident"), phone) == "tel:{number}"
+    }
+  })
+}
+
+// ## However a number is written, and wherever it's sent
+
+// How a number may begin, how many digits that counts for, and what's dialled for it.
+table Start   | written: Str | counted: Int? | dialled: Str {
+  bare        | ""           | 0             | ""
+  area        | "(0"         | 1             | "0"
+  home        | "+44 "       | 1             | "+44"
+  home_zero   | "+440"       | 1             | "+44"
+  home_option | "+44 (0) "   | 1             | "+44"
+  home_area   | " +44 (0"    | 1             | "+44"
+  bracketed   | "(+44) 0"    | 1             | "+44"
+  abroad      | "+353 "      | none          | "+353"
+}
+
+// Each is some digits, and what follows them.
+table Group | digits: Str | gap: Str {
+  one       | "9"         | "-"
+  two       | "50"        | ""
+  area      | "1632"      | ") "
+  local     | "960"       | " "
+}
+
+type Groups = List<Group> where 1 <= it.size <= 4
+
+test "every export takes just the numbers that the rule allows, and each dials as it reads" (
+  start: Start,
+  groups: Groups,
+) with test_tabs {
+  set_time_limit(2m)
+  digits = groups.map(group => group.digits).join("")
+  phone = "{start.written}{groups.map(group => "{group.digits}{group.gap}").join("")}"
+  if phone.size > 30 or phone.bytes.count(byte => byte.is_digit()) < 3 { return }  // not a Phone
+  is_allowed = start.counted is not some(count) or 3 <= count + digits.size <= 11
+  play(() => {
+    (_, clerk, contact) = (mill_lane(), signed_in("clerk"), Contact { phone })
+    (was, date) = (BodyDetails { name: "County" }, said(1, 5, ours).exchange.date)
+    shared = Shared { body: county, date, answer: :accepted, contact }
+    answers = [
+      clerk.post_call(Server.bodies.add(BodyDetails { name: "Trust", contact })),
+      clerk.post_call(Server.bodies.correct(county, Edit.of(was, BodyDetails { ..was, contact }))),
+      clerk.post_call(reply(lamp_4, county, "2027-02-20", :accepted(contact))),
+      clerk.post_call(Server.bulk_letters.record([Item { thing: lamp_4 }], shared)),
+      clerk.post_call(Server.parish.save(Edit.of(ParishDetails {}, ParishDetails { phone }))),
+    ]
+
+    expect answers.all(answer => answer.status() == if is_allowed { 200 } else { 400 })
+    if not is_allowed { return }
+    tab = open_tab("/things/1", browser: "resident")
+    for place in [".answer", ".colophon"] {
+      expect tab.attribute(css("{place} a"), "href") == "tel:{start.dialled}{digits}"
     }
   })
 }
