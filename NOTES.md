@@ -34,6 +34,7 @@
 22. Recording a reply or an enquiry never makes that date earlier, and it's never after today.
 23. A letter's printout or PDF has nothing but the letter, seen or hidden.
 24. Nobody joins by an invitation whose last sender is no longer a working clerk. That leaves out those from before senders were saved.
+25. A phone number can only be entered, or have a button, if it follows the rule in README.md.
 
 ## Other rules that a user would notice
 - Whoever records a reply in place of a different answer of the same date is told so, in place of "Recorded.". Referrals to different bodies are different answers, and two acceptances are the same whatever their contacts.
@@ -48,6 +49,7 @@
 - A printout of the directory or of a thing's page has the residents' date, whoever prints it. So a councillor's screen may have a later date than their printout.
 - An acceptance may give a direct contact, and its blanks are filled from the address book. To correct one, record the reply again.
 - A reply's words and reference are public. Who recorded it isn't.
+- A saved number that breaks the rule doesn't stop other details from being corrected, or its entry from being struck. In a letter about many things, such a number is refused even if nothing is accepted. A number with a "+" after its start has no button.
 - A web page's link leaves out the invisible characters that were pasted with it. An address that can't be a link is spelled out.
 - Whoever prints a thing's page gets just what a resident would, with the web page's address spelled out. A thing that's been taken out keeps its notice. An open dialog is left out, so a letter is printed from the desk, or from where its things are ticked.
 - A letter that's open is printed as it's been reworded, in place of the page. The tab is titled "Letter" meanwhile, since a PDF keeps the title. Chromium leaves out its own header and footer, but another browser may have to be told to.

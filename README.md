@@ -22,6 +22,11 @@ A kind is known both by its name on a thing's page and by its button's name. A c
 
 No search can always tell what was meant. **A road with nothing listed in it, or a road typed with other words, can still bring up things elsewhere.** If nothing is listed in Church Street, "Church Street" finds the street lamps in Church Lane, and "high street lamps" can find those of Barset Highways. Both are called looser matches, so read the list before ticking all of it. "High Street" also finds "Upper High Street", which isn't called looser.
 
+## Phone numbers
+One rule covers a body's number, a direct contact's and the clerk's. A number has 3 to 11 digits, counting "+44" as a leading 0, and may have spaces, dashes and brackets, within 30 characters. A 0 straight after "+44", bracketed or not, is neither counted nor dialled. Another country's "+" number may have more digits.
+
+**Stray digits that fit within 11 are still dialled,** so "101 (9-5)" dials 10195. So are any in another country's number. A number that was saved before this rule, and breaks it, is still shown, but has no button.
+
 ## Starting it
     ADMIN_EMAIL=clerk@example.com ADMIN_PASSWORD=a-long-password stet run --watch
 

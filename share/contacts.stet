@@ -4,6 +4,7 @@ import email { Email }
 
 pub type Team = Text where it.char_count() <= 100, "Keep this to 100 characters."
 
+// Any number that may have been saved. One that's entered also has to pass `dialling.check`.
 pub type Phone = Text
   where it.is_blank() or is_phone_number(it), "Enter one phone number, such as 01632 960123."
 
@@ -68,7 +69,6 @@ pub fn Contact.quickest(self) -> Text {
   if not @phone.is_blank() { @phone } else if not @email.is_blank() { @email } else { @website }
 }
 
-// Three digits are enough, as in 101 or 105.
 fn is_phone_number(text: Str) -> Bool {
   text.size <= 30
     and text.bytes.count(byte => byte.is_digit()) >= 3

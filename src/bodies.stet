@@ -1,6 +1,7 @@
 // The council's address book of outside bodies.
 import calls { Edit, Seen }
 import server/backend { Staff, User }
+import ../share/dialling
 import ./access
 import ./records { Body, BodyDetails, BodyId, ThingId }
 import ./runaround
@@ -70,6 +71,7 @@ export query owed(_user: User, db: State) -> List<Owed> {
 
 export mutation add(user: User, edit db: State, details: BodyDetails) -> BodyId {
   details.contact.check_is_short()
+  dialling.check(details.contact.phone, "contact.phone")
   db.bodies_added += 1
   id = BodyId(db.bodies_added)
   check_is_new(db, id, details.name)
@@ -86,6 +88,10 @@ export mutation correct(
   var body = access.body_to_correct(db, user, id)
   details = change.over(body.details)
   if details.name != body.details.name { access.check_may_rename_body(db, user, id) }
+  if details.contact.phone != body.details.contact.phone {
+    dialling.check(details.contact.phone, "contact.phone")
+  }
+
   body.details = details
   body.details.contact.check_is_short()
   check_is_new(db, id, body.details.name)

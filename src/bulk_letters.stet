@@ -4,6 +4,7 @@ import calls
 import time
 import server/backend { Tx, User }
 import ../share/contacts { Contact }
+import ../share/dialling
 import ../share/letter_size { most_things }
 import ../share/naming { numbered }
 import ./access
@@ -96,7 +97,7 @@ spec fn has_gained(
 
 // What's needed of a letter, and no more, for it to be recorded.
 spec fn is_recordable(db: State, now: Moment, items: [Item], shared: Shared) -> Bool {
-  1 <= items.size <= 500 and items.all_distinct(item => item.thing) and every item in items {
+  1 <= items.size <= 500 and items.all_distinct(item => item.thing) and dialling.may_enter(shared.contact.phone) and every item in items {
     db.is_listed(item.thing)
       and entries.is_recordable(db, shared.about(item), now)
       and ((item.answer else shared.answer) is :asked) == (shared.answer is :asked)
@@ -183,8 +184,9 @@ fn check(db: State, user: User, now: Moment, items: [Item], shared: Shared) {
     fail calls.invalid("A letter is a reply or an enquiry, and can't be both.")
   }
 
-  // A wrong date or body isn't the fault of any one thing.
+  // A wrong date, body or phone number isn't the fault of any one thing.
   entries.check(db, Exchange { body: shared.body, date: shared.date, event: :asked }, now)
+  dialling.check(shared.contact.phone, "contact.phone")
 
   var faults = Map<Text, List<Text>>()
   for done, item in items {

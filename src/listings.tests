@@ -91,7 +91,7 @@ test "the longest contact that the forms take is saved" {
   play(() => {
     longest = Contact {
       team: "𝔄".repeat(100),
-      phone: "0".repeat(30),
+      phone: "+1{"0".repeat(28)}",
       email: " {"a".repeat(64)}@{"{"b".repeat(60)}.".repeat(3)}gov.uk ",
       website: " https://a.example/{"c".repeat(490)} ",
     }

@@ -4,6 +4,7 @@ import server/members
 import server/private_rows { Private }
 import server/saved_state
 import server/store
+import ../share/dialling
 import ./calendar
 import ./records {
   Body, BodyDetails, BodyId, BodyIndexes, BulkLetter, BulkLetterIndexes, LetterId, Entry,
@@ -297,6 +298,17 @@ pub State is saved_state.Stored {
     kept_short_contacts =
       tx.keeps_rule("no contact is long enough to swamp the directory", short_contacts)
     proved require kept_short_contacts
+
+    // Nor is this, so a number that was saved earlier can stay while the rest is corrected.
+    good_phones = bodies.all_new_values(before.bodies, body => body.details.contact.phone, it => dialling.may_enter(it))
+      and entries.all_new_values(
+        before.entries,
+        entry => entry.exchange.event,
+        event => event is not :accepted(given) or dialling.may_enter(given.phone),
+      )
+      and (parish.details.phone == before.parish.details.phone or dialling.may_enter(parish.details.phone))
+    kept_good_phones = tx.keeps_rule("a new phone number follows the rule", good_phones)
+    proved require kept_good_phones
 
     own_notes = notes.all_changes(before.notes, (_, was, now) => author.may_save_note(was, now))
     kept_own_notes = tx.keeps_rule(

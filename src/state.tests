@@ -229,6 +229,15 @@ test "no contact is long enough to swamp the directory" {
     == is_allowed("cy", clerk, current => { current.parish.details.phone = contact.phone })
 }
 
+test "a new phone number follows the rule" {
+  (phone, is_good) = each(("01632 960123", true), ("01632 960123-4", false))
+  contact = Contact { phone }
+  body = Body { details: BodyDetails { name: "District", contact }, author_id: "ann" }
+  expect is_good == is_allowed("ann", current => current.bodies.put(district, body))
+  expect is_good == may_put("ann", councillor, 2, said(1, 6, :accepted(contact)))
+  expect is_good == is_allowed("cy", clerk, current => { current.parish.details.phone = phone })
+}
+
 test "an entry is about a listed thing and listed bodies" {
   expect may_put("ann", councillor, 2, said(1, 6, :referred(district)))
   expect not may_put("ann", councillor, 2, each(said(9, 6, ours), said(1, 6, :referred(BodyId(9)))))

@@ -1,6 +1,7 @@
 // The top of a thing's page: whom to contact, or why there's nobody yet.
 import icons { Icon }
 import ../../share/contacts { Contact }
+import ../../share/dialling
 import ../../share/typing { as_seen }
 import ../../src/listings { Listing, Responsible }
 import ./dates
@@ -34,9 +35,7 @@ view ResponsibleBody(responsible: Responsible) {
 
 pub view ContactLinks(contact: Contact) {
   <div class="row contact-links">
-    if not contact.phone.is_blank() {
-      <a class="button" href={Href.tel(contact.phone)}><Icon name={icons.phone}/>{contact.phone}</a>
-    }
+    if not contact.phone.is_blank() { <PhoneLink phone={contact.phone}/> }
     if not contact.email.is_blank() {
       <a class="button" href="mailto:{contact.email.trim()}">
         <Icon name={icons.mail}/>{contact.email}
@@ -44,6 +43,15 @@ pub view ContactLinks(contact: Contact) {
     }
     if not contact.website.is_blank() { <WebLink address={as_seen(contact.website)}/> }
   </div>
+}
+
+// A number that was saved before the rule, and breaks it, would ring someone else.
+view PhoneLink(phone: Str) {
+  if dialling.dialled(phone) is some(number) and Href.tel(number) is some(href) {
+    <a class="button" href={href}><Icon name={icons.phone}/>{phone}</a>
+  } else {
+    <span>{phone}</span>
+  }
 }
 
 // The address is spelled out on paper, and wherever a slip in it means that it can't be a link.
