@@ -1,11 +1,23 @@
 // Scenes run the real main on a simulated network, disk and clock.
+import error
 import test_tabs
 import server/scenarios { anonymous, kill, start }
 import ./directory
 import ./village { village }
 
-// Starts the server and runs a scene. Put any settings that the server needs here, as in "LIMIT=5".
-pub fn play(scene: fn()) {
+// Starts the server and runs a scene.
+pub fn play(scene: fn()) { play_on(main, scene) }
+
+// The same, on the data that `earlier_release` leaves.
+pub fn play_after(earlier_release: concurrent fn() fails error.Error, scene: fn()) {
+  play_on(() => {
+    earlier_release() catch e { panic("{e}") }
+    main()
+  }, scene)
+}
+
+// Put any settings that the server needs here, as in "LIMIT=5".
+fn play_on(program: concurrent fn() -> u8, scene: fn()) {
   settings: [Str] = [
     "ADMIN_EMAIL=clerk@example.com",
     "ADMIN_PASSWORD=a-password",
@@ -14,7 +26,7 @@ pub fn play(scene: fn()) {
     "SITE_URL=https://app.example",
   ]
 
-  scenarios.run(main, settings: settings, scene)
+  scenarios.run(program, settings: settings, scene)
 }
 
 test "the directory is the same after the server is killed" with scenarios {
