@@ -1,5 +1,4 @@
 // Scenes run the real main on a simulated network, disk and clock.
-import error
 import test_tabs
 import server/scenarios { anonymous, kill, start }
 import ./directory
@@ -9,7 +8,7 @@ import ./village { village }
 pub fn play(scene: fn()) { play_on(main, scene) }
 
 // The same, on the data that `earlier_release` leaves.
-pub fn play_after(earlier_release: concurrent fn() fails error.Error, scene: fn()) {
+pub fn play_after<E: Shown>(earlier_release: concurrent fn() fails E, scene: fn()) {
   play_on(() => {
     earlier_release() catch e { panic("{e}") }
     main()
