@@ -5,7 +5,7 @@ A parish directory of who looks after each lamp, hedge and drain, built from wha
 - **Residents** search it with no account, and get the contact who alone has accepted the job. Where there's none, they see why.
 - **Councillors** record each body's dated reply, and keep working notes that residents never see.
 - **The desk** shows the council which referrals go in a circle, what's claimed twice, whom nobody has asked yet and who is late. It drafts the letter for each, and offers one letter to a body that it has several things for.
-- **One letter can cover up to 500 things.** Choose "One letter about many" in the directory and tick them. Then record a reply or an enquiry, or draft a letter. Each of its entries leads to the list, where it can be struck whole.
+- **One letter can cover up to 500 things.** Choose "One letter about many" in the directory and tick them. Then record a reply or an enquiry, or draft a letter. Each of its entries leads to the list, where it can be struck whole. More can be ticked than a letter covers. The ticks are kept in the page's address, at six things to a character, which is room for a directory of 90,000.
 - **Each thing says when it was last updated,** on its card and its page. For residents, and on any printout, that's the date on its latest reply or enquiry. The council's screens also count working notes and strikes, so they may have a later date.
 - **The clerk** invites the councillors, and is the only one who can strike someone else's entry.
 

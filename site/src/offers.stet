@@ -3,12 +3,13 @@
 import icons { Icon }
 import time
 import ../../src/desk { Case }
-import ../../src/records { BodyId }
+import ../../src/records { BodyId, ThingId }
 import ./dates
+import ./packing { packed }
 import ./step_list { is_overdue }
 
-// `ticked` has the numbers of the things that start ticked.
-data Offer { key body: BodyId, name: Text, count: Int = 0, ticked: List<Int> = [] }
+// `ticked` has the things that start ticked.
+data Offer { key body: BodyId, name: Text, count: Int = 0, ticked: List<ThingId> = [] }
 
 fn offers_for(cases: [Case], today: time.Date) -> List<Offer> {
   var by_body = Map<BodyId, Offer>()
@@ -23,7 +24,7 @@ fn offers_for(cases: [Case], today: time.Date) -> List<Offer> {
       for body in step.to {
         edit offer = by_body.get_or_insert(body.id, Offer { body: body.id, name: body.name })
         offer.count += 1
-        if is_due { offer.ticked.push(Int(case.id)) }
+        if is_due { offer.ticked.push(case.id) }
       }
     }
   }
@@ -32,7 +33,7 @@ fn offers_for(cases: [Case], today: time.Date) -> List<Offer> {
 }
 
 fn Offer.link(self) -> Href? {
-  ticks = @ticked.map(number => "&tick={number}").join("")
+  ticks = packed(@ticked).map(value => "&tick={value}").join("")
   Href.on_this_site("/letters/new?to={Int(@body)}{ticks}")
 }
 

@@ -12,6 +12,7 @@ import ./bulk_letter_dialog { AddresseeDialog, BulkLetterDialog }
 import ./directory_screen { LooserMatches, SearchBoard }
 import ./finding
 import ./layout { Shell }
+import ./packing { packed, unpacked }
 import ./ticks { TickBox }
 
 // A letter keeps its brief, so that nobody else's change can alter its text or what it's about.
@@ -22,7 +23,7 @@ view TickScreen(
   to: BodyId? = none,
   edit search: Text = "",
   edit kind: Kind? = none,
-  edit tick: List<Int> = [],
+  edit tick: List<Text> = [],
 ) at "/letters/new" in Shell {
   live things = await Server.desk.choices()
   live owed = await Server.bodies.owed()
@@ -32,11 +33,11 @@ view TickScreen(
   live awaited = Set.of(@owed.first_where(body => body.id == to)?.things else [])
 
   // The desk's things come first, and stay where they are as the ticks change.
-  var suggested = Set.of(if to is none { [] } else { @tick.map(number => ThingId(number)) })
+  var suggested = if to is none { Set<ThingId>() } else { unpacked(@tick) }
   live matching = @things
     .filter(thing => @found_ids.has(thing.id))
     .sorted_by(thing => not (@suggested.has(thing.id) or @awaited.has(thing.id)))
-  live ticked = Set.of(@tick.map(number => ThingId(number)))
+  live ticked = unpacked(@tick)
 
   // A thing that's taken out stays ticked, so that it's never left out of a letter unnoticed.
   live chosen = @things.filter(thing => @ticked.has(thing.id))
@@ -57,10 +58,10 @@ view TickScreen(
     if to is none { @tick = [] } else { router.replace("/desk") }
   }
 
-  fn set_ticked(things: [ThingId], is_ticked: Bool) {
-    changed = Set.of(things)
-    @tick.retain(number => not changed.has(ThingId(number)))
-    if is_ticked { @tick.append(things.map(thing => Int(thing))) }
+  fn set_ticked(ids: [ThingId], is_ticked: Bool) {
+    changed = Set.of(ids)
+    others = @chosen.map(thing => thing.id).filter(id => not changed.has(id))
+    @tick = packed(if is_ticked { others + ids } else { others })
   }
 
   <title>"One letter about many things"</title>
