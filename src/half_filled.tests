@@ -1,12 +1,13 @@
 // What becomes of a form about many things that's interrupted.
-import test_tabs { BrowserTab, css }
-import server/scenarios { TestClient }
-import ./directory
+import test_tabs { BrowserTab, css, role }
+import server/scenarios { TestClient, wait }
+import ./account { signed_in }
 import ./high_street {
   begin_reply, contacts_given, entry_counts, high_street, lamp_2, tick_box, tick_box_in_form,
   ticked,
 }
 import ./main { play }
+import ./things
 
 with scenarios, test_tabs
 
@@ -65,5 +66,138 @@ test "a half-filled reply outlasts Escape, and a reload keeps its ticks and says
     tab.click(tick_box("Lamp 2"))
     tab.click("Record a reply")
     expect tab.value(answer_box(2)) == "" and not tab.screen().contains("lost")
+  })
+}
+
+// ## Whatever has been entered, and whatever interrupts it
+
+// Each is a field and what's typed in it, or else something to click.
+const entries_to_make: List<(Text, Text?)> = [
+  ("Who replied?", "County"),
+  ("Date of their reply", "2027-02-20"),
+  ("Their words", "See our list"),
+  ("Their reference", "SL/14"),
+  (answer_box(2), "It's their job"),
+  (role(:radio, "It's their job"), none),
+  (tick_box_in_form("Lamp 3"), none),
+]
+
+test "Escape closes an untouched form, and asks once anything has been entered" {
+  play(() => {
+    tab = ticking_tab(high_street().0)
+    for opener in ["Record an enquiry", "Record a reply"] {
+      tab.click(opener)
+      tab.press("escape")
+      expect tab.count(css("dialog")) == 0
+    }
+
+    tab.click("Record a reply")
+    (target, typing) = entries_to_make[each(0..entries_to_make.size)]
+    if typing is some(text) { tab.type(target, text) } else { tab.click(target) }
+    tab.press("escape")
+    expect tab.count(css("dialog")) == 2
+    tab.click("Discard")
+    tab.click("Record a reply")
+    expect tab.value("Their words") == "" and tab.value(answer_box(2)) == ""
+    expect tab.count(css(".alert"), showing: "lost") == 0
+  })
+}
+
+test "a thing that's unticked in an enquiry or a drafted letter stays so after a reload" {
+  play(() => {
+    tab = ticking_tab(high_street().0)
+    if each(false, true) {
+      tab.click("Record an enquiry")
+    } else {
+      tab.click("Draft a letter")
+      tab.type("Who is it to?", "County")
+      tab.click("Draft it")
+    }
+
+    signed_in("clerk").send(Server.things.set_withdrawn(lamp_2, true))
+    wait(2s)
+    tab.click(tick_box_in_form("Lamp 2"))
+    tab.reload()
+    expect ticked_lamps(tab) == ["Lamp 1", "Lamp 3"]
+  })
+}
+
+type Lamp = Int where 1 <= it <= 3
+type Step = toggle(Lamp) | answer(Lamp, Bool) | reload | back_and_forward | cancel | record
+type Steps = List<Step> where it.size <= 8
+
+// What the writer has chosen. `own` has the lamps that were given an answer of their own for this
+// letter, and `entered` has those that were given it since the form opened.
+data Writer {
+  ticked: Set<Int> = Set.of([1, 2, 3]),
+  own: Set<Int> = Set(),
+  entered: Set<Int> = Set(),
+  counts: List<Int> = [0, 0, 0, 0, 0],
+}
+
+fn Writer.take_step(edit self, tab: BrowserTab, step: Step) {
+  match step {
+    :toggle(lamp) => {
+      if tab.count(tick_box_in_form("Lamp {lamp}")) == 0 { return }
+      tab.click(tick_box_in_form("Lamp {lamp}"))
+      if @ticked.has(lamp) { _ = @ticked.swap_remove(lamp) } else { @ticked.add(lamp) }
+      return
+    }
+    :answer(lamp, is_own) => {
+      if not @ticked.has(lamp) or is_own == @entered.has(lamp) { return }
+      tab.type(answer_box(lamp), if is_own { "It isn't their job" } else { "The answer for all" })
+      if is_own { @own.add(lamp) } else { _ = @own.swap_remove(lamp) }
+      if is_own { @entered.add(lamp) } else { _ = @entered.swap_remove(lamp) }
+      return
+    }
+    :reload => tab.reload()
+    :back_and_forward => {
+      tab.back()
+      tab.forward()
+    }
+    :cancel => {
+      tab.click("Cancel")
+      @own = Set()
+    }
+    :record => {
+      if @ticked.is_empty() { return }
+      tab.click("Record")
+      for lamp in @ticked { @counts[lamp - 1] += 1 }
+      @ticked = Set()
+      @own = Set()
+    }
+  }
+
+  // The form has closed, so the writer opens another.
+  @entered = Set()
+  expect ticked_lamps(tab) == [1, 2, 3].filter(lamp => @ticked.has(lamp)).map(lamp => "Lamp {lamp}")
+  if not @ticked.has(2) { tab.click(tick_box("Lamp 2")) }
+  @ticked.add(2)
+  begin_reply(tab, "2027-02-20", "It's their job")
+}
+
+test "no interruption ticks a thing again or drops its answer unsaid, and none outlasts its letter" (
+  answered: Lamp,
+  unticked: Lamp,
+  steps: Steps,
+) {
+  set_time_limit(2m)
+  play(() => {
+    (ann, _) = high_street()
+    tab = ticking_tab(ann)
+    begin_reply(tab, "2027-02-20", "It's their job")
+    var writer = Writer {}
+    opening: List<Step> = [:answer(answered, true), :toggle(unticked)]
+    for step in opening + steps + [:reload] {
+      writer.take_step(tab, step)
+      expect tab.count(css("dialog .tick :checked")) == writer.ticked.size
+      for lamp in writer.ticked {
+        is_entered = writer.entered.has(lamp)
+        expect tab.value(answer_box(lamp)) == if is_entered { "declined" } else { "" }
+        expect says_lost(tab, "dialog", lamp) == (writer.own.has(lamp) and not is_entered)
+      }
+    }
+
+    expect entry_counts(ann) == writer.counts
   })
 }
