@@ -35,6 +35,7 @@
 23. A letter's printout or PDF has nothing but the letter, seen or hidden.
 24. Nobody joins by an invitation whose last sender is no longer a working clerk. That leaves out those from before senders were saved.
 25. A phone number can only be entered, or have a button, if it follows the rule in README.md.
+26. A reload never ticks a thing that was unticked, or drops a thing's own answer without saying so.
 
 ## Other rules that a user would notice
 - Whoever records a reply in place of a different answer of the same date is told so, in place of "Recorded.". Referrals to different bodies are different answers, and two acceptances are the same whatever their contacts.
@@ -65,6 +66,9 @@
 - If a chosen kind leaves none of the looser matches, the page says only that nothing matches.
 - Anyone on the council can tick listed things, by the directory's search and kinds: singly, all that match, or all that a body owes a reply about, even if they're settled. Each adds to what's ticked. Ticks last through a change of search and a reload, and are cleared once the letter is recorded.
 - A letter about the ticked things is one reply or one enquiry, with one body, date, words and reference. Its direct contact goes with each acceptance. The answer is set for all, and a thing that's been given its own keeps that if the answer for all is changed.
+- Unticking a thing in a letter's form unticks it on the screen too, so it stays unticked after a reload, Back and Forward, or "Cancel". Its row stays in the form until that closes.
+- Things' own answers don't come back after a reload, or Back and Forward. The screen and the reply's form name each ticked thing that has lost one, until it's given another. Recording a letter, closing the reply's form or "Untick all" ends that.
+- Once anything has been entered in a reply or an enquiry about many things, Escape asks before discarding it. "Cancel" doesn't ask, and nor does Escape in any other form.
 - If any of a letter's entries would be refused on its own, nothing is saved, the message names each thing at fault, and the form keeps what was typed and ticked. A ticked thing that's taken out stays ticked until the writer unticks it.
 - Whoever records a letter is told how many were recorded, where a later reply counts, where it replaced a different answer of the same date, and what it made claimed twice. That leaves out what was claimed twice already. It stays up, on every screen, until it's dismissed or the page is reloaded.
 - On the council's screens, an entry from a letter about several things says how many, and leads to a list of them, with each one's answer and standing. Struck entries and things that have been taken out are counted and listed. Entries that were recorded singly are never grouped, however alike they are.

@@ -103,6 +103,16 @@ test "Escape closes an untouched form, and asks once anything has been entered" 
   })
 }
 
+test "Escape asks even if only part of a date has been typed" {
+  play(() => {
+    tab = ticking_tab(high_street().0)
+    tab.click("Record a reply")
+    tab.press_in("Date of their reply", "2")
+    tab.press("escape")
+    expect tab.is_visible("Keep it")
+  })
+}
+
 test "a thing that's unticked in an enquiry or a drafted letter stays so after a reload" {
   play(() => {
     tab = ticking_tab(high_street().0)

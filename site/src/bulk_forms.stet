@@ -1,6 +1,8 @@
 // The forms that record one reply or one enquiry about the ticked things.
 import editing { Draft }
+import widgets/dialog
 import ../../share/contacts { Contact }
+import ../../share/naming { numbered }
 import ../../src/bodies { BodyCard }
 import ../../src/bulk_letters { Answer, Item, Shared }
 import ../../src/desk { Choice }
@@ -12,7 +14,18 @@ import ./fields { Field, FormButtons, FormDialog }
 import ./reports
 import ./ticks { TickBox }
 
-pub view BulkEntryDialog(is_reply: Bool, things: List<Choice>, on.recorded, on.close) {
+// The screen keeps which things are `ticked`, and which have been `answered` on their own, so that
+// those outlast the form.
+pub view BulkEntryDialog(
+  is_reply: Bool,
+  choices: List<Choice>,
+  ticked: Set<ThingId>,
+  answered: Set<ThingId>,
+  on.tick: (ThingId, Bool),
+  on.answer: (ThingId, Bool),
+  on.recorded,
+  on.close,
+) {
   live known = Server.bodies.list()
 
   // A reply's date isn't preset, since an old letter that was given today's would outrank a newer.
@@ -22,22 +35,33 @@ pub view BulkEntryDialog(is_reply: Bool, things: List<Choice>, on.recorded, on.c
     new.answer.set(:asked)
   })
 
-  var unticked = Set<ThingId>()
+  // A thing that's unticked keeps its row, so that it can be ticked again.
+  var offered = ticked
+  live things = choices.filter(thing => @offered.has(thing.id) or ticked.has(thing.id))
   var own_answers = Map<ThingId, Answer>()
   var is_adding_body = false
-  live items = things
-    .filter(thing => not @unticked.has(thing.id))
-    .map(thing => Item { thing: thing.id, answer: @own_answers.get(thing.id) })
+  var is_begun = false
+  live chosen = @things.filter(thing => ticked.has(thing.id))
+  live items = @chosen.map(thing => Item { thing: thing.id, answer: @own_answers.get(thing.id) })
+  live lost = @chosen.filter(thing => answered.has(thing.id) and not @own_answers.has(thing.id))
   live has_acceptance =
     @draft.answer.accepted.is_on() or @items.any(item => item.answer is some(:accepted))
 
   <FormDialog
     title="Record {if is_reply { "a reply" } else { "an enquiry" }} about {@items.size.with_noun("thing", "things")}"
-    on.close={on.close()}
+    on.close={
+      if not @is_begun or await dialog.confirm("Discard what you've entered?", accept: "Discard", decline: "Keep it", is_destructive: true) {
+        await on.close()
+      }
+    }
   >
+    if is_reply { <LostAnswers things={@lost}/> }
     <form
       edits={edit @draft}
       key={is_reply}
+      on.input={@is_begun = true}
+      // A date field has no input to tell of until it's whole.
+      on.keydown={if event.key.to_int() is not none { @is_begun = true }}
       on.submit={
         reports.show(await Server.bulk_letters.record(@items, form))
         form.reset()
@@ -78,16 +102,14 @@ pub view BulkEntryDialog(is_reply: Bool, things: List<Choice>, on.recorded, on.c
         "Residents can read what you record here. Anything private belongs in a working note."
       </p>
       <ul class="ticks" aria-label="The things">
-        for thing in things {
+        for thing in @things {
           <li>
             <TickBox
               thing={thing}
-              is_ticked={not @unticked.has(thing.id)}
-              on.change={
-                if value { _ = @unticked.swap_remove(thing.id) } else { @unticked.add(thing.id) }
-              }
+              is_ticked={ticked.has(thing.id)}
+              on.change={on.tick((thing.id, value))}
             />
-            if is_reply and not @unticked.has(thing.id) {
+            if is_reply and ticked.has(thing.id) {
               <OwnAnswer
                 thing={thing}
                 answer={@own_answers.get(thing.id)}
@@ -98,6 +120,8 @@ pub view BulkEntryDialog(is_reply: Bool, things: List<Choice>, on.recorded, on.c
                   } else {
                     _ = @own_answers.swap_remove(thing.id)
                   }
+
+                  on.answer((thing.id, value is not none))
                 }
               />
             }
@@ -108,6 +132,17 @@ pub view BulkEntryDialog(is_reply: Bool, things: List<Choice>, on.recorded, on.c
     </form>
   </FormDialog>
   if @is_adding_body { <NewBodyDialog on.close={@is_adding_body = false}/> }
+}
+
+pub view LostAnswers(things: List<Choice>) {
+  live names = things.map(thing => {
+    numbered(Int(thing.id), thing.listing.details.name, thing.listing.details.place)
+  })
+
+  if things.is_empty() { return }
+  <p class="alert warning no-print" role="alert">
+    "These things' own answers were lost. Give them again in the reply, or they'll get the answer for all: {@names.join("; ")}."
+  </p>
 }
 
 view AnswerForAll(edit answer: Draft<Answer>, on.missing) {

@@ -29,12 +29,18 @@ pub view AddresseeDialog(things: List<ThingId>, on.draft: Brief, on.close) {
   if @is_adding_body { <NewBodyDialog on.close={@is_adding_body = false}/> }
 }
 
-// `taken_out` has the things that the clerk has taken out since it was drafted.
-pub view BulkLetterDialog(brief: Brief, taken_out: List<Choice>, on.recorded, on.close) {
-  var unticked = Set<ThingId>()
-  live doubtful = taken_out.map(thing => thing.id)
-  live things =
-    brief.topics.map(topic => topic.id).filter(id => not (@unticked.has(id) and @doubtful.has(id)))
+// Only a thing that the clerk has taken out since the letter was drafted can be unticked here.
+pub view BulkLetterDialog(
+  brief: Brief,
+  choices: List<Choice>,
+  ticked: Set<ThingId>,
+  on.tick: (ThingId, Bool),
+  on.recorded,
+  on.close,
+) {
+  live drafted = brief.topics.map(topic => topic.id)
+  live taken_out = choices.filter(thing => thing.is_withdrawn and @drafted.has(thing.id))
+  live things = @drafted.filter(id => ticked.has(id) or not @taken_out.any(thing => thing.id == id))
   live envelope = Envelope { to: [(brief.name, brief.email)], subject: letters.bulk_subject(brief) }
 
   <FormDialog title="Write to {brief.name}" on.close={on.close()}>
@@ -54,23 +60,17 @@ pub view BulkLetterDialog(brief: Brief, taken_out: List<Choice>, on.recorded, on
               "It goes to {brief.email}. Some email programs cut a long letter short, so check its end there, or use Copy."
             </p>
           }
-          if not taken_out.is_empty() {
+          if not @taken_out.is_empty() {
             <p class="alert warning">
               "Untick what's been taken out since this was drafted, to record the rest."
             </p>
             <ul class="ticks">
-              for thing in taken_out {
+              for thing in @taken_out {
                 <li>
                   <TickBox
                     thing={thing}
-                    is_ticked={not @unticked.has(thing.id)}
-                    on.change={
-                      if value {
-                        _ = @unticked.swap_remove(thing.id)
-                      } else {
-                        @unticked.add(thing.id)
-                      }
-                    }
+                    is_ticked={ticked.has(thing.id)}
+                    on.change={on.tick((thing.id, value))}
                   />
                 </li>
               }

@@ -7,7 +7,7 @@ import ../../src/bodies { Owed }
 import ../../src/bulk_drafts { Brief }
 import ../../src/desk { Choice }
 import ../../src/records { BodyId, ThingId }
-import ./bulk_forms { BulkEntryDialog }
+import ./bulk_forms { BulkEntryDialog, LostAnswers }
 import ./bulk_letter_dialog { AddresseeDialog, BulkLetterDialog }
 import ./directory_screen { LooserMatches, SearchBoard }
 import ./finding
@@ -18,12 +18,15 @@ import ./ticks { TickBox }
 // A letter keeps its brief, so that nobody else's change can alter its text or what it's about.
 type Form = reply | enquiry | addressee | letter(Brief)
 
-// `to` is the body, if this is a letter that the desk has offered.
+// `to` is the body, if this is a letter that the desk has offered. `own` has the things that were given
+// their own answers in the reply's form. The answers aren't kept, since a reload may come after the
+// letter was saved, and they'd then slip into the next.
 view TickScreen(
   to: BodyId? = none,
   edit search: Text = "",
   edit kind: Kind? = none,
   edit tick: List<Text> = [],
+  edit own: List<Text> = [],
 ) at "/letters/new" in Shell {
   live things = await Server.desk.choices()
   live owed = await Server.bodies.owed()
@@ -38,6 +41,7 @@ view TickScreen(
     .filter(thing => @found_ids.has(thing.id))
     .sorted_by(thing => not (@suggested.has(thing.id) or @awaited.has(thing.id)))
   live ticked = unpacked(@tick)
+  live answered = unpacked(@own)
 
   // A thing that's taken out stays ticked, so that it's never left out of a letter unnoticed.
   live chosen = @things.filter(thing => @ticked.has(thing.id))
@@ -55,13 +59,21 @@ view TickScreen(
 
   fn finish() {
     @open = none
-    if to is none { @tick = [] } else { router.replace("/desk") }
+    if to is none { untick_all() } else { router.replace("/desk") }
   }
 
-  fn set_ticked(ids: [ThingId], is_ticked: Bool) {
+  fn untick_all() {
+    @tick = []
+    @own = []
+  }
+
+  fn set_ticked(ids: [ThingId], is_ticked: Bool) { @tick = repacked(@ticked, ids, is_ticked) }
+
+  // `set`, with `ids` in it or out of it.
+  fn repacked(set: Set<ThingId>, ids: [ThingId], is_in: Bool) -> List<Text> {
     changed = Set.of(ids)
-    others = @chosen.map(thing => thing.id).filter(id => not changed.has(id))
-    @tick = packed(if is_ticked { others + ids } else { others })
+    known = @things.map(thing => thing.id)
+    packed(known.filter(id => if changed.has(id) { is_in } else { set.has(id) }))
   }
 
   <title>"One letter about many things"</title>
@@ -78,6 +90,7 @@ view TickScreen(
     search={edit @search}
     kind={edit @kind}
   />
+  if @open != :reply { <LostAnswers things={@chosen.filter(thing => @answered.has(thing.id))}/> }
   if @found.is_loose { <LooserMatches/> }
   <div class="row">
     <button
@@ -105,7 +118,7 @@ view TickScreen(
     }
   </ul>
   <div class="tick-bar card no-print">
-    <Count chosen={@chosen} on.clear={@tick = []}/>
+    <Count chosen={@chosen} on.clear={untick_all()}/>
     <div class="row actions">
       if to is none {
         <button class="primary" disabled={not @is_ready} on.click={@open = :reply}>
@@ -125,9 +138,16 @@ view TickScreen(
   match @open {
     some(:reply | :enquiry) => <BulkEntryDialog
       is_reply={@open == :reply}
-      things={@chosen}
+      choices={@things}
+      ticked={@ticked}
+      answered={@answered}
+      on.tick={set_ticked([value.0], value.1)}
+      on.answer={@own = repacked(@answered, [value.0], value.1)}
       on.recorded={finish()}
-      on.close={@open = none}
+      on.close={
+        if @open == :reply { @own = [] }
+        @open = none
+      }
     />
     some(:addressee) => <AddresseeDialog
       things={@chosen.map(thing => thing.id)}
@@ -136,7 +156,9 @@ view TickScreen(
     />
     some(:letter(brief)) => <BulkLetterDialog
       brief={brief}
-      taken_out={@taken_out}
+      choices={@things}
+      ticked={@ticked}
+      on.tick={set_ticked([value.0], value.1)}
       on.recorded={finish()}
       on.close={@open = none}
     />
