@@ -1,7 +1,8 @@
 # Notes
 
 ## Open questions
-- **Should residents be able to tell that the council is still working on a thing?** The ticket for "Last updated" counts working notes and strikes, but a date that moved would tell a resident that there is one, against rules 3 and 15. Those rules were kept, so only the council's screens count them. A thing with a new note and an old letter still looks quiet to residents and on the noticeboard. Changing that means relaxing those rules.
+- **Should "Cancel" tick again what was unticked in the form?** It's to discard the form, but a thing is to stay unticked until it's ticked again. For now it stays unticked.
+- **Should a letter that's drafted on a thing's page be printable there?** Printing there gives the resident's sheet, by rule 15, so that's been left as it was.
 
 ## Rules that always hold
 | Who | May see | May do |
@@ -46,7 +47,7 @@
 - One acceptance settles a thing even if other bodies still point in a circle. The desk then lists it apart from the open work, and suggests nobody new. Nobody is chased about a settled thing.
 - A thing's status is the first of these that's true: settled, claimed twice, going in circles, passed on, awaiting a reply, nobody accepts it, and not asked yet.
 - A thing's card in the directory, and its page, say when it was last updated. For a resident, that's the latest date on a reply or an enquiry that isn't struck, even one that's been replaced. So a strike can move their date back, or remove the line.
-- On the council's screens, the day in England on which an entry was struck counts too, and so does the day on which a working note was written, for as long as the note is there. Nothing else is an update, and a thing with none has no such line.
+- On the council's screens, the day in England on which an entry was struck counts too, and so does the day on which a working note was written, for as long as the note is there. Residents aren't told of that work. Nothing else is an update, and a thing with none has no such line.
 - A printout of the directory or of a thing's page has the residents' date, whoever prints it. So a councillor's screen may have a later date than their printout.
 - An acceptance may give a direct contact, and its blanks are filled from the address book. To correct one, record the reply again.
 - A reply's words and reference are public. Who recorded it isn't.

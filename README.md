@@ -5,9 +5,9 @@ A parish directory of who looks after each lamp, hedge and drain, built from wha
 - **Residents** search it with no account, and get the contact who alone has accepted the job. Where there's none, they see why.
 - **Councillors** record each body's dated reply, and keep working notes that residents never see.
 - **The desk** shows the council which referrals go in a circle, what's claimed twice, whom nobody has asked yet and who is late. It drafts the letter for each, and offers one letter to a body that it has several things for.
-- **One letter can cover up to 500 things.** Choose "One letter about many" in the directory and tick them. Then record a reply or an enquiry, or draft a letter. Each of its entries leads to the list, where it can be struck whole. More can be ticked than a letter covers. The ticks are kept in the page's address, at six things to a character, which is room for a directory of 90,000.
+- **One letter can cover up to 500 things.** Choose "One letter about many" in the directory and tick them. Then record a reply or an enquiry, or draft a letter. Each of its entries leads to the list, where it can be struck whole. There's no limit on ticking. The ticks are kept in the page's address, at six things to a character, and the server takes enough of that for a directory of 90,000.
 - **Each thing says when it was last updated,** on its card and its page. For residents, and on any printout, that's the date on its latest reply or enquiry. The council's screens also count working notes and strikes, so they may have a later date.
-- **The clerk** invites the councillors, and is the only one who can strike someone else's entry.
+- **The clerk** invites the councillors, and is the only one who can strike someone else's entry. A clerk who is disabled or demoted loses the invitations that they have open.
 
 A reply has a date but no time. So of a body's replies on one day, the last to be recorded counts, even if it came first. Whoever records one in place of a different answer is told, and can put that right by recording the other again.
 
@@ -30,7 +30,7 @@ One rule covers a body's number, a direct contact's and the clerk's. A number ha
 ## Starting it
     ADMIN_EMAIL=clerk@example.com ADMIN_PASSWORD=a-long-password stet run --watch
 
-Open http://127.0.0.1:8081, choose "Council sign-in", and sign in with those as the clerk. Name the parish under Parish, and invite councillors under People. `stet run` prints the invitations in place of mailing them. It and `stet test` need Node 22.15 or later, the tests of printouts and phone layouts need Chromium, and test/largest_letter.py needs Python 3.9.
+Open http://127.0.0.1:8081, choose "Council sign-in", and sign in with those as the clerk. Name the parish under Parish, and invite councillors under People. `stet run` prints the invitations in place of mailing them. It and `stet test` need Node 22.15 or later, the tests of printouts, phone layouts and thousands of ticks need Chromium, and test/largest_letter.py needs Python 3.9.
 
 ## What's proved and what's tested
 `stet prove` proves the rules below. Apart from the search, they're about what the server sends and saves. **All that the page draws, prints or sends is only tested.** The proofs take Stet's store and sign-in on trust, and say nothing of a call that panics.
@@ -65,7 +65,7 @@ A reply *counts* if it's its body's latest dated reply that isn't struck.
 - Only tested: what "I've sent it" records for a letter that's drafted from a thing's next step.
 
 **A letter about many things**
-- It's saved just when it has 1 to 500 things, each once, is all reply or all enquiry, and each entry would be accepted on its own. Otherwise nothing changes.
+- It's saved just when it has 1 to 500 things, each once, is all reply or all enquiry, has no phone number that's found to break the rule, and each entry would be accepted on its own. Otherwise nothing changes.
 - Each of its things gains one entry, in the recorder's name, with the letter's body, date, words and reference. The answer is the thing's own, or else the one for all, and each acceptance has the letter's contact. No other entry changes.
 - Its list has each of its things, and rightly says which have been taken out, which entries are struck and which replies count.
 - Just its recorder or the clerk can strike it, while any of it is unstruck. That strikes what's left of it, with the reason, and changes no other entry or earlier strike.
@@ -93,19 +93,22 @@ A reply *counts* if it's its body's latest dated reply that isn't struck.
 - Only the clerk can strike someone else's entry or note, take a thing out, or change someone else's thing or body, or the parish's details.
 - Only the clerk can rename a body, or rename or move a thing, that someone else's entry is about, even a struck one.
 - A councillor can't change their name to one that's found to be another account's, and nobody can save a contact that's found to be too long. Finding that a name is taken, and the limit of 2,000 bytes, are only tested.
+- Nobody can save a new phone number that's found to break the rule. Finding that, and what a button dials, are only tested.
 
 ### Checked as it runs
 No save can list a body or a thing twice, or have a body refer the parish to itself. Which names count as the same is only tested.
+
+No save can leave an invitation open whose saved sender is disabled or isn't a clerk. That the right sender is saved, and that no other invitation is withdrawn, are only tested.
 
 A new release won't start if a thing's saved entries have a gap in their numbers, or name a thing or a body that doesn't exist. Nor will it on two bodies, or two things, whose names it takes to be the same, so rename one in the release that's serving.
 
 ### Only tested
 Everything else. That includes which day it is in England, who may invite someone or make them a clerk, each body's score, the names, addresses and wording in a drafted letter, and that the other allowed changes go through.
 
-Generated runs compare the search and the dates with models, and a parish that records and strikes letters whole with one that does it an entry at a time. The tests also cover lost replies, crashes, screens that are behind and people acting at once. A race is tried in a sample of orders: under 20 where three councillors sign in, about 40 in the shorter ones in src/races.tests, and over 150 on the store alone.
+Generated runs compare the search, the dates, phone numbers, invitations and an interrupted reply with models, and a parish that records and strikes letters whole with one that does it an entry at a time. The tests also cover lost replies, crashes, screens that are behind and people acting at once. A race is tried in a sample of orders: under 20 where three councillors sign in, about 40 in the shorter ones in src/races.tests, and over 150 on the store alone. A printout is tested by its words and its layout in Chromium, and no test opens a real PDF.
 
 ## Reading the code
-Start with src/records.stet for the data, src/verdict.stet and src/runaround.stet for the reasoning, src/state.stet for the rules, src/access.stet for who may do what, src/bulk_letters.stet for a letter about many things, src/updates.stet for when a thing was last updated, and src/public_record.stet for what a visitor may know. The longer proofs are in src/proofs/. The page starts in site/src/app.stet, and its search is in site/src/finding.stet. src/village.tests has a made-up parish for tests and screenshots.
+Start with src/records.stet for the data, src/verdict.stet and src/runaround.stet for the reasoning, src/state.stet for the rules, src/access.stet for who may do what, src/bulk_letters.stet for a letter about many things, src/updates.stet for when a thing was last updated, share/dialling.stet for phone numbers, and src/public_record.stet for what a visitor may know. The longer proofs are in src/proofs/. The page starts in site/src/app.stet, and its search is in site/src/finding.stet. src/village.tests has a made-up parish for tests and screenshots.
 
 The page uses Stet's look, data_table, dialog, menus, toasts, avatar and icons. It leaves out combobox, since a parish's few bodies fit a plain select, and tabs, since the trail and the correspondence are meant to be read side by side. The directory and the desk are cards, and not tables, so they don't use data_table. Nor does the list for ticking things, which has to use the directory's own search and kinds. It leaves out MultiSelect too, since 500 chips wouldn't fit a phone. What a letter did is a panel, and not a toast, since it may link to hundreds of things.
 
