@@ -97,11 +97,14 @@ spec fn has_gained(
 
 // What's needed of a letter, and no more, for it to be recorded.
 spec fn is_recordable(db: State, now: Moment, items: [Item], shared: Shared) -> Bool {
-  1 <= items.size <= 500 and items.all_distinct(item => item.thing) and dialling.may_enter(shared.contact.phone) and every item in items {
-    db.is_listed(item.thing)
-      and entries.is_recordable(db, shared.about(item), now)
-      and ((item.answer else shared.answer) is :asked) == (shared.answer is :asked)
-  }
+  1 <= items.size <= 500
+    and items.all_distinct(item => item.thing)
+    and dialling.may_enter(shared.contact.phone)
+    and every item in items {
+      db.is_listed(item.thing)
+        and entries.is_recordable(db, shared.about(item), now)
+        and ((item.answer else shared.answer) is :asked) == (shared.answer is :asked)
+    }
 }
 
 export mutation record(

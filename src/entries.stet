@@ -21,7 +21,8 @@ pub spec fn is_recordable(db: State, exchange: Exchange, now: Moment) -> Bool {
   exchange.date.year >= 1894
     and exchange.date <= calendar.today(now)
     and db.bodies.row(exchange.body) is not none
-    and (exchange.event is not :accepted(given) or (given.is_short() and dialling.may_enter(given.phone)))
+    and (exchange.event is not :accepted(given)
+      or (given.is_short() and dialling.may_enter(given.phone)))
     and if exchange.event is :referred(to) { to != exchange.body and db.bodies.row(to) is not none }
 }
 

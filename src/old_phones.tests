@@ -11,7 +11,6 @@ import ./main { play_after }
 import ./records {
   Body, BodyDetails, BodyId, Entry, EntryKey, Parish, ParishDetails, Thing, ThingDetails, ThingId,
 }
-import ./state
 import ./verdict { ours, said }
 
 with scenarios, test_tabs

@@ -23,6 +23,7 @@ pub type State {
 
   // By user id, the clerk who was last to send their invitation. The earliest accounts have none.
   pub inviters: store.Table<Text, Text> = store.Table(),
+
   pub things: store.Table<ThingId, Thing, store.InMemory, ThingIndexes> = store.Table(),
   pub bodies: store.Table<BodyId, Body, store.InMemory, BodyIndexes> = store.Table(),
   pub bodies_added: Int = 0,  // so that a removed body's id isn't used again
@@ -299,14 +300,19 @@ pub State is saved_state.Stored {
       tx.keeps_rule("no contact is long enough to swamp the directory", short_contacts)
     proved require kept_short_contacts
 
-    // Nor is this, so a number that was saved earlier can stay while the rest is corrected.
-    good_phones = bodies.all_new_values(before.bodies, body => body.details.contact.phone, it => dialling.may_enter(it))
+    // Only new numbers, so that an earlier one can stay while the rest is corrected.
+    good_phones = bodies.all_new_values(
+      before.bodies,
+      body => body.details.contact.phone,
+      it => dialling.may_enter(it),
+    )
       and entries.all_new_values(
         before.entries,
         entry => entry.exchange.event,
         event => event is not :accepted(given) or dialling.may_enter(given.phone),
       )
-      and (parish.details.phone == before.parish.details.phone or dialling.may_enter(parish.details.phone))
+      and (parish.details.phone == before.parish.details.phone
+        or dialling.may_enter(parish.details.phone))
     kept_good_phones = tx.keeps_rule("a new phone number follows the rule", good_phones)
     proved require kept_good_phones
 

@@ -50,7 +50,13 @@ pub view BulkEntryDialog(
   <FormDialog
     title="Record {if is_reply { "a reply" } else { "an enquiry" }} about {@items.size.with_noun("thing", "things")}"
     on.close={
-      if not @is_begun or await dialog.confirm("Discard what you've entered?", accept: "Discard", decline: "Keep it", is_destructive: true) {
+      if not @is_begun
+          or await dialog.confirm(
+            "Discard what you've entered?",
+            accept: "Discard",
+            decline: "Keep it",
+            is_destructive: true,
+          ) {
         await on.close()
       }
     }

@@ -18,9 +18,9 @@ import ./ticks { TickBox }
 // A letter keeps its brief, so that nobody else's change can alter its text or what it's about.
 type Form = reply | enquiry | addressee | letter(Brief)
 
-// `to` is the body, if this is a letter that the desk has offered. `own` has the things that were given
-// their own answers in the reply's form. The answers aren't kept, since a reload may come after the
-// letter was saved, and they'd then slip into the next.
+// `to` is the body, if this is a letter that the desk has offered. `own` has the things that were
+// given their own answers in the reply's form. The answers aren't kept, since a reload may come
+// after the letter was saved, and they'd then slip into the next.
 view TickScreen(
   to: BodyId? = none,
   edit search: Text = "",
@@ -90,7 +90,9 @@ view TickScreen(
     search={edit @search}
     kind={edit @kind}
   />
-  if @open != :reply { <LostAnswers things={@chosen.filter(thing => @answered.has(thing.id))}/> }
+  if @open != :reply {
+    <LostAnswers things={@chosen.filter(thing => @answered.has(thing.id))}/>
+  }
   if @found.is_loose { <LooserMatches/> }
   <div class="row">
     <button
