@@ -1,4 +1,5 @@
 // Drafting one letter about the ticked things, and recording that it's been sent.
+import calls { Edit }
 import test_server
 import test_tabs { BrowserTab, css }
 import server/scenarios { TestClient, anonymous, wait }
@@ -10,6 +11,8 @@ import ./high_street {
   lamps, next_steps_for, report, tick_box_in_form,
 }
 import ./main { play }
+import ./parish
+import ./records { ParishDetails }
 import ./things
 
 with scenarios
@@ -61,6 +64,38 @@ test "a draft lists the things by number, each with its wait or else who pointed
       == "mailto:help@county.example?subject=Who%20is%20responsible%3A%204%20things%20in%20the%20parish&body=Whose%3F"
     tab.reload()
     expect tab.screen().contains("Whose?") and entry_counts(ann) == [3, 2, 3, 0, 1]
+  })
+}
+
+test "the clerk drafts a letter about just one thing, to a body that they add" with test_tabs {
+  play(() => {
+    (_, clerk) = (high_street(), signed_in("clerk"))
+    plumstead = ParishDetails { name: "Plumstead" }
+    _ = clerk.send(Server.parish.save(Edit.of(ParishDetails {}, plumstead)))
+    tab = clerk.open_tab("/letters/new?tick=1")
+    tab.click("Draft a letter")
+    tab.click("Not listed? Add a body")
+    tab.type("Name", "Canal Trust")
+    tab.click("Add")
+    tab.type("Who is it to?", "Canal Trust")
+    tab.click("Draft it")
+    expect tab.value("Letter") == """
+      Dear Canal Trust,
+
+      The parish council is trying to establish who looks after the following:
+
+      - No. 1, Lamp 1 (High Street).
+
+      Could you confirm whether it is your responsibility and, if it is not, tell us whom we should ask?
+
+      Yours faithfully,
+      The clerk
+      Clerk, Plumstead Parish Council
+      """
+
+    tab.type("Letter", "Whose?")
+    expect tab.attribute("Open in your email", "href")
+      == "mailto:?subject=Who%20is%20responsible%3A%20Lamp%201%20%28High%20Street%29&body=Whose%3F"
   })
 }
 

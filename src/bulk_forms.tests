@@ -1,7 +1,7 @@
 // Recording one letter about many things, through the page.
 import calls { Edit }
 import test_server
-import test_tabs { css }
+import test_tabs { css, open_tab }
 import server/scenarios { anonymous, wait }
 import ./account { signed_in }
 import ./bodies { Score }
@@ -48,6 +48,27 @@ test "a councillor records one reply about a street's lamps, with another answer
     expect ann.open_tab("/things/1").is_visible("From a letter about 4 things")
     expect ann.send(Server.bodies.list()).map(body => body.may_rename) == [false, true, false]
     expect lamps.all(lamp => ann.send(Server.directory.thing(lamp)).casework?.may_rename == false)
+  })
+}
+
+test "a councillor adds the body that a letter points to, and the form is as they left it"
+    with test_tabs {
+  play(() => {
+    tab = high_street().0.open_tab("/letters/new?tick=1&tick=2")
+    begin_reply(tab, "2027-02-20", "Ask someone else")
+    tab.type("Their words", "Try the canal people.")
+    tab.type("Answer for No. 2, Lamp 2", "It isn't their job")
+    as_left = tab.screen()
+    tab.click(css("form > .field > .link"))
+    tab.type("Name", "Canal Trust")
+    tab.click("Add")
+    expect tab.screen() == as_left
+    tab.type("Who did they say to ask?", "Canal Trust")
+    tab.click("Record")
+    for (lamp, said) in [(1, "to ask Canal Trust"), (2, "it isn't their job")] {
+      expect open_tab("/things/{lamp}", browser: "resident").texts(css(".history li"))
+        == ["20 February 2027 County said {said} Try the canal people."]
+    }
   })
 }
 

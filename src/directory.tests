@@ -1,7 +1,9 @@
 import test_tabs { css, open_tab }
 import server/scenarios { anonymous, becomes_true }
-import ./helpers { reply }
+import ../share/contacts { Contact }
+import ./helpers { add_body, add_thing, reply }
 import ./main { play }
+import ./people { councillor }
 import ./village { district, hedge, village }
 
 with scenarios
@@ -30,6 +32,24 @@ test "each thing is listed by name, with its contact or the reason that it has n
 
     // The first is the direct line from the reply, and the second is from the address book.
     expect tab.texts(css(".who small")) == ["01632 960777", "01632 960005"]
+  })
+}
+
+test "a card gives the phone number, or else the email, or else the web page" with test_tabs {
+  play(() => {
+    ann = councillor("Ann")
+    body = add_body(ann, "District")
+    by_web = Contact { website: "https://district.example" }
+    by_email = Contact { ..by_web, email: "a@district.example" }
+    for i, contact in [Contact { ..by_email, phone: "01632 960777" }, by_email, by_web] {
+      _ = ann.send(reply(add_thing(ann, "Lamp {i + 1}"), body, "2027-02-20", :accepted(contact)))
+    }
+
+    expect open_tab("/", browser: "resident").texts(css(".who")) == [
+      "District 01632 960777",
+      "District a@district.example",
+      "District https://district.example",
+    ]
   })
 }
 

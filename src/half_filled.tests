@@ -1,5 +1,5 @@
 // What becomes of a form about many things that's interrupted.
-import test_tabs { BrowserTab, css, role }
+import test_tabs { BrowserTab, css, open_tab, role }
 import server/scenarios { TestClient, wait }
 import ./account { signed_in }
 import ./high_street {
@@ -69,6 +69,41 @@ test "a half-filled reply outlasts Escape, and a reload keeps its ticks and says
   })
 }
 
+test "an enquiry outlasts Escape, and residents read its words and its reference" {
+  play(() => {
+    (ann, _) = high_street()
+    tab = ann.open_tab("/letters/new?tick=1&tick=2")
+    tab.click("Record an enquiry")
+    tab.type("Who was asked?", "County")
+    tab.type("What was asked", "Are these yours?")
+    tab.type("Their reference", "PC/7")
+    tab.press("escape")
+    tab.click("Keep it")
+    tab.click("Record")
+    expect entry_counts(ann) == [1, 1, 0, 0, 0]
+    for lamp in 1..=2 {
+      expect open_tab("/things/{lamp}", browser: "resident").texts(css(".history li"))
+        == ["1 March 2027 The parish asked County Are these yours? Their reference: PC/7"]
+    }
+  })
+}
+
+test "a lost answer is still named after an enquiry is cancelled, but not after Untick all" {
+  play(() => {
+    tab = high_street().0.open_tab("/letters/new?tick=1&tick=2")
+    tab.click("Record a reply")
+    tab.type(answer_box(2), "It isn't their job")
+    tab.reload()
+    expect tab.has_text(css("main > .alert"), ": No. 2, Lamp 2 (High Street).")
+    tab.click("Record an enquiry")
+    tab.click("Cancel")
+    expect says_lost(tab, "main", 2)
+    tab.click("Untick all")
+    tab.click(tick_box("Lamp 2"))
+    expect not tab.screen().contains("lost")
+  })
+}
+
 // ## Whatever has been entered, and whatever interrupts it
 
 // Each is a field and what's typed in it, or else something to click.
@@ -100,6 +135,18 @@ test "Escape closes an untouched form, and asks once anything has been entered" 
     tab.click("Record a reply")
     expect tab.value("Their words") == "" and tab.value(answer_box(2)) == ""
     expect tab.count(css(".alert"), showing: "lost") == 0
+  })
+}
+
+test "what's typed to add a body doesn't count as entered in the form behind it" {
+  play(() => {
+    tab = ticking_tab(high_street().0)
+    tab.click(each("Record an enquiry", "Record a reply"))
+    tab.click("Not listed? Add a body")
+    tab.type("Name", "Canal Trust")
+    tab.click("Add")
+    tab.press("escape")
+    expect tab.count(css("dialog")) == 0
   })
 }
 

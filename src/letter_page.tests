@@ -107,6 +107,23 @@ test "the clerk strikes what's left of a letter, and nothing else" with test_tab
   })
 }
 
+test "a reply that's been replaced is counted among those that go, and is struck too"
+    with test_tabs {
+  play(() => {
+    (ann, _) = high_street()
+    _ = ann.send(letter([lamp_1, lamp_2, lamp_3], county, "2027-02-10", :accepted))
+    _ = ann.send(reply(lamp_1, county, "2027-02-20", :declined))
+    tab = ann.open_tab("/letters/1")
+    tab.click("Strike the whole letter")
+    expect tab.is_visible("3 entries will go.")
+    tab.click("Strike it")
+    expect tab.has_text(css(".toasts"), "Struck 3 entries.")
+    expect contacts_given() == ["", "", "", "", ""]
+    expect open_tab("/things/1", browser: "resident").texts(css(".history h3"))
+      == ["County said it isn't their job"]
+  })
+}
+
 test "a letter about 500 things is saved, and its recorder strikes it whole" {
   set_time_limit(2m)
   play(() => {

@@ -71,6 +71,26 @@ test "a number with too many digits is refused at its field, in every form" with
   })
 }
 
+test "a contact that's also too long is refused for that first, except in a body's correction" {
+  play(() => {
+    (_, clerk) = (mill_lane(), signed_in("clerk"))
+    contact = Contact { phone: "01632 960123-4", email: " ".repeat(2_000) }
+    too_long = "That contact is too long. Remove the extra spaces."
+    expect clerk.send(Server.bodies.add(BodyDetails { name: "Trust", contact })) fails e
+      and e.message == too_long
+    expect clerk.send(reply(lamp_4, county, "2027-02-20", :accepted(contact))) fails e
+      and e.message == too_long
+    details = ParishDetails { phone: contact.phone, email: contact.email }
+    expect clerk.send(Server.parish.save(Edit.of(ParishDetails {}, details))) fails e
+      and e.message == too_long
+
+    was = BodyDetails { name: "County" }
+    correction = Edit.of(was, BodyDetails { ..was, contact })
+    expect clerk.send(Server.bodies.correct(county, correction)) fails e
+      and e.message == "Enter one phone number, such as 01632 960123."
+  })
+}
+
 test "a resident's button dials the number that's shown" with test_tabs {
   play(() => {
     (ann, _) = mill_lane()
