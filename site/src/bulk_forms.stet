@@ -6,23 +6,19 @@ import ../../share/naming { numbered }
 import ../../src/bodies { BodyCard }
 import ../../src/bulk_letters { Answer, Item, Shared }
 import ../../src/desk { Choice }
-import ../../src/records { BodyId, ThingId }
+import ../../src/records { BodyId }
 import ./body_forms { ContactFields, NewBodyDialog }
 import ./dates
 import ./entry_forms { BodySelect }
 import ./fields { Field, FormButtons, FormDialog }
 import ./reports
-import ./ticks { TickBox }
+import ./tick_box { TickBox }
+import ./ticks { letter_ticks }
 
-// The screen keeps which things are `ticked`, and which have been `answered` on their own, so that
-// those outlast the form.
 pub view BulkEntryDialog(
   is_reply: Bool,
   choices: List<Choice>,
-  ticked: Set<ThingId>,
-  answered: Set<ThingId>,
-  on.tick: (ThingId, Bool),
-  on.answer: (ThingId, Bool),
+  ticks: letter_ticks,
   on.recorded,
   on.close,
 ) {
@@ -36,14 +32,12 @@ pub view BulkEntryDialog(
   })
 
   // A thing that's unticked keeps its row, so that it can be ticked again.
-  var offered = ticked
-  live things = choices.filter(thing => @offered.has(thing.id) or ticked.has(thing.id))
-  var own_answers = Map<ThingId, Answer>()
+  var offered = ticks.ids
+  live things = choices.filter(thing => @offered.has(thing.id) or ticks.ids.has(thing.id))
   var is_adding_body = false
   var is_begun = false
-  live chosen = @things.filter(thing => ticked.has(thing.id))
-  live items = @chosen.map(thing => Item { thing: thing.id, answer: @own_answers.get(thing.id) })
-  live lost = @chosen.filter(thing => answered.has(thing.id) and not @own_answers.has(thing.id))
+  live items =
+    ticks.things.map(thing => Item { thing: thing.id, answer: ticks.own_answers.get(thing.id) })
   live has_acceptance =
     @draft.answer.accepted.is_on() or @items.any(item => item.answer is some(:accepted))
 
@@ -61,7 +55,7 @@ pub view BulkEntryDialog(
       }
     }
   >
-    if is_reply { <LostAnswers things={@lost}/> }
+    if is_reply { <LostAnswers things={ticks.lost}/> }
     <form
       edits={edit @draft}
       key={is_reply}
@@ -112,23 +106,15 @@ pub view BulkEntryDialog(
           <li>
             <TickBox
               thing={thing}
-              is_ticked={ticked.has(thing.id)}
-              on.change={on.tick((thing.id, value))}
+              is_ticked={ticks.ids.has(thing.id)}
+              on.change={ticks.set_ticked([thing.id], value)}
             />
-            if is_reply and ticked.has(thing.id) {
+            if is_reply and ticks.ids.has(thing.id) {
               <OwnAnswer
                 thing={thing}
-                answer={@own_answers.get(thing.id)}
+                answer={ticks.own_answers.get(thing.id)}
                 known={@known else []}
-                on.change={
-                  if value is some(answer) {
-                    @own_answers[thing.id] = answer
-                  } else {
-                    _ = @own_answers.swap_remove(thing.id)
-                  }
-
-                  on.answer((thing.id, value is not none))
-                }
+                on.change={ticks.set_own_answer(thing.id, value)}
               />
             }
           </li>

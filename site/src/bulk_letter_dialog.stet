@@ -10,7 +10,8 @@ import ./fields { FormButtons, FormDialog }
 import ./letter_dialog { Envelope, Letter, Signed }
 import ./letters
 import ./reports
-import ./ticks { TickBox }
+import ./tick_box { TickBox }
+import ./ticks { letter_ticks }
 
 pub view AddresseeDialog(things: List<ThingId>, on.draft: Brief, on.close) {
   var body = Draft<BodyId>.blank()
@@ -33,14 +34,14 @@ pub view AddresseeDialog(things: List<ThingId>, on.draft: Brief, on.close) {
 pub view BulkLetterDialog(
   brief: Brief,
   choices: List<Choice>,
-  ticked: Set<ThingId>,
-  on.tick: (ThingId, Bool),
+  ticks: letter_ticks,
   on.recorded,
   on.close,
 ) {
   live drafted = brief.topics.map(topic => topic.id)
   live taken_out = choices.filter(thing => thing.is_withdrawn and @drafted.has(thing.id))
-  live things = @drafted.filter(id => ticked.has(id) or not @taken_out.any(thing => thing.id == id))
+  live things =
+    @drafted.filter(id => ticks.ids.has(id) or not @taken_out.any(thing => thing.id == id))
   live envelope = Envelope { to: [(brief.name, brief.email)], subject: letters.bulk_subject(brief) }
 
   <FormDialog title="Write to {brief.name}" on.close={on.close()}>
@@ -69,8 +70,8 @@ pub view BulkLetterDialog(
                 <li>
                   <TickBox
                     thing={thing}
-                    is_ticked={ticked.has(thing.id)}
-                    on.change={on.tick((thing.id, value))}
+                    is_ticked={ticks.ids.has(thing.id)}
+                    on.change={ticks.set_ticked([thing.id], value)}
                   />
                 </li>
               }
