@@ -7,10 +7,12 @@ import ../../src/bodies { BodyCard }
 import ../../src/bulk_letters { Answer, Item, Shared }
 import ../../src/desk { Choice }
 import ../../src/records { BodyId }
-import ./body_forms { ContactFields, NewBodyDialog }
+import ./body_select { BodyChoiceDialog }
 import ./dates
-import ./entry_forms { BodySelect }
-import ./fields { Field, FormButtons, FormDialog }
+import ./exchange_fields {
+  DirectContact, ThreeAnswers, WhoReplied, WhoWasAsked, WhomToAsk, WordsAndReference,
+}
+import ./fields { FormButtons }
 import ./reports
 import ./tick_box { TickBox }
 import ./ticks { letter_ticks }
@@ -24,7 +26,6 @@ pub view BulkEntryDialog(
 ) {
   live known = Server.bodies.list()
 
-  // A reply's date isn't preset, since an old letter that was given today's would outrank a newer.
   var draft = Draft<Shared>.blank().preset((edit new) => {
     if is_reply { return }
     new.date.set(dates.today)
@@ -34,14 +35,13 @@ pub view BulkEntryDialog(
   // A thing that's unticked keeps its row, so that it can be ticked again.
   var offered = ticks.ids
   live things = choices.filter(thing => @offered.has(thing.id) or ticks.ids.has(thing.id))
-  var is_adding_body = false
   var is_begun = false
   live items =
     ticks.things.map(thing => Item { thing: thing.id, answer: ticks.own_answers.get(thing.id) })
   live has_acceptance =
     @draft.answer.accepted.is_on() or @items.any(item => item.answer is some(:accepted))
 
-  <FormDialog
+  <BodyChoiceDialog
     title="Record {if is_reply { "a reply" } else { "an enquiry" }} about {@items.size.with_noun("thing", "things")}"
     on.close={
       if not @is_begun
@@ -55,75 +55,67 @@ pub view BulkEntryDialog(
       }
     }
   >
-    if is_reply { <LostAnswers things={ticks.lost}/> }
-    <form
-      edits={edit @draft}
-      key={is_reply}
-      on.input={@is_begun = true}
-      // A date field has no input to tell of until it's whole.
-      on.keydown={if event.key.to_int() is not none { @is_begun = true }}
-      on.submit={
-        reports.show(await Server.bulk_letters.record(@items, form))
-        form.reset()
-        on.recorded()
-      }
-    >
-      <div class="field-pairs">
-        <BodySelect
-          label={if is_reply { "Who replied?" } else { "Who was asked?" }}
-          body={edit @draft.body}
-          on.missing={@is_adding_body = true}
-        />
-        <Field
-          label={if is_reply { "Date of their reply" } else { "Date asked" }}
-          type="date"
-          value={edit @draft.date}
-          required
-        />
-      </div>
-      if is_reply {
-        <AnswerForAll answer={edit @draft.answer} on.missing={@is_adding_body = true}/>
-      }
-
-      // One that's been begun stays, since a slip in it would stop the form.
-      if @has_acceptance or @draft.contact.value() != Contact {} {
-        <details>
-          <summary>"They gave a direct contact"</summary>
-          <p class="muted">"It goes with each thing that they accept."</p>
-          <ContactFields contact={edit @draft.contact}/>
-        </details>
-      }
-      <label>
-        if is_reply { "Their words" } else { "What was asked" }
-        <textarea value={edit @draft.words}></textarea>
-      </label>
-      <Field label="Their reference" value={edit @draft.reference} autocomplete="off"/>
-      <p class="alert">
-        "Residents can read what you record here. Anything private belongs in a working note."
-      </p>
-      <ul class="ticks" aria-label="The things">
-        for thing in @things {
-          <li>
-            <TickBox
-              thing={thing}
-              is_ticked={ticks.ids.has(thing.id)}
-              on.change={ticks.set_ticked([thing.id], value)}
-            />
-            if is_reply and ticks.ids.has(thing.id) {
-              <OwnAnswer
-                thing={thing}
-                answer={ticks.own_answers.get(thing.id)}
-                known={@known else []}
-                on.change={ticks.set_own_answer(thing.id, value)}
-              />
-            }
-          </li>
+    view content(adder) {
+      if is_reply { <LostAnswers things={ticks.lost}/> }
+      <form
+        edits={edit @draft}
+        key={is_reply}
+        on.input={@is_begun = true}
+        // A date field has no input to tell of until it's whole.
+        on.keydown={if event.key.to_int() is not none { @is_begun = true }}
+        on.submit={
+          reports.show(await Server.bulk_letters.record(@items, form))
+          form.reset()
+          on.recorded()
         }
-      </ul>
-      <FormButtons submit="Record" on.cancel={on.close()}/>
-    </form>
-  </FormDialog>
-  if @is_adding_body { <NewBodyDialog on.close={@is_adding_body = false}/> }
+      >
+        if is_reply {
+          <WhoReplied body={edit @draft.body} date={edit @draft.date} adder={adder}/>
+          <ThreeAnswers legend="What did they say? You can change it for any thing below.">
+            view radio(name) {
+              <input type="radio" value={name} checked={edit @draft.answer}/>
+            }
+          </ThreeAnswers>
+          <WhomToAsk referred={edit @draft.answer.referred} adder={adder}/>
+        } else {
+          <WhoWasAsked body={edit @draft.body} date={edit @draft.date} adder={adder}/>
+        }
+
+        // One that's been begun stays, since a slip in it would stop the form.
+        if @has_acceptance or @draft.contact.value() != Contact {} {
+          <DirectContact
+            contact={edit @draft.contact}
+            hint="It goes with each thing that they accept."
+          />
+        }
+        <WordsAndReference
+          label={if is_reply { "Their words" } else { "What was asked" }}
+          words={edit @draft.words}
+          reference={edit @draft.reference}
+        />
+        <ul class="ticks" aria-label="The things">
+          for thing in @things {
+            <li>
+              <TickBox
+                thing={thing}
+                is_ticked={ticks.ids.has(thing.id)}
+                on.change={ticks.set_ticked([thing.id], value)}
+              />
+              if is_reply and ticks.ids.has(thing.id) {
+                <OwnAnswer
+                  thing={thing}
+                  answer={ticks.own_answers.get(thing.id)}
+                  known={@known else []}
+                  on.change={ticks.set_own_answer(thing.id, value)}
+                />
+              }
+            </li>
+          }
+        </ul>
+        <FormButtons submit="Record" on.cancel={on.close()}/>
+      </form>
+    }
+  </BodyChoiceDialog>
 }
 
 pub view LostAnswers(things: List<Choice>) {
@@ -135,24 +127,6 @@ pub view LostAnswers(things: List<Choice>) {
   <p class="alert warning no-print" role="alert">
     "These things' own answers were lost. Give them again in the reply, or they'll get the answer for all: {@names.join("; ")}."
   </p>
-}
-
-view AnswerForAll(edit answer: Draft<Answer>, on.missing) {
-  <fieldset class="choices">
-    <legend>"What did they say? You can change it for any thing below."</legend>
-    <label><input type="radio" value="accepted" checked={edit @answer}/> "It's their job"</label>
-    <label>
-      <input type="radio" value="declined" checked={edit @answer}/> "It isn't their job"
-    </label>
-    <label><input type="radio" value="referred" checked={edit @answer}/> "Ask someone else"</label>
-  </fieldset>
-  if @answer.referred.is_on() {
-    <BodySelect
-      label="Who did they say to ask?"
-      body={edit @answer.referred}
-      on.missing={on.missing()}
-    />
-  }
 }
 
 // The answer is none while the thing has the one that's set for all.

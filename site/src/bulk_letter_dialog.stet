@@ -4,8 +4,7 @@ import ../../src/bulk_drafts { Brief }
 import ../../src/bulk_letters
 import ../../src/desk { Choice }
 import ../../src/records { BodyId, ThingId }
-import ./body_forms { NewBodyDialog }
-import ./entry_forms { BodySelect }
+import ./body_select { BodyChoiceDialog, BodySelect }
 import ./fields { FormButtons, FormDialog }
 import ./letter_dialog { Envelope, Letter, Signed }
 import ./letters
@@ -15,19 +14,22 @@ import ./ticks { letter_ticks }
 
 pub view AddresseeDialog(things: List<ThingId>, on.draft: Brief, on.close) {
   var body = Draft<BodyId>.blank()
-  var is_adding_body = false
 
-  <FormDialog title="Write about {things.size.with_noun("thing", "things")}" on.close={on.close()}>
-    <form
-      edits={edit @body}
-      key={1}
-      on.submit={on.draft(await Server.bulk_drafts.brief(things, form))}
-    >
-      <BodySelect label="Who is it to?" body={edit @body} on.missing={@is_adding_body = true}/>
-      <FormButtons submit="Draft it" on.cancel={on.close()}/>
-    </form>
-  </FormDialog>
-  if @is_adding_body { <NewBodyDialog on.close={@is_adding_body = false}/> }
+  <BodyChoiceDialog
+    title="Write about {things.size.with_noun("thing", "things")}"
+    on.close={on.close()}
+  >
+    view content(adder) {
+      <form
+        edits={edit @body}
+        key={1}
+        on.submit={on.draft(await Server.bulk_drafts.brief(things, form))}
+      >
+        <BodySelect label="Who is it to?" body={edit @body} adder={adder}/>
+        <FormButtons submit="Draft it" on.cancel={on.close()}/>
+      </form>
+    }
+  </BodyChoiceDialog>
 }
 
 // Only a thing that the clerk has taken out since the letter was drafted can be unticked here.
