@@ -6,11 +6,12 @@ import ../../src/bodies { Owed }
 import ../../src/bulk_drafts { Brief }
 import ../../src/desk { Choice }
 import ../../src/records { BodyId, ThingId }
-import ./bulk_forms { BulkEntryDialog, LostAnswers }
+import ./bulk_forms { BulkEnquiryDialog, BulkReplyDialog }
 import ./bulk_letter_dialog { AddresseeDialog, BulkLetterDialog }
 import ./directory_screen { LooserMatches, SearchBoard }
 import ./finding
 import ./layout { Shell }
+import ./own_answers { LostAnswers }
 import ./tick_box { TickBox }
 import ./ticks { letter_ticks }
 
@@ -118,15 +119,20 @@ view TickScreen(
     </div>
   </div>
   match @open {
-    some(:reply | :enquiry) => <BulkEntryDialog
-      is_reply={@open == :reply}
+    some(:reply) => <BulkReplyDialog
       choices={@things}
       ticks={@ticks}
       on.recorded={finish()}
       on.close={
-        if @open == :reply { @ticks.forget_answers() }
+        @ticks.forget_answers()
         @open = none
       }
+    />
+    some(:enquiry) => <BulkEnquiryDialog
+      choices={@things}
+      ticks={@ticks}
+      on.recorded={finish()}
+      on.close={@open = none}
     />
     some(:addressee) => <AddresseeDialog
       things={@ticks.things.map(thing => thing.id)}
