@@ -3,7 +3,7 @@ import ../../src/entries
 import ../../src/history { Provenance, ShownEntry }
 import ../../src/records { ThingId }
 import ./dates
-import ./fields { Field, FormButtons, FormDialog }
+import ./strike_dialog { StrikeDialog }
 
 pub view HistoryList(thing: ThingId, shown: List<ShownEntry>) {
   // A printout is a resident's, and has no struck entries.
@@ -68,7 +68,13 @@ view EntryRow(thing: ThingId, entry: ShownEntry) {
 
       // This goes if the reader is signed out, since a visitor's positions aren't the saved ones.
       if @is_striking {
-        <StrikeDialog thing={thing} entry={entry} on.close={@is_striking = false}/>
+        <StrikeDialog
+          title="Strike this entry?"
+          what="{sentence(entry)}, {dates.written(entry.date)}."
+          effect="It will stop counting, and residents will no longer see it."
+          on.strike={await Server.entries.strike(thing, entry.position, value)}
+          on.close={@is_striking = false}
+        />
       }
     }
   </li>
@@ -79,22 +85,4 @@ fn byline(provenance: Provenance) -> Text {
   strike = provenance.strike else return recorded
   reason = if strike.reason.is_blank() { "." } else { ": {strike.reason}" }
   "{recorded} Struck by {strike.author} on {dates.written(dates.day_of(strike.at))}{reason}"
-}
-
-view StrikeDialog(thing: ThingId, entry: ShownEntry, on.close) {
-  <FormDialog title="Strike this entry?" on.close={on.close()}>
-    <form
-      on.submit={
-        await Server.entries.strike(thing, entry.position, form)
-        on.close()
-      }
-    >
-      <p><strong>"{sentence(entry)}, {dates.written(entry.date)}."</strong></p>
-      <p>
-        "It will stop counting, and residents will no longer see it. It stays on the council's record, and can't be unstruck."
-      </p>
-      <Field label="Reason" hint="Only the council sees this." name="reason" autofocus/>
-      <FormButtons submit="Strike it" on.cancel={on.close()}/>
-    </form>
-  </FormDialog>
 }

@@ -7,8 +7,8 @@ import ../../src/history { Said, Standing }
 import ../../src/letter_page { Covered }
 import ../../src/records { LetterId }
 import ./dates
-import ./fields { Field, FormButtons, FormDialog }
 import ./layout { Shell }
+import ./strike_dialog { StrikeDialog }
 
 view LetterScreen(number: Int) at "/letters/{number}" in Shell {
   live letter = await Server.letter_page.show(LetterId(number))
@@ -36,7 +36,16 @@ view LetterScreen(number: Int) at "/letters/{number}" in Shell {
   }
   <CoveredTable rows={@letter.things.map(row_for)}/>
   if @is_striking {
-    <StrikeLetterDialog id={LetterId(number)} unstruck={@unstruck} on.close={@is_striking = false}/>
+    <StrikeDialog
+      title="Strike the whole letter?"
+      what="{@unstruck.with_noun("entry", "entries")} will go."
+      effect="The letter will stop counting, even for a thing that's been taken out, and residents will no longer see it."
+      on.strike={
+        struck = await Server.bulk_letters.strike(LetterId(number), value)
+        toasts.show("Struck {struck.with_noun("entry", "entries")}.", kind: :success)
+      }
+      on.close={@is_striking = false}
+    />
   }
 }
 
@@ -93,23 +102,4 @@ view CoveredTable(rows: List<Row>) {
     }
   </data_table.Table>
   <data_table.Footer table={@table}/>
-}
-
-view StrikeLetterDialog(id: LetterId, unstruck: Int, on.close) {
-  <FormDialog title="Strike the whole letter?" on.close={on.close()}>
-    <form
-      on.submit={
-        struck = await Server.bulk_letters.strike(id, form)
-        toasts.show("Struck {struck.with_noun("entry", "entries")}.", kind: :success)
-        on.close()
-      }
-    >
-      <p><strong>"{unstruck.with_noun("entry", "entries")} will go."</strong></p>
-      <p>
-        "The letter will stop counting, even for a thing that's been taken out, and residents will no longer see it. It stays on the council's record, and can't be unstruck."
-      </p>
-      <Field label="Reason" hint="Only the council sees this." name="reason" autofocus/>
-      <FormButtons submit="Strike it" on.cancel={on.close()}/>
-    </form>
-  </FormDialog>
 }
