@@ -9,5 +9,4 @@
 .answer h2 { font-size: clamp(1.5rem, 4vw, 2rem); line-height: 1.15; color: var(--tone) }
 .eyebrow { font-size: 0.8rem; font-weight: 600; letter-spacing: 0.06em; text-transform: uppercase }
 
-.answer > .contact-links:not(:empty) { margin-top: 0.5rem }
-.contact-links a { max-width: 100%; border: 1px solid var(--border); background: var(--card); white-space: normal }
+.answer > :global(.contact-links):not(:empty) { margin-top: 0.5rem }

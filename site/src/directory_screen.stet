@@ -8,6 +8,7 @@ import ../../src/parish
 import ./finding
 import ./last_updated { LastUpdated }
 import ./layout { Shell }
+import ./search_board { LooserMatches, SearchBoard }
 import ./thing_forms { NewThingDialog }
 import ./wording { KindIcon, StatusBadge }
 
@@ -53,51 +54,9 @@ view DirectoryScreen(edit search: Text = "", edit kind: Kind? = none) at "/" in 
   if @is_adding { <NewThingDialog on.close={@is_adding = false}/> }
 }
 
-pub view SearchBoard(
-  title: Str,
-  blurb: Str,
-  listings: List<Listing>,
-  edit search: Text,
-  edit kind: Kind?,
-) {
-  <div class="hero">
-    <h1>{title}</h1>
-    <p>{blurb}</p>
-    <input
-      type="search"
-      class="search"
-      aria-label="Search"
-      placeholder="Try a road name, or “lamp”"
-      value={edit @search}
-    />
-    <KindFilter listings={listings} chosen={edit @kind}/>
-  </div>
-}
-
-pub view LooserMatches() {
-  <p class="alert warning" role="status">
-    "These are looser matches. Each word was looked for separately, so some may not be what you meant."
-  </p>
-}
-
 fn summary(shown: [Listing]) -> Text {
   settled = shown.count(listing => listing.responsible is not none)
   "{shown.size.with_noun("thing", "things")}, {settled} with a contact"
-}
-
-view KindFilter(listings: List<Listing>, edit chosen: Kind?) {
-  live kinds =
-    Kind.all.filter(kind => kind == @chosen or listings.any(it => it.details.kind == kind))
-
-  if @kinds.is_empty() { return }
-  <div class="chips no-print" role="group" aria-label="Kind of thing">
-    <button aria-pressed={@chosen is none} on.click={@chosen = none}>"All"</button>
-    for kind in @kinds key kind {
-      <button aria-pressed={@chosen == kind} on.click={@chosen = kind}>
-        <KindIcon kind={kind}/>{kind.plural}
-      </button>
-    }
-  </div>
 }
 
 view ListingCard(listing: Listing) {

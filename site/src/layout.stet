@@ -9,7 +9,7 @@ import ../../share/contacts { Contact }
 import ../../src/account { Me }
 import ../../src/parish
 import ../../src/records { ParishDetails }
-import ./answer { ContactLinks }
+import ./contact_links { ContactLinks }
 import ./paper { Paper }
 import ./reports { Reports }
 import ./sign_in { SignInAgain }

@@ -4,10 +4,10 @@ import ../../src/bodies { Owed }
 import ../../src/desk { Choice }
 import ../../src/listings { Listing }
 import ../../src/records { BodyId, ThingId }
-import ./directory_screen { LooserMatches, SearchBoard }
 import ./finding
 import ./layout { Shell }
 import ./own_answers { LostAnswers }
+import ./search_board { LooserMatches, SearchBoard }
 import ./tick_bar { Form, TickBar }
 import ./tick_box { TickBox }
 import ./ticks { letter_ticks }
