@@ -6,11 +6,10 @@ import ./account { signed_in }
 import ./helpers { add_body, add_thing, letter, reply }
 import ./main { play }
 import ./people { councillor, invited }
-import ./records { BodyDetails }
+import ./records { BodyDetails, BodyId, ThingId }
 import ./directory
 import ../share/contacts { Contact }
 import ./verdict { ours }
-import ./village { county, district, post_office_lamp }
 import ./bodies
 import ./entries
 import ./notes
@@ -52,13 +51,18 @@ test "only the clerk can tell what a councillor's email address is" with scenari
   })
 }
 
+// The parish that `expect_hidden` makes.
+const the_lamp = ThingId(1)
+const county = BodyId(1)
+const district = BodyId(2)
+
 // Plays a scene in which the first or the second of two things happens to a lamp that the county
 // has accepted, and fails if a visitor can tell which. The secret gets Ann, and then Bo.
 fn expect_hidden(secret: concurrent fn(TestClient, TestClient, Bool) -> Reply) {
   two_worlds.run(play, worlds => {
     (ann, bo) = (councillor("Ann"), councillor("Bo"))
     _ = (add_thing(ann, "Lamp"), add_body(ann, "County"), add_body(ann, "District"))
-    _ = ann.send(reply(post_office_lamp, county, "2027-02-01", ours))
+    _ = ann.send(reply(the_lamp, county, "2027-02-01", ours))
     _ = worlds.secretly_either(
       owner: ann,
       outsiders: [anonymous()],
@@ -67,8 +71,8 @@ fn expect_hidden(secret: concurrent fn(TestClient, TestClient, Bool) -> Reply) {
     )
 
     // This would show if the secret had used up a number.
-    _ = ann.send(reply(post_office_lamp, district, "2027-01-01", :declined))
-    _ = anonymous().send(Server.directory.thing(post_office_lamp))
+    _ = ann.send(reply(the_lamp, district, "2027-01-01", :declined))
+    _ = anonymous().send(Server.directory.thing(the_lamp))
   })
 }
 
@@ -76,7 +80,7 @@ test "a visitor can't tell who recorded an entry, or when" with scenarios {
   set_time_limit(5m)
   expect_hidden((ann, bo, is_first) => {
     if is_first { wait(1m) }
-    (if is_first { ann } else { bo }).post_call(reply(post_office_lamp, county, "2027-02-02", ours))
+    (if is_first { ann } else { bo }).post_call(reply(the_lamp, county, "2027-02-02", ours))
   })
 }
 
@@ -93,11 +97,11 @@ test "a visitor can't tell that there is a struck entry" with scenarios {
   set_time_limit(5m)
   expect_hidden((ann, _, is_first) => {
     if not is_first {
-      return ann.post_call(Server.notes.add(post_office_lamp, "Nothing to strike"))
+      return ann.post_call(Server.notes.add(the_lamp, "Nothing to strike"))
     }
 
-    _ = ann.send(reply(post_office_lamp, district, "2027-02-02", :referred(county), "Not ours"))
-    ann.post_call(Server.entries.strike(post_office_lamp, 1, "The wrong lamp"))
+    _ = ann.send(reply(the_lamp, district, "2027-02-02", :referred(county), "Not ours"))
+    ann.post_call(Server.entries.strike(the_lamp, 1, "The wrong lamp"))
   })
 }
 
@@ -107,7 +111,7 @@ test "a visitor can't tell the contact of a body that isn't responsible" with sc
     contact = Contact { phone: if is_first { "01632 960888" } else { "01632 960999" } }
     was = BodyDetails { name: "District" }
     _ = ann.send(Server.bodies.correct(district, Edit.of(was, BodyDetails { ..was, contact })))
-    ann.post_call(reply(post_office_lamp, district, "2027-02-02", :accepted(contact)))
+    ann.post_call(reply(the_lamp, district, "2027-02-02", :accepted(contact)))
   })
 }
 

@@ -6,7 +6,7 @@ import ./main { play }
 import ./things
 import ./verdict { ours }
 import ./village {
-  county, district, drainage, gully, hedge, housing, post_office_lamp, village, water,
+  county, district, drainage, gully, hedge, housing_trust, post_office_lamp, village, water,
 }
 
 with scenarios
@@ -72,12 +72,12 @@ test "a thing leaves the trays when it's settled, and its circle is still on vie
 test "the likeliest body has the most things of the kind, and hasn't been asked" {
   play(() => {
     (ann, _) = village()
-    for i, body in [county, water, water, housing, housing, housing] {
+    for i, body in [county, water, water, housing_trust, housing_trust, housing_trust] {
       _ = ann.send(reply(add_thing(ann, "Road {i}", :road), body, "2027-02-01", ours))
     }
 
     pothole = add_thing(ann, "Pothole", :road)
-    _ = ann.send(reply(pothole, housing, "2027-02-01", :declined))
+    _ = ann.send(reply(pothole, housing_trust, "2027-02-01", :declined))
     [.., case] = ann.send(Server.desk.cases()) else never
     expect case.steps.map(step => (step.purpose, step.to[0].id)) == [(:try_likely(2), water)]
     expect case.untried.size == 4 and not case.untried.has("Hiram's Housing Trust")
@@ -119,7 +119,7 @@ test "a thing with a circle and a body to ask is in both trays, and is called a 
     with test_tabs {
   play(() => {
     (ann, _) = village()
-    _ = ann.send(reply(gully, housing, "2027-02-25", :referred(drainage)))
+    _ = ann.send(reply(gully, housing_trust, "2027-02-25", :referred(drainage)))
     tab = ann.open_tab("/desk")
     expect tray(tab, "circles") == ["Gully that floods"]
     expect steps_in(tab, "to_ask")[0]

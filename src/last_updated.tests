@@ -12,12 +12,14 @@ import ./main { play }
 import ./notes
 import ./people { councillor }
 import ./printout { printout }
-import ./records { BodyDetails, ThingDetails, ThingId }
+import ./records { BodyDetails, BodyId, ThingDetails, ThingId }
 import ./things
 import ./verdict { ours }
-import ./village { county, district }
 
 with scenarios
+
+const county = BodyId(1)
+const district = BodyId(2)
 
 const lamp_1 = ThingId(1)
 const lamp_2 = ThingId(2)

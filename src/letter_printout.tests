@@ -4,9 +4,10 @@ import server/scenarios { wait }
 import ./account { signed_in }
 import ./helpers { add_thing, letter }
 import ./main { play }
+import ./mill_lane { county, district, mill_lane, the_lamp }
 import ./printout { printout }
 import ./things
-import ./village { county, district, gully, lamp_4, mill_lane, village }
+import ./village { gully, village }
 
 with scenarios
 
@@ -36,7 +37,8 @@ test "a letter from a desk of 120 lamps is one sheet, and the desk then prints a
   set_time_limit(2m)
   play(() => {
     (ann, _) = mill_lane()
-    lamps = [lamp_4] + List.filled_by(119, i => add_thing(ann, "Lamp {i + 5}", place: "Mill Lane"))
+    lamps =
+      [the_lamp] + List.filled_by(119, i => add_thing(ann, "Lamp {i + 5}", place: "Mill Lane"))
     _ = ann.send(letter(lamps, district, "2027-02-01", :referred(county)))
     tab = ann.open_tab("/desk")
     desk = printout(tab)

@@ -7,13 +7,14 @@ import ./account { signed_in }
 import ./bodies
 import ./entries
 import ./main { play_after }
-import ./records { BodyDetails, ThingDetails }
+import ./records { BodyDetails, BodyId, ThingDetails }
 import ./state { database }
 import ./things
 import ./verdict { said }
-import ./village { county }
 
 with scenarios, test_tabs
+
+const county = BodyId(1)
 
 // Every tenth lamp is in Mill Lane. The rest are in High Street, where District has been asked
 // about each, after saying to ask County.

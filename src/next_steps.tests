@@ -11,7 +11,7 @@ import ./main { play }
 import ./people { councillor }
 import ./records { BodyDetails, Exchange, ThingId }
 import ./verdict { ours }
-import ./village { county, district, gully, hedge, housing, village }
+import ./village { county, district, gully, hedge, housing_trust, village }
 
 with scenarios
 
@@ -57,7 +57,7 @@ test "a sent letter is recorded for its addressee, even if the trail has moved o
     tab.click("Draft a letter to Silverbridge District Council about Bus shelter")
     expect tab.value("Letter").contains("Barset County Council referred us to you.")
 
-    _ = ann.send(reply(ThingId(4), county, "2027-02-28", :referred(housing)))
+    _ = ann.send(reply(ThingId(4), county, "2027-02-28", :referred(housing_trust)))
     expect becomes_true(5s, () => tab.has_text(css("#tray-to_ask"), "Ask Hiram's Housing Trust"))
     tab.click("I've sent it")
     expect tab.texts(css("#tray-waiting .steps p"))[0]

@@ -9,10 +9,10 @@ import ./bulk_letters { Item, Shared }
 import ./helpers { reply }
 import ./high_street { begin_reply }
 import ./main { play }
+import ./mill_lane { county, mill_lane, the_lamp }
 import ./parish
 import ./records { BodyDetails, ParishDetails }
 import ./verdict { ours, said }
-import ./village { county, lamp_4, mill_lane }
 
 with scenarios
 
@@ -78,7 +78,7 @@ test "a contact that's also too long is refused for that first, except in a body
     too_long = "That contact is too long. Remove the extra spaces."
     expect clerk.send(Server.bodies.add(BodyDetails { name: "Trust", contact })) fails e
       and e.message == too_long
-    expect clerk.send(reply(lamp_4, county, "2027-02-20", :accepted(contact))) fails e
+    expect clerk.send(reply(the_lamp, county, "2027-02-20", :accepted(contact))) fails e
       and e.message == too_long
     details = ParishDetails { phone: contact.phone, email: contact.email }
     expect clerk.send(Server.parish.save(Edit.of(ParishDetails {}, details))) fails e
@@ -104,7 +104,7 @@ test "a resident's button dials the number that's shown" with test_tabs {
       ("+44 01632 960123", "+441632960123"),
       ("+353 1 555 0123", "+35315550123"),
     ] {
-      _ = ann.send(reply(lamp_4, county, "2027-02-20", :accepted(Contact { phone })))
+      _ = ann.send(reply(the_lamp, county, "2027-02-20", :accepted(Contact { phone })))
       expect dialled(open_tab("/things/1", browser: "resident"), phone) == "tel:{number}"
     }
   })
@@ -150,8 +150,8 @@ test "every export takes just the numbers that the rule allows, and each dials a
     answers = [
       clerk.post_call(Server.bodies.add(BodyDetails { name: "Trust", contact })),
       clerk.post_call(Server.bodies.correct(county, Edit.of(was, BodyDetails { ..was, contact }))),
-      clerk.post_call(reply(lamp_4, county, "2027-02-20", :accepted(contact))),
-      clerk.post_call(Server.bulk_letters.record([Item { thing: lamp_4 }], shared)),
+      clerk.post_call(reply(the_lamp, county, "2027-02-20", :accepted(contact))),
+      clerk.post_call(Server.bulk_letters.record([Item { thing: the_lamp }], shared)),
       clerk.post_call(Server.parish.save(Edit.of(ParishDetails {}, ParishDetails { phone }))),
     ]
 

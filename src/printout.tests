@@ -9,10 +9,10 @@ import ./entries
 import ./helpers { add_thing, reply }
 import ./high_street { begin_reply }
 import ./main { play }
+import ./mill_lane { county, district, mill_lane, the_lamp }
 import ./notes
 import ./records { BodyDetails, Event }
 import ./verdict { ours }
-import ./village { county, district, lamp_4, mill_lane }
 
 with scenarios
 
@@ -29,10 +29,10 @@ fn clerks_page() -> BrowserTab {
   was = BodyDetails { name: "County" }
   contact = Contact { website: "https://county.example/lamps" }
   _ = ann.send(Server.bodies.correct(county, Edit.of(was, BodyDetails { ..was, contact })))
-  _ = ann.send(reply(lamp_4, county, "2027-02-10", ours))
-  _ = bo.send(reply(lamp_4, district, "2027-02-01", ours))
-  clerk.send(Server.entries.strike(lamp_4, 1, "Bo misread the letter"))
-  ann.send(Server.notes.add(lamp_4, "Ring Jim at home"))
+  _ = ann.send(reply(the_lamp, county, "2027-02-10", ours))
+  _ = bo.send(reply(the_lamp, district, "2027-02-01", ours))
+  clerk.send(Server.entries.strike(the_lamp, 1, "Bo misread the letter"))
+  ann.send(Server.notes.add(the_lamp, "Ring Jim at home"))
   clerk.open_tab("/things/1")
 }
 
@@ -63,7 +63,9 @@ test "the clerk's printout reads the same as a resident's" with test_tabs {
 test "an entry from a letter about several things prints as an ordinary one" with test_tabs {
   play(() => {
     (ann, bo) = mill_lane()
-    _ = bo.send(helpers.letter([lamp_4, add_thing(bo, "Lamp 5")], county, "2027-02-20", :accepted))
+    _ = bo.send(
+      helpers.letter([the_lamp, add_thing(bo, "Lamp 5")], county, "2027-02-20", :accepted)
+    )
     tab = ann.open_tab("/things/1")
     expect tab.is_visible("From a letter about 2 things") and not printout(tab).contains("letter")
     expect_residents_printout(tab)
@@ -73,7 +75,7 @@ test "an entry from a letter about several things prints as an ordinary one" wit
 test "what a letter did stays off a thing's printout" with test_tabs {
   play(() => {
     (ann, _) = mill_lane()
-    _ = ann.send(reply(lamp_4, district, "2027-02-01", ours))
+    _ = ann.send(reply(the_lamp, district, "2027-02-01", ours))
     tab = ann.open_tab("/letters/new?tick=1")
     begin_reply(tab, "2027-02-20", "It's their job")
     tab.click("Record")
@@ -129,7 +131,7 @@ type Letters = List<Letter> where it.size <= 4
 
 fn expect_same_printouts(letters: [Letter], is_clerks: Bool) {
   ((ann, bo), clerk) = (mill_lane(), signed_in("clerk"))
-  bo.send(Server.notes.add(lamp_4, "Ring Jim at home"))
+  bo.send(Server.notes.add(the_lamp, "Ring Jim at home"))
   for position, letter in letters {
     (body, other) = if letter.is_countys { (county, district) } else { (district, county) }
     event: Event = match letter.answer {
@@ -141,9 +143,9 @@ fn expect_same_printouts(letters: [Letter], is_clerks: Bool) {
     }
 
     author = if letter.is_anns { ann } else { bo }
-    _ = author.send(reply(lamp_4, body, "2027-02-0{letter.day}", event, "Letter {position}"))
+    _ = author.send(reply(the_lamp, body, "2027-02-0{letter.day}", event, "Letter {position}"))
     if letter.is_struck {
-      clerk.send(Server.entries.strike(lamp_4, position, "A slip"))
+      clerk.send(Server.entries.strike(the_lamp, position, "A slip"))
     }
   }
 
@@ -186,8 +188,8 @@ const ways_to_cover: List<List<Text>> = [
 
 fn page_with_a_lead() -> BrowserTab {
   (ann, _) = mill_lane()
-  _ = ann.send(reply(lamp_4, county, "2027-02-01", :referred(district)))
-  ann.send(Server.notes.add(lamp_4, "Ring Jim at home"))
+  _ = ann.send(reply(the_lamp, county, "2027-02-01", :referred(district)))
+  ann.send(Server.notes.add(the_lamp, "Ring Jim at home"))
   ann.open_tab("/things/1")
 }
 

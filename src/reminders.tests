@@ -4,7 +4,7 @@ import server/scenarios
 import ./entries
 import ./helpers { reply }
 import ./main { play }
-import ./village { county, lamp_4, mill_lane }
+import ./mill_lane { county, mill_lane, the_lamp }
 
 with scenarios
 
@@ -13,7 +13,7 @@ fn waits(tab: BrowserTab) -> List<Text> { tab.texts(css(".steps p")) }
 test "a reminder doesn't hide a late reply" with test_tabs {
   play(() => {
     (ann, _) = mill_lane()
-    _ = ann.send(reply(lamp_4, county, "2026-06-01", :asked))
+    _ = ann.send(reply(the_lamp, county, "2026-06-01", :asked))
     tab = ann.open_tab("/desk")
     expect waits(tab) == ["County was asked 273 days ago. Overdue"]
     tab.click("Draft a letter to County about Lamp 4")
@@ -31,17 +31,17 @@ test "a reminder doesn't hide a late reply" with test_tabs {
 test "the wait is from the first enquiry after the last reply, and follows strikes" with test_tabs {
   play(() => {
     (ann, _) = mill_lane()
-    _ = ann.send(reply(lamp_4, county, "2026-12-01", :asked))
-    _ = ann.send(reply(lamp_4, county, "2026-12-10", :declined))
-    for day in ["2027-02-20", "2027-02-01"] { _ = ann.send(reply(lamp_4, county, day, :asked)) }
+    _ = ann.send(reply(the_lamp, county, "2026-12-01", :asked))
+    _ = ann.send(reply(the_lamp, county, "2026-12-10", :declined))
+    for day in ["2027-02-20", "2027-02-01"] { _ = ann.send(reply(the_lamp, county, day, :asked)) }
 
     reminded = "and was last reminded on 20 February 2027."
     expect waits(ann.open_tab("/desk")) == ["County was asked 28 days ago, {reminded}"]
-    ann.send(Server.entries.strike(lamp_4, 1, ""))
+    ann.send(Server.entries.strike(the_lamp, 1, ""))
     expect waits(ann.open_tab("/desk")) == ["County was asked 90 days ago, {reminded} Overdue"]
-    ann.send(Server.entries.strike(lamp_4, 0, ""))
+    ann.send(Server.entries.strike(the_lamp, 0, ""))
     expect waits(ann.open_tab("/desk")) == ["County was asked 28 days ago, {reminded}"]
-    ann.send(Server.entries.strike(lamp_4, 2, ""))
+    ann.send(Server.entries.strike(the_lamp, 2, ""))
     expect waits(ann.open_tab("/desk")) == ["County was asked 28 days ago."]
   })
 }

@@ -9,11 +9,11 @@ import ./directory
 import ./entries
 import ./helpers { reply }
 import ./main { play }
+import ./mill_lane { county, district, mill_lane, the_lamp }
 import ./notes
 import ./records { BodyDetails, BodyId, ThingDetails }
 import ./things
 import ./verdict { ours }
-import ./village { county, district, lamp_4, mill_lane }
 
 with scenarios
 
@@ -22,7 +22,7 @@ fn saved_body(client: TestClient, id: BodyId) -> BodyDetails {
 }
 
 fn saved_lamp(client: TestClient) -> ThingDetails {
-  client.send(Server.directory.thing(lamp_4)).listing.details
+  client.send(Server.directory.thing(the_lamp)).listing.details
 }
 
 fn correct_body(client: TestClient, id: BodyId, change: fn(edit BodyDetails)) {
@@ -37,7 +37,7 @@ fn correct_lamp(client: TestClient, change: fn(edit ThingDetails)) {
   was = saved_lamp(client)
   var now = copy was
   change(edit now)
-  _ = client.send(Server.things.correct(lamp_4, Edit.of(was, now)))
+  _ = client.send(Server.things.correct(the_lamp, Edit.of(was, now)))
   expect saved_lamp(client) == now
 }
 
@@ -48,12 +48,12 @@ fn expect_left_to_clerk(correction: fn() fails CallError) {
 test "whoever added a body or a thing can rename it until someone else's entry is about it" {
   play(() => {
     (ann, bo) = mill_lane()
-    _ = ann.send(reply(lamp_4, county, "2027-02-01", ours))
-    bo.send(Server.notes.add(lamp_4, "It flickers"))
+    _ = ann.send(reply(the_lamp, county, "2027-02-01", ours))
+    bo.send(Server.notes.add(the_lamp, "It flickers"))
     correct_body(ann, county, body => { body.name = "Barset County" })
     correct_lamp(ann, lamp => { lamp.name = "Lamp 5" })
 
-    _ = bo.send(reply(lamp_4, county, "2027-02-02", :asked))
+    _ = bo.send(reply(the_lamp, county, "2027-02-02", :asked))
     expect_left_to_clerk(() => correct_body(ann, county, body => { body.name = "Mr Slope" }))
     expect_left_to_clerk(() => correct_lamp(ann, lamp => { lamp.name = "Lamp 6" }))
     expect_left_to_clerk(() => correct_lamp(ann, lamp => { lamp.place = "High Street" }))
@@ -73,8 +73,8 @@ test "whoever added a body or a thing can rename it until someone else's entry i
 test "a struck referral keeps the name of the body to ask, and a refusal saves nothing" {
   play(() => {
     (ann, bo) = mill_lane()
-    _ = bo.send(reply(lamp_4, county, "2027-02-01", :referred(district)))
-    bo.send(Server.entries.strike(lamp_4, 0, ""))
+    _ = bo.send(reply(the_lamp, county, "2027-02-01", :referred(district)))
+    bo.send(Server.entries.strike(the_lamp, 0, ""))
     both = BodyDetails { name: "Mr Slope", contact: Contact { phone: "01632 960666" } }
     expect_left_to_clerk(() => correct_body(ann, district, body => { body = both }))
     expect saved_body(ann, district) == BodyDetails { name: "District" }
@@ -91,7 +91,7 @@ test "a form that was open before someone else's reply can't rename its body" wi
     tab = ann.open_tab("/bodies")
     tab.click("Edit County")
     tab.type("Name", "Mr Slope")
-    _ = bo.send(reply(lamp_4, county, "2027-02-01", ours))
+    _ = bo.send(reply(the_lamp, county, "2027-02-01", ours))
     scenarios.wait(each(0s, 5s))
     tab.click("Save")
     expect open_tab("/things/1", browser: "resident").texts(css(".answer h2")) == ["County"]
@@ -116,8 +116,8 @@ fn fixed_fields(tab: BrowserTab) -> List<Str> {
 test "a body's form says beforehand when its name is left to the clerk" with test_tabs {
   play(() => {
     (ann, bo) = mill_lane()
-    _ = bo.send(reply(lamp_4, county, "2027-02-01", ours))
-    _ = ann.send(reply(lamp_4, district, "2027-02-01", :declined))
+    _ = bo.send(reply(the_lamp, county, "2027-02-01", ours))
+    _ = ann.send(reply(the_lamp, district, "2027-02-01", :declined))
     tab = ann.open_tab("/bodies")
     tab.click("Edit County")
     expect tab.texts(css("dialog .alert"))
@@ -146,11 +146,11 @@ fn lamp_form(client: TestClient) -> BrowserTab {
 test "a thing's form says when its name and place are left to the clerk" with test_tabs {
   play(() => {
     (ann, bo) = mill_lane()
-    _ = ann.send(reply(lamp_4, county, "2027-02-01", ours))
+    _ = ann.send(reply(the_lamp, county, "2027-02-01", ours))
     tab = lamp_form(ann)
     expect tab.count(css("dialog .alert")) == 0 and fixed_fields(tab).is_empty()
 
-    _ = bo.send(reply(lamp_4, county, "2027-02-02", :asked))
+    _ = bo.send(reply(the_lamp, county, "2027-02-02", :asked))
     notice = "Someone else has recorded an entry about this, so only the clerk can change its name or place."
     expect scenarios.becomes_true(5s, () => tab.texts(css("dialog .alert")) == [notice])
     expect fixed_fields(tab) == ["What is it?", "Where is it?"]

@@ -7,9 +7,9 @@ import ./directory
 import ./entries { Recorded }
 import ./helpers { add_body, reply }
 import ./main { play }
+import ./mill_lane { county, district, mill_lane, the_lamp }
 import ./records { Event }
 import ./verdict { ours }
-import ./village { county, district, lamp_4, mill_lane }
 
 with scenarios
 
@@ -30,23 +30,23 @@ test "a councillor is told when a reply takes the place of a different answer of
       (ours, Recorded.current),
       (:declined, :displacing),
     ] {
-      expect bo.send(reply(lamp_4, county, "2027-02-20", event)) == recorded
+      expect bo.send(reply(the_lamp, county, "2027-02-20", event)) == recorded
     }
 
-    expect bo.send(reply(lamp_4, district, "2027-02-20", ours)) is :current
+    expect bo.send(reply(the_lamp, district, "2027-02-20", ours)) is :current
   })
 }
 
 test "a reply only takes the place of the one that counted" {
   play(() => {
     (ann, _) = mill_lane()
-    _ = ann.send(reply(lamp_4, county, "2027-02-20", ours))
-    _ = ann.send(reply(lamp_4, county, "2027-02-20", :declined))
-    ann.send(Server.entries.strike(lamp_4, 1, ""))
-    expect ann.send(reply(lamp_4, county, "2027-02-20", ours)) is :current
+    _ = ann.send(reply(the_lamp, county, "2027-02-20", ours))
+    _ = ann.send(reply(the_lamp, county, "2027-02-20", :declined))
+    ann.send(Server.entries.strike(the_lamp, 1, ""))
+    expect ann.send(reply(the_lamp, county, "2027-02-20", ours)) is :current
 
-    _ = ann.send(reply(lamp_4, county, "2027-02-21", ours))
-    expect ann.send(reply(lamp_4, county, "2027-02-20", :declined)) is :outdated
+    _ = ann.send(reply(the_lamp, county, "2027-02-21", ours))
+    expect ann.send(reply(the_lamp, county, "2027-02-20", :declined)) is :outdated
   })
 }
 
@@ -55,10 +55,10 @@ test "when two councillors record different answers of one date at once, the las
     (ann, bo) = mill_lane()
     (both, events) = ([ann, bo], [ours, :declined])
     told = simulate(only: [], () => {
-      tasks.map_index(2, i => both[i].send(reply(lamp_4, county, "2027-02-20", events[i])))
+      tasks.map_index(2, i => both[i].send(reply(the_lamp, county, "2027-02-20", events[i])))
     })
 
-    is_settled = ann.send(Server.directory.thing(lamp_4)).listing.responsible is not none
+    is_settled = ann.send(Server.directory.thing(the_lamp)).listing.responsible is not none
     expect told == if is_settled { [:displacing, :current] } else { [:current, :displacing] }
   })
 }

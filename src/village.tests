@@ -5,7 +5,7 @@ import server/scenarios { TestClient }
 import ../share/contacts { Contact }
 import ./account { signed_in }
 import ./bodies
-import ./helpers { add_body, add_thing, reply }
+import ./helpers { add_thing, reply }
 import ./parish
 import ./people { councillor }
 import ./records { BodyDetails, BodyId, Event, ParishDetails, ThingId }
@@ -14,7 +14,7 @@ import ./verdict { ours }
 pub const county = BodyId(1)
 pub const district = BodyId(2)
 pub const water = BodyId(3)
-pub const housing = BodyId(4)
+pub const housing_trust = BodyId(4)
 pub const drainage = BodyId(5)
 
 pub const post_office_lamp = ThingId(1)
@@ -34,16 +34,6 @@ pub fn village() -> (TestClient, TestClient) {
   add_bodies(ann)
   add_tangles(ann, bo)
   add_the_rest(bo)
-  (ann, bo)
-}
-
-pub const lamp_4 = ThingId(1)
-
-// A smaller parish, with no entries. Ann has added County, District and a lamp. Returns Ann and Bo.
-pub fn mill_lane() -> (TestClient, TestClient) {
-  (ann, bo) = (councillor("Ann"), councillor("Bo"))
-  _ = (add_body(ann, "County"), add_body(ann, "District"))
-  _ = add_thing(ann, "Lamp 4", place: "Mill Lane")
   (ann, bo)
 }
 
@@ -112,10 +102,10 @@ fn add_tangles(ann: TestClient, bo: TestClient) {
       "This is a culverted watercourse and not a public sewer.",
     )
   )
-  _ = bo.send(reply(gully, housing, "2027-01-20", :referred(county)))
+  _ = bo.send(reply(gully, housing_trust, "2027-01-20", :referred(county)))
 
   _ = add_thing(bo, "Overgrown hedge", :hedge, "Church Walk, behind the almshouses")
-  _ = ann.send(reply(hedge, housing, "2027-01-08", ours, "Our gardener cuts it each autumn."))
+  _ = ann.send(reply(hedge, housing_trust, "2027-01-08", ours, "Our gardener cuts it each autumn."))
   _ = bo.send(reply(hedge, district, "2027-02-02", ours, "It's on our grounds contract."))
 }
 
@@ -128,7 +118,7 @@ fn add_the_rest(bo: TestClient) {
   _ = bo.send(reply(stile, district, "2027-02-22", :asked))
 
   lamp = add_thing(bo, "Lamp by the garages", :lamp, "Pound Close")
-  _ = bo.send(reply(lamp, housing, "2027-02-01", :declined))
+  _ = bo.send(reply(lamp, housing_trust, "2027-02-01", :declined))
 
   ditch = add_thing(bo, "Roadside ditch", :drain, "Mill Lane, below the allotments")
   _ = bo.send(reply(ditch, drainage, "2026-09-14", ours))
