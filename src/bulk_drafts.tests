@@ -8,9 +8,10 @@ import ./account { signed_in }
 import ./helpers { reply }
 import ./high_street {
   county, district, drain, entry_counts, high_street, housing, lamp_1, lamp_2, lamp_3, lamp_4,
-  lamps, next_steps_for, report, tick_box_in_form,
+  lamps,
 }
 import ./main { play }
+import ./page_helpers { draft_to, next_steps_for, report, tick_box_in_form }
 import ./parish
 import ./records { ParishDetails }
 import ./things
@@ -19,9 +20,7 @@ with scenarios
 
 fn drafted(client: TestClient, ticks: Str, body: Str) -> BrowserTab {
   tab = client.open_tab("/letters/new?{ticks}")
-  tab.click("Draft a letter")
-  tab.type("Who is it to?", body)
-  tab.click("Draft it")
+  draft_to(tab, body)
   tab
 }
 

@@ -6,12 +6,12 @@ import server/scenarios { anonymous, wait }
 import ./account { signed_in }
 import ./bodies { Score }
 import ./directory
-import ./helpers { add_thing, reply }
+import ./helpers { add_thing, contacts_given, reply }
 import ./high_street {
-  begin_reply, contacts_given, county, district, entry_counts, high_street, lamp_1, lamp_2, lamp_3,
-  lamp_4, lamps, next_steps_for, report, tick_box, tick_box_in_form, ticked,
+  county, district, entry_counts, high_street, lamp_1, lamp_2, lamp_3, lamp_4, lamps,
 }
 import ./main { play }
+import ./page_helpers { begin_reply, next_steps_for, report, tick_box, tick_box_in_form, ticked }
 import ./records { BodyDetails, ThingDetails }
 import ./things
 import ./verdict { ours }

@@ -4,10 +4,10 @@ import server/scenarios { anonymous, kill, start }
 import ./account { signed_in }
 import ./bodies { Score }
 import ./directory
-import ./helpers { add_body, add_thing, letter, reply }
+import ./helpers { add_body, add_thing, contacts_given, letter, reply }
 import ./high_street {
-  contacts_given, county, district, drain, entry_counts, high_street, housing, lamp_1, lamp_2,
-  lamp_3, lamp_4, lamps,
+  county, district, drain, entry_counts, high_street, housing, lamp_1, lamp_2, lamp_3, lamp_4,
+  lamps,
 }
 import ./main { play }
 import ./records { BodyDetails, ThingDetails }

@@ -5,6 +5,7 @@ import ./account { signed_in }
 import ./directory
 import ./helpers { add_body, add_thing, reply }
 import ./main { play }
+import ./page_helpers { begin_reply }
 import ./people { councillor }
 import ./verdict { ours }
 
@@ -118,13 +119,6 @@ fn lamp_page() -> BrowserTab {
   ann.open_tab("/things/1")
 }
 
-fn begin_reply(tab: BrowserTab, body: Str, answer: Str) {
-  tab.click("Record a reply")
-  tab.type("Who replied?", body)
-  tab.type("Date of their reply", "2027-02-24")
-  tab.click(answer)
-}
-
 test "a councillor records an enquiry, and then an acceptance with a direct line" with test_tabs {
   play(() => {
     tab = lamp_page()
@@ -135,7 +129,7 @@ test "a councillor records an enquiry, and then an acceptance with a direct line
     expect tab.texts(css(".answer h2")) == ["Awaiting a reply"]
     expect tab.texts(css(".history .stands h3")) == ["The parish asked County"]
 
-    begin_reply(tab, "County", "It's their job")
+    begin_reply(tab, "2027-02-24", "It's their job")
     tab.click("They gave a direct contact")
     tab.type("Phone", "01632 960777")
     tab.type("Their reference", "SL/14")
@@ -148,7 +142,7 @@ test "a councillor records an enquiry, and then an acceptance with a direct line
 test "a councillor adds the body that a reply points to, without losing the reply" with test_tabs {
   play(() => {
     tab = lamp_page()
-    begin_reply(tab, "County", "Ask someone else")
+    begin_reply(tab, "2027-02-24", "Ask someone else")
     tab.type("Their words", "Try the canal people.")
     tab.click(css("form > .field > .link"))
     tab.type("Name", "Canal Trust")
@@ -163,15 +157,13 @@ test "a councillor adds the body that a reply points to, without losing the repl
 test "a wrong date is explained, and so is a reply that doesn't count" with test_tabs {
   play(() => {
     tab = lamp_page()
-    begin_reply(tab, "County", "It isn't their job")
-    tab.type("Date of their reply", "2027-12-01")
+    begin_reply(tab, "2027-12-01", "It isn't their job")
     tab.click("Record")
     expect tab.is_visible("That day hasn't come yet. Use the date on the letter.")
     tab.type("Date of their reply", "2026-12-01")
     tab.click("Record")
 
-    begin_reply(tab, "County", "It's their job")
-    tab.type("Date of their reply", "2026-11-01")
+    begin_reply(tab, "2026-11-01", "It's their job")
     tab.click("Record")
     expect tab.has_text(css(".toasts"), "their later reply is the one that counts")
     expect tab.texts(css(".answer h2")) == ["Nobody accepts it"]
@@ -191,7 +183,7 @@ test "a reply isn't recorded until it has a date and an answer" with test_tabs {
 test "a reply is recorded once, whatever the network does" with test_tabs {
   play(() => {
     tab = lamp_page()
-    begin_reply(tab, "County", "It's their job")
+    begin_reply(tab, "2027-02-24", "It's their job")
     tab.set_network(each(:lost_request(1), :lost_reply(1), :repeat(5s)))
     tab.click("Record")
     wait(45s)

@@ -1,8 +1,9 @@
 // The forms for one thing and for many share their fields. These are the ways in which they differ.
 import test_tabs { css, role }
 import server/scenarios
-import ./high_street { begin_reply, entry_counts, high_street }
+import ./high_street { entry_counts, high_street }
 import ./main { play }
+import ./page_helpers { begin_reply }
 
 with scenarios, test_tabs
 

@@ -2,11 +2,10 @@
 import test_tabs { BrowserTab, css, open_tab, role }
 import server/scenarios { TestClient, wait }
 import ./account { signed_in }
-import ./high_street {
-  begin_reply, contacts_given, entry_counts, high_street, lamp_2, tick_box, tick_box_in_form,
-  ticked,
-}
+import ./helpers { contacts_given }
+import ./high_street { entry_counts, high_street, lamp_2 }
 import ./main { play }
+import ./page_helpers { begin_reply, draft_to, tick_box, tick_box_in_form, ticked }
 import ./things
 
 with scenarios, test_tabs
@@ -163,13 +162,7 @@ test "Escape asks even if only part of a date has been typed" {
 test "a thing that's unticked in an enquiry or a drafted letter stays so after a reload" {
   play(() => {
     tab = ticking_tab(high_street().0)
-    if each(false, true) {
-      tab.click("Record an enquiry")
-    } else {
-      tab.click("Draft a letter")
-      tab.type("Who is it to?", "County")
-      tab.click("Draft it")
-    }
+    if each(false, true) { tab.click("Record an enquiry") } else { draft_to(tab, "County") }
 
     signed_in("clerk").send(Server.things.set_withdrawn(lamp_2, true))
     wait(2s)

@@ -1,11 +1,12 @@
-// Short ways for a scene to fill the parish's record.
+// Short ways for a scene to fill the parish's record and read it back, with no page.
 import calls { ExportCall }
 import time
-import server/scenarios { TestClient }
+import server/scenarios { TestClient, anonymous }
 import ../share/contacts { Contact }
 import ../share/kinds { Kind }
 import ./bodies
 import ./bulk_letters { Answer, Item, Report, Shared }
+import ./directory
 import ./entries { Recorded }
 import ./records { BodyDetails, BodyId, Event, Exchange, ThingDetails, ThingId }
 import ./things
@@ -41,4 +42,10 @@ pub fn letter(
   date = time.Date.parse(day) else panic("that isn't a date")
   items = things.map(thing => Item { thing })
   Server.bulk_letters.record(items, Shared { body, date, answer, words })
+}
+
+// Whom residents are given for each listed thing, in order of number, or "" for nobody.
+pub fn contacts_given() -> List<Text> {
+  listed = anonymous().send(Server.directory.list()).sorted_by(listing => listing.id)
+  listed.map(listing => listing.responsible?.name else "")
 }

@@ -1,6 +1,5 @@
 // The parish for the scenes about one letter for many things.
-import test_tabs { BrowserTab, css, role }
-import server/scenarios { TestClient, anonymous }
+import server/scenarios { TestClient }
 import ../share/contacts { Contact }
 import ./bodies
 import ./directory
@@ -35,30 +34,3 @@ pub fn high_street() -> (TestClient, TestClient) {
 pub fn entry_counts(client: TestClient) -> List<Int> {
   (lamps + [drain]).map(thing => Int(client.send(Server.directory.thing(thing)).history.size))
 }
-
-// Whom residents are given for each listed thing, in order of number, or "" for nobody.
-pub fn contacts_given() -> List<Text> {
-  listed = anonymous().send(Server.directory.list()).sorted_by(listing => listing.id)
-  listed.map(listing => listing.responsible?.name else "")
-}
-
-pub fn tick_box(name: Str) -> Text { css("main > .ticks .tick", showing: name) }
-
-pub fn tick_box_in_form(name: Str) -> Text { css("dialog .tick", showing: name) }
-
-// Opens the form for the ticked things, and fills in County's reply.
-pub fn begin_reply(tab: BrowserTab, date: Str, answer: Str) {
-  tab.click("Record a reply")
-  tab.type("Who replied?", "County")
-  tab.type("Date of their reply", date)
-  tab.click(role(:radio, answer))
-}
-
-// What the recorder is told of their letters.
-pub fn report(tab: BrowserTab) -> List<Text> { tab.texts(css(".report :is(h2, p, li)")) }
-
-pub fn next_steps_for(client: TestClient, thing: ThingId) -> List<Text> {
-  client.open_tab("/things/{Int(thing)}").texts(css(".steps p"))
-}
-
-pub fn ticked(tab: BrowserTab) -> List<Text> { tab.texts(css("main > .ticks .tick:has(:checked)")) }

@@ -10,8 +10,8 @@ import ./entries
 import ./helpers { add_body, add_thing, letter, reply }
 import ./main { play }
 import ./notes
+import ./page_helpers { draft_to, printout }
 import ./people { councillor }
-import ./printout { printout }
 import ./records { BodyDetails, BodyId, ThingDetails, ThingId }
 import ./things
 import ./verdict { ours }
@@ -77,9 +77,7 @@ test "a letter about many things dates each of them, and no other" with test_tab
     expect_dates(tab, ["20 February 2027", "10 February 2027", ""])
 
     desk = ann.open_tab("/letters/new?tick=2&tick=3")
-    desk.click("Draft a letter")
-    desk.type("Who is it to?", "County")
-    desk.click("Draft it")
+    draft_to(desk, "County")
     desk.click("I've sent it")
     expect_dates(tab, ["20 February 2027", "1 March 2027", "1 March 2027"])
   })

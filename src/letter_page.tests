@@ -6,10 +6,8 @@ import ./account { signed_in }
 import ./bulk_letters { Item, Shared }
 import ./directory
 import ./entries
-import ./helpers { add_body, add_thing, letter, reply }
-import ./high_street {
-  contacts_given, county, drain, high_street, housing, lamp_1, lamp_2, lamp_3, lamp_4, lamps,
-}
+import ./helpers { add_body, add_thing, contacts_given, letter, reply }
+import ./high_street { county, drain, high_street, housing, lamp_1, lamp_2, lamp_3, lamp_4, lamps }
 import ./main { play }
 import ./people { councillor }
 import ./things

@@ -5,7 +5,7 @@ import ./account { signed_in }
 import ./helpers { add_thing, letter }
 import ./main { play }
 import ./mill_lane { county, district, mill_lane, the_lamp }
-import ./printout { printout }
+import ./page_helpers { draft_to, printout }
 import ./things
 import ./village { gully, village }
 
@@ -59,9 +59,7 @@ test "a letter about many things is printed alone, and runs on to the sheets tha
     (ann, _) = mill_lane()
     _ = add_thing(ann, "Lamp 5")
     tab = ann.open_tab("/letters/new?tick=1&tick=2")
-    tab.click("Draft a letter")
-    tab.type("Who is it to?", "County")
-    tab.click("Draft it")
+    draft_to(tab, "County")
     drafted = tab.value("Letter")
     expect drafted.contains("Lamp 4") and drafted.contains("Lamp 5")
     expect expect_just_the_letter(tab) == 1
@@ -95,7 +93,7 @@ test "whatever else the page is saying, a letter is printed alone" with test_tab
   set_time_limit(2m)
   play(() => {
     tab = village().0.open_tab("/letters/new?tick=1&tick=2")
-    draft_to_the_county(tab)
+    draft_to(tab, "Barset County Council")
     match each(Clutter.toast, :quoted_typing, :report, :refusal) {
       :toast => {
         tab.click("Copy")
@@ -104,13 +102,13 @@ test "whatever else the page is saying, a letter is printed alone" with test_tab
       :quoted_typing => {
         tab.type("Letter", "An angry first try")
         tab.reload()
-        draft_to_the_county(tab)
+        draft_to(tab, "Barset County Council")
         expect tab.screen().contains("An angry first try")
       }
       :report => {
         tab.click("I've sent it")
         tab.click("Tick all that match (8)")
-        draft_to_the_county(tab)
+        draft_to(tab, "Barset County Council")
         expect tab.count(css(".report")) == 1
       }
       :refusal => {
@@ -125,17 +123,11 @@ test "whatever else the page is saying, a letter is printed alone" with test_tab
   })
 }
 
-fn draft_to_the_county(tab: BrowserTab) {
-  tab.click("Draft a letter")
-  tab.type("Who is it to?", "Barset County Council")
-  tab.click("Draft it")
-}
-
 test "a letter isn't printed once its writer's session has ended" with test_tabs {
   play(() => {
     ann = village().0
     tab = ann.open_tab("/letters/new?tick=1")
-    draft_to_the_county(tab)
+    draft_to(tab, "Barset County Council")
     expect printout(tab).contains("Dear Barset")
     _ = ann.post("/_calls/sign_out", "")
     tab.click("I've sent it")

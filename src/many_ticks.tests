@@ -7,6 +7,7 @@ import ./account { signed_in }
 import ./bodies
 import ./entries
 import ./main { play_after }
+import ./page_helpers { tick_count }
 import ./records { BodyDetails, BodyId, ThingDetails }
 import ./state { database }
 import ./things
@@ -44,21 +45,19 @@ fn clerks_tab(address: Str) -> BrowserTab {
   tab
 }
 
-fn count(tab: BrowserTab) -> Text { tab.texts(css(".tick-bar p")).join("") }
-
 test "5,000 ticks last through a reload, and so do just the 500 that are ticked next" {
   set_time_limit(5m)
   play_after(list_5000_lamps, () => {
     tab = clerks_tab("/letters/new")
     tab.click("Tick all that match (5000)")
     tab.reload()
-    expect count(tab) == "5000 ticked, but a letter covers at most 500"
+    expect tick_count(tab) == "5000 ticked, but a letter covers at most 500"
 
     tab.click("Untick all")
     tab.type("Search", "mill")
     tab.click("Tick all that match (500)")
     tab.reload()
-    expect count(tab) == "500 ticked" and tab.count(css(".tick :checked")) == 500
+    expect tick_count(tab) == "500 ticked" and tab.count(css(".tick :checked")) == 500
   })
 }
 
@@ -79,7 +78,7 @@ test "however thousands of things are ticked, the address stays short and a relo
     expect length < 2_000  // A proxy may take far less than the server does.
 
     tab.reload()
-    expect count(tab) == "4500 ticked, but a letter covers at most 500"
+    expect tick_count(tab) == "4500 ticked, but a letter covers at most 500"
     expect tab.count(css(".tick:has(:checked)"), showing: "High Street") == 4_500
   })
 }

@@ -1,12 +1,13 @@
 // The desk's offer of one letter to a body.
 import test_tabs { BrowserTab, css }
 import server/scenarios { wait }
-import ./helpers { letter, reply }
+import ./helpers { contacts_given, letter, reply }
 import ./high_street {
-  begin_reply, contacts_given, county, district, drain, entry_counts, high_street, housing, lamp_1,
-  lamp_2, lamp_3, lamp_4, lamps, next_steps_for, report, tick_box, ticked,
+  county, district, drain, entry_counts, high_street, housing, lamp_1, lamp_2, lamp_3, lamp_4,
+  lamps,
 }
 import ./main { play }
+import ./page_helpers { begin_reply, next_steps_for, report, tick_box, ticked }
 import ./verdict { ours }
 
 with scenarios

@@ -7,9 +7,9 @@ import ./account { signed_in }
 import ./bodies
 import ./bulk_letters { Item, Shared }
 import ./helpers { reply }
-import ./high_street { begin_reply }
 import ./main { play }
 import ./mill_lane { county, mill_lane, the_lamp }
+import ./page_helpers { begin_reply }
 import ./parish
 import ./records { BodyDetails, ParishDetails }
 import ./verdict { ours, said }

@@ -7,21 +7,14 @@ import ./account { signed_in }
 import ./bodies
 import ./entries
 import ./helpers { add_thing, reply }
-import ./high_street { begin_reply }
 import ./main { play }
 import ./mill_lane { county, district, mill_lane, the_lamp }
 import ./notes
+import ./page_helpers { begin_reply, printout }
 import ./records { BodyDetails, Event }
 import ./verdict { ours }
 
 with scenarios
-
-pub fn printout(tab: BrowserTab) -> Text {
-  tab.set_printing(true)
-  paper = tab.screen()
-  tab.set_printing(false)
-  paper
-}
 
 // The clerk's page for a lamp that the county has accepted, with a struck rival and a note.
 fn clerks_page() -> BrowserTab {

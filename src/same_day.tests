@@ -8,6 +8,7 @@ import ./entries { Recorded }
 import ./helpers { add_body, reply }
 import ./main { play }
 import ./mill_lane { county, district, mill_lane, the_lamp }
+import ./page_helpers { begin_reply }
 import ./records { Event }
 import ./verdict { ours }
 
@@ -66,10 +67,7 @@ test "when two councillors record different answers of one date at once, the las
 // Records the county's reply about the lamp in a new tab, and returns what the councillor is told.
 fn toast_for(client: TestClient, date: Str, answer: Str, phone: Str = "") -> List<Text> {
   tab = client.open_tab("/things/1")
-  tab.click("Record a reply")
-  tab.type("Who replied?", "County")
-  tab.type("Date of their reply", date)
-  tab.click(answer)
+  begin_reply(tab, date, answer)
   if phone != "" {
     tab.click("They gave a direct contact")
     tab.type("Phone", phone)

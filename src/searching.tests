@@ -4,9 +4,9 @@ import server/scenarios { TestClient }
 import ../share/kinds { Kind }
 import ./account { signed_in }
 import ./directory
-import ./helpers { add_body, add_thing, letter }
-import ./high_street { begin_reply, contacts_given, report, ticked }
+import ./helpers { add_body, add_thing, contacts_given, letter }
 import ./main { play }
+import ./page_helpers { begin_reply, report, ticked }
 import ./people { councillor }
 import ./records { ThingId }
 import ./things

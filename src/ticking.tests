@@ -4,16 +4,13 @@ import server/scenarios { anonymous, becomes_true, wait }
 import ./account { signed_in }
 import ./bodies
 import ./helpers { letter, reply }
-import ./high_street {
-  county, district, drain, high_street, lamp_1, lamp_2, lamp_3, lamp_4, lamps, tick_box, ticked,
-}
+import ./high_street { county, district, drain, high_street, lamp_1, lamp_2, lamp_3, lamp_4, lamps }
 import ./main { play }
+import ./page_helpers { tick_box, tick_count, ticked }
 import ./things
 import ./verdict { ours }
 
 with scenarios
-
-fn count(tab: BrowserTab) -> Text { tab.texts(css(".tick-bar p")).join("") }
 
 test "ticks last through a change of search and a reload, and each thing counts once"
     with test_tabs {
@@ -21,19 +18,19 @@ test "ticks last through a change of search and a reload, and each thing counts 
     tab = high_street().1.open_tab("/")
     tab.type("Search", "high street")
     tab.click("One letter about many")
-    expect count(tab) == "0 ticked" and tab.is_visible("Tick all that match (4)")
+    expect tick_count(tab) == "0 ticked" and tab.is_visible("Tick all that match (4)")
     tab.click("Lamps")
     tab.click(tick_box("Lamp 2"))
     tab.click("Tick all that match (3)")
     tab.type("Search", "mill")
-    expect count(tab) == "3 ticked" and ticked(tab) == []
+    expect tick_count(tab) == "3 ticked" and ticked(tab) == []
     tab.click(tick_box("Lamp 4"))
     tab.reload()
-    expect count(tab) == "4 ticked" and ticked(tab) == ["Lamp 4 No. 4 · Mill Lane"]
+    expect tick_count(tab) == "4 ticked" and ticked(tab) == ["Lamp 4 No. 4 · Mill Lane"]
     tab.click(tick_box("Lamp 4"))
-    expect count(tab) == "3 ticked"
+    expect tick_count(tab) == "3 ticked"
     tab.click("Untick all")
-    expect count(tab) == "0 ticked"
+    expect tick_count(tab) == "0 ticked"
   })
 }
 
@@ -58,10 +55,10 @@ test "a ticked thing that's taken out stays on view until it's unticked" with te
     tab = high_street().0.open_tab("/letters/new?tick=1&tick=4&tick=4&tick=99")
     signed_in("clerk").send(Server.things.set_withdrawn(lamp_4, true))
     expect becomes_true(5s, () => ticked(tab)[0] == "Lamp 4 Taken out No. 4 · Mill Lane")
-    expect count(tab) == "2 ticked"
+    expect tick_count(tab) == "2 ticked"
     wait(1s)
     tab.click(tick_box("Lamp 4"))
-    expect count(tab) == "1 ticked" and tab.count(css(".tick")) == 4
+    expect tick_count(tab) == "1 ticked" and tab.count(css(".tick")) == 4
   })
 }
 
