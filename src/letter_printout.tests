@@ -45,6 +45,7 @@ test "a letter from a desk of 120 lamps is one sheet, and the desk then prints a
     tab.click("Draft a letter to County about Lamp 4")
     tab.type("Letter", "{tab.value("Letter")}\nThank you.")
     expect tab.value("Letter").starts_with("Dear County,") and expect_just_the_letter(tab) == 1
+    expect printout(tab).contains("District referred us to you.")
 
     tab.click("Not now")
     expect printout(tab) == desk and desk.contains("Ask County, as District suggested.")
@@ -58,8 +59,9 @@ test "a letter about many things is printed alone, and runs on to the sheets tha
   play(() => {
     (ann, _) = mill_lane()
     _ = add_thing(ann, "Lamp 5")
-    tab = ann.open_tab("/letters/new?tick=1&tick=2")
-    draft_to(tab, "County")
+    is_desks_offer = each(false, true)
+    tab = ann.open_tab("/letters/new?tick=1&tick=2{if is_desks_offer { "&to=1" } else { "" }}")
+    if is_desks_offer { tab.click("Draft a letter") } else { draft_to(tab, "County") }
     drafted = tab.value("Letter")
     expect drafted.contains("Lamp 4") and drafted.contains("Lamp 5")
     expect expect_just_the_letter(tab) == 1

@@ -205,25 +205,3 @@ test "a reason for striking that's quoted back after a reload isn't printed" wit
     expect_residents_printout(tab)
   })
 }
-
-test "the desk's printout has its steps, and a letter that's open there" with test_tabs {
-  play(() => {
-    tab = page_with_a_lead()
-    tab.click("Desk")
-    expect printout(tab).contains("Ask District, as County suggested.")
-    tab.click("Draft a letter to District about Lamp 4")
-    expect printout(tab).contains("County referred us to you.")
-  })
-}
-
-test "a long letter is printed to its end, as it's been reworded" with test_tabs {
-  set_time_limit(2m)
-  play(() => {
-    tab = mill_lane().0.open_tab("/letters/new?to=1&tick=1")
-    tab.click("Draft a letter")
-    tab.type("Letter", "A line\n".repeat(100) + "The end")
-    tab.resize(720, 1_000)
-    tab.set_printing(true)
-    expect tab.screen().contains("The end") and tab.bounding_box(css("p.letter")).height > 2_000.0
-  })
-}
