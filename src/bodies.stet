@@ -1,7 +1,6 @@
 // The council's address book of outside bodies.
 import calls { Edit, Seen }
 import server/backend { Staff, User }
-import ../share/dialling
 import ./access
 import ./records { Body, BodyDetails, BodyId, ThingId }
 import ./runaround
@@ -70,8 +69,7 @@ export query owed(_user: User, db: State) -> List<Owed> {
 }
 
 export mutation add(user: User, edit db: State, details: BodyDetails) -> BodyId {
-  details.contact.check_is_short()
-  dialling.check(details.contact.phone, "contact.phone")
+  details.contact.check("contact.phone")
   db.bodies_added += 1
   id = BodyId(db.bodies_added)
   check_is_new(db, id, details.name)
@@ -88,12 +86,12 @@ export mutation correct(
   var body = access.body_to_correct(db, user, id)
   details = change.over(body.details)
   if details.name != body.details.name { access.check_may_rename_body(db, user, id) }
-  if details.contact.phone != body.details.contact.phone {
-    dialling.check(details.contact.phone, "contact.phone")
-  }
-
+  details.contact.check(
+    "contact.phone",
+    saved_phone: body.details.contact.phone,
+    is_phone_first: true,
+  )
   body.details = details
-  body.details.contact.check_is_short()
   check_is_new(db, id, body.details.name)
   db.bodies.put(id, body)
   body.details

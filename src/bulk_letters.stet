@@ -3,8 +3,7 @@
 import calls
 import time
 import server/backend { Tx, User }
-import ../share/contacts { Contact }
-import ../share/dialling
+import ../share/contacts { Contact, may_enter_phone }
 import ../share/letter_size { most_things }
 import ../share/naming { numbered }
 import ./access
@@ -99,7 +98,7 @@ spec fn has_gained(
 spec fn is_recordable(db: State, now: Moment, items: [Item], shared: Shared) -> Bool {
   1 <= items.size <= 500
     and items.all_distinct(item => item.thing)
-    and dialling.may_enter(shared.contact.phone)
+    and may_enter_phone(shared.contact.phone)
     and every item in items {
       db.is_listed(item.thing)
         and entries.is_recordable(db, shared.about(item), now)
@@ -187,9 +186,10 @@ fn check(db: State, user: User, now: Moment, items: [Item], shared: Shared) {
     fail calls.invalid("A letter is a reply or an enquiry, and can't be both.")
   }
 
-  // A wrong date, body or phone number isn't the fault of any one thing.
+  // A wrong date, body or phone number isn't the fault of any one thing. The contact's length is
+  // checked below, for each thing that's accepted.
   entries.check(db, Exchange { body: shared.body, date: shared.date, event: :asked }, now)
-  dialling.check(shared.contact.phone, "contact.phone")
+  shared.contact.check_phone("contact.phone")
 
   var faults = Map<Text, List<Text>>()
   for done, item in items {

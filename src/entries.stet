@@ -1,7 +1,7 @@
 // Recording what a body was asked and what it replied, and striking a mistake.
 import calls
 import server/backend { Tx, User }
-import ../share/dialling
+import ../share/contacts { may_enter_phone }
 import ./access
 import ./calendar
 import ./records { BodyId, Entry, Event, Exchange, Line, Strike, ThingId }
@@ -22,7 +22,7 @@ pub spec fn is_recordable(db: State, exchange: Exchange, now: Moment) -> Bool {
     and exchange.date <= calendar.today(now)
     and db.bodies.row(exchange.body) is not none
     and (exchange.event is not :accepted(given)
-      or (given.is_short() and dialling.may_enter(given.phone)))
+      or (given.is_short() and may_enter_phone(given.phone)))
     and if exchange.event is :referred(to) { to != exchange.body and db.bodies.row(to) is not none }
 }
 
@@ -99,10 +99,7 @@ pub fn check(db: State, exchange: Exchange, now: Moment) {
 
   if exchange.date.year < first_year { fail calls.invalid("Check the year.", field: "date") }
 
-  if exchange.event is :accepted(given) {
-    given.check_is_short()
-    dialling.check(given.phone, "event.accepted.phone")
-  }
+  if exchange.event is :accepted(given) { given.check("event.accepted.phone") }
 
   if not exchange.bodies().all(body => db.bodies.has(body)) {
     fail calls.invalid("That body is no longer listed. Choose another.")

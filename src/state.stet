@@ -4,7 +4,7 @@ import server/members
 import server/private_rows { Private }
 import server/saved_state
 import server/store
-import ../share/dialling
+import ../share/contacts { may_enter_phone }
 import ./calendar
 import ./records {
   Body, BodyDetails, BodyId, BodyIndexes, BulkLetter, BulkLetterIndexes, LetterId, Entry,
@@ -304,15 +304,15 @@ pub State is saved_state.Stored {
     good_phones = bodies.all_new_values(
       before.bodies,
       body => body.details.contact.phone,
-      it => dialling.may_enter(it),
+      it => may_enter_phone(it),
     )
       and entries.all_new_values(
         before.entries,
         entry => entry.exchange.event,
-        event => event is not :accepted(given) or dialling.may_enter(given.phone),
+        event => event is not :accepted(given) or may_enter_phone(given.phone),
       )
       and (parish.details.phone == before.parish.details.phone
-        or dialling.may_enter(parish.details.phone))
+        or may_enter_phone(parish.details.phone))
     kept_good_phones = tx.keeps_rule("a new phone number follows the rule", good_phones)
     proved require kept_good_phones
 

@@ -1,7 +1,6 @@
 // The buttons that ring, email or open the web page of a body or the clerk.
 import icons { Icon }
-import ../../share/contacts { Contact }
-import ../../share/dialling
+import ../../share/contacts { Contact, dialled }
 import ../../share/typing { as_seen }
 
 pub view ContactLinks(contact: Contact) {
@@ -18,7 +17,7 @@ pub view ContactLinks(contact: Contact) {
 
 // A number that was saved before the rule, and breaks it, would ring someone else.
 view PhoneLink(phone: Str) {
-  if dialling.dialled(phone) is some(number) and Href.tel(number) is some(href) {
+  if dialled(phone) is some(number) and Href.tel(number) is some(href) {
     <a class="button" href={href}><Icon name={icons.phone}/>{phone}</a>
   } else {
     <span>{phone}</span>
