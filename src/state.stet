@@ -4,7 +4,7 @@ import server/members
 import server/private_rows { Private }
 import server/saved_state
 import server/store
-import ../share/contacts { may_enter_phone }
+import ../share/contacts { Contact, may_enter_phone }
 import ./calendar
 import ./records {
   Body, BodyDetails, BodyId, BodyIndexes, BulkLetter, BulkLetterIndexes, LetterId, Entry,
@@ -161,161 +161,26 @@ pub State is saved_state.Stored {
   // This runs after every change. If a rule is broken, nothing is saved, and each `proved require`
   // shows that no mutation ever breaks one. rules.stet has the tests for each kind of row.
   fn rules(before: State, after: State, edit tx: saved_state.Tx) {
+    // A new table won't compile until it's listed, as a reminder to give it a rule.
     State {
-      parish,
-      names,
-      inviters,
-      things,
-      bodies,
+      parish: _,
+      names: _,
+      inviters: _,
+      things: _,
+      bodies: _,
       bodies_added: _,
-      entries,
-      bulk_letters,
+      entries: _,
+      bulk_letters: _,
       notes,
     } = after
 
     author = Author { id: tx.user_id, is_clerk: tx.role >= Role.clerk.rank() }
+    parish_rules(before, after, author, edit tx)
+    directory_rules(before, after, author, edit tx)
+    entry_rules(before, after, author, edit tx)
+    contact_rules(before, after, edit tx)
 
-    kept_parish = tx.keeps_rule(
-      "only the clerk can change the parish's details",
-      author.is_clerk or parish == before.parish,
-    )
-    proved require kept_parish
-
-    own_name = names.all_changes(before.names, (id, _, _) => author.may_change(id))
-    kept_own_name = tx.keeps_rule("only the clerk can set someone else's name", own_name)
-    proved require kept_own_name
-
-    // A new account may be a namesake, as when someone comes back with another address.
-    no_disguise = names.all_changes(before.names, (id, was, now) => {
-      author.is_clerk
-        or was is none
-        or now is not some(name)
-        or not before.is_anothers_name(name, id)
-    })
-
-    kept_no_disguise = tx.keeps_rule("a councillor can't take someone else's name", no_disguise)
-    proved require kept_no_disguise
-
-    // This tests every row, since it's a change to the sender's account that would break it.
-    vouched_for = inviters.all().to_list().all(((id, sender_id)) => {
-      tx.members.get(id)?.invited != true
-        or (tx.members.get(sender_id) is some(sender)
-          and sender.role >= Role.clerk.rank()
-          and not sender.disabled)
-    })
-
-    tx.guard_rule("an open invitation's sender is a working clerk", vouched_for)
-
-    own_things = things.all_changes(before.things, (_, was, now) => author.may_save_thing(was, now))
-    kept_own_things = tx.keeps_rule(
-      "only the clerk can withdraw a thing or change someone else's, and nobody can remove one",
-      own_things,
-    )
-    proved require kept_own_things
-
-    own_bodies = bodies.all_changes(before.bodies, (_, was, now) => author.may_save_body(was, now))
-    kept_own_bodies = tx.keeps_rule("only the clerk can change someone else's body", own_bodies)
-    proved require kept_own_bodies
-
-    // An entry only holds ids, so whoever changes what those stand for changes what it says.
-    same_things = things.all_changes(before.things, (id, was, now) => {
-      author.is_clerk
-        or was is not some(earlier)
-        or (now?.details.name == earlier.details.name
-          and now?.details.place == earlier.details.place)
-        or not before.has_anothers_entry(id, author.id)
-    })
-
-    kept_same_things = tx.keeps_rule(
-      "only the clerk can rename or move a thing that has someone else's entry",
-      same_things,
-    )
-    proved require kept_same_things
-
-    same_bodies = bodies.all_changes(before.bodies, (id, was, now) => {
-      author.is_clerk
-        or was is not some(earlier)
-        or now?.details.name == earlier.details.name
-        or not before.is_in_anothers_entry(id, author.id)
-    })
-
-    kept_same_bodies =
-      tx.keeps_rule("only the clerk can rename a body that someone else's entry names", same_bodies)
-    proved require kept_same_bodies
-
-    own_entries =
-      entries.all_changes(before.entries, (_, was, now) => author.may_save_entry(was, now))
-    kept_own_entries = tx.keeps_rule(
-      "entries are in their author's name, and only the clerk strikes someone else's",
-      own_entries,
-    )
-    proved require kept_own_entries
-
-    only_struck = entries.all_changes(before.entries, (_, was, now) => rules.keeps_record(was, now))
-    kept_only_struck =
-      tx.keeps_rule("an entry is never reworded or erased, and is struck only once", only_struck)
-    proved require kept_only_struck
-
-    still_listed = entries.all_changes(before.entries, ((thing, _), was, _) => {
-      was is not none or things.get(thing)?.is_withdrawn != true
-    })
-
-    kept_still_listed = tx.keeps_rule("a thing that's taken out gains no entries", still_listed)
-    proved require kept_still_listed
-
-    // So a letter never gains a thing, and all of its entries are its recorder's.
-    whole_letters = bulk_letters.all_changes(before.bulk_letters, (_, was, now) => {
-      was is none
-        and now is some(letter)
-        and letter.entries.all(key => entries.has(key) and not before.entries.has(key))
-    })
-
-    kept_whole_letters = tx.keeps_rule(
-      "a letter has only entries that were recorded with it, and never changes",
-      whole_letters,
-    )
-    proved require kept_whole_letters
-
-    not_ahead = entries.all_new_values(
-      before.entries,
-      entry => entry.exchange.date,
-      date => date <= calendar.today(tx.now),
-    )
-    kept_not_ahead = tx.keeps_rule("nothing is dated after today", not_ahead)
-    proved require kept_not_ahead
-
-    // Not an invariant, so that a release can start on a long one that was saved earlier.
-    short_contacts = bodies.all_new_values(
-      before.bodies,
-      body => body.details.contact,
-      it => it.is_short(),
-    )
-      and entries.all_new_values(
-        before.entries,
-        entry => entry.exchange.event,
-        event => event is not :accepted(given) or given.is_short(),
-      )
-      and (parish == before.parish or parish.details.contact().is_short())
-    kept_short_contacts =
-      tx.keeps_rule("no contact is long enough to swamp the directory", short_contacts)
-    proved require kept_short_contacts
-
-    // Only new numbers, so that an earlier one can stay while the rest is corrected.
-    good_phones = bodies.all_new_values(
-      before.bodies,
-      body => body.details.contact.phone,
-      it => may_enter_phone(it),
-    )
-      and entries.all_new_values(
-        before.entries,
-        entry => entry.exchange.event,
-        event => event is not :accepted(given) or may_enter_phone(given.phone),
-      )
-      and (parish.details.phone == before.parish.details.phone
-        or may_enter_phone(parish.details.phone))
-    kept_good_phones = tx.keeps_rule("a new phone number follows the rule", good_phones)
-    proved require kept_good_phones
-
+    // The groups' rules are only proved of the mutations while this has a `proved require` too.
     own_notes = notes.all_changes(before.notes, (_, was, now) => author.may_save_note(was, now))
     kept_own_notes = tx.keeps_rule(
       "notes are in their author's name, and only the clerk strikes someone else's",
@@ -362,4 +227,160 @@ pub State is saved_state.Stored {
     )
     proved require if before.has_no_gaps() and checks.have_passed() { after.has_no_gaps() }
   }
+}
+
+// ## The groups of `State.rules`
+
+// The parish's details, and its people's names and invitations.
+fn parish_rules(before: State, after: State, author: Author, edit tx: saved_state.Tx) {
+  kept_parish = tx.keeps_rule(
+    "only the clerk can change the parish's details",
+    author.is_clerk or after.parish == before.parish,
+  )
+  proved require kept_parish
+
+  own_name = after.names.all_changes(before.names, (id, _, _) => author.may_change(id))
+  kept_own_name = tx.keeps_rule("only the clerk can set someone else's name", own_name)
+  proved require kept_own_name
+
+  // A new account may be a namesake, as when someone comes back with another address.
+  no_disguise = after.names.all_changes(before.names, (id, was, now) => {
+    author.is_clerk or was is none or now is not some(name) or not before.is_anothers_name(name, id)
+  })
+
+  kept_no_disguise = tx.keeps_rule("a councillor can't take someone else's name", no_disguise)
+  proved require kept_no_disguise
+
+  // This tests every row, since it's a change to the sender's account that would break it.
+  vouched_for = after.inviters.all().to_list().all(((id, sender_id)) => {
+    tx.members.get(id)?.invited != true
+      or (tx.members.get(sender_id) is some(sender)
+        and sender.role >= Role.clerk.rank()
+        and not sender.disabled)
+  })
+
+  tx.guard_rule("an open invitation's sender is a working clerk", vouched_for)
+}
+
+// Who may change a thing or a body.
+fn directory_rules(before: State, after: State, author: Author, edit tx: saved_state.Tx) {
+  own_things =
+    after.things.all_changes(before.things, (_, was, now) => author.may_save_thing(was, now))
+  kept_own_things = tx.keeps_rule(
+    "only the clerk can withdraw a thing or change someone else's, and nobody can remove one",
+    own_things,
+  )
+  proved require kept_own_things
+
+  own_bodies =
+    after.bodies.all_changes(before.bodies, (_, was, now) => author.may_save_body(was, now))
+  kept_own_bodies = tx.keeps_rule("only the clerk can change someone else's body", own_bodies)
+  proved require kept_own_bodies
+
+  // An entry only holds ids, so whoever changes what those stand for changes what it says.
+  same_things = after.things.all_changes(before.things, (id, was, now) => {
+    author.is_clerk
+      or was is not some(earlier)
+      or (now?.details.name == earlier.details.name and now?.details.place == earlier.details.place)
+      or not before.has_anothers_entry(id, author.id)
+  })
+
+  kept_same_things = tx.keeps_rule(
+    "only the clerk can rename or move a thing that has someone else's entry",
+    same_things,
+  )
+  proved require kept_same_things
+
+  same_bodies = after.bodies.all_changes(before.bodies, (id, was, now) => {
+    author.is_clerk
+      or was is not some(earlier)
+      or now?.details.name == earlier.details.name
+      or not before.is_in_anothers_entry(id, author.id)
+  })
+
+  kept_same_bodies =
+    tx.keeps_rule("only the clerk can rename a body that someone else's entry names", same_bodies)
+  proved require kept_same_bodies
+}
+
+// Replies and enquiries, and the letters that they came in.
+fn entry_rules(before: State, after: State, author: Author, edit tx: saved_state.Tx) {
+  own_entries =
+    after.entries.all_changes(before.entries, (_, was, now) => author.may_save_entry(was, now))
+  kept_own_entries = tx.keeps_rule(
+    "entries are in their author's name, and only the clerk strikes someone else's",
+    own_entries,
+  )
+  proved require kept_own_entries
+
+  only_struck =
+    after.entries.all_changes(before.entries, (_, was, now) => rules.keeps_record(was, now))
+  kept_only_struck =
+    tx.keeps_rule("an entry is never reworded or erased, and is struck only once", only_struck)
+  proved require kept_only_struck
+
+  still_listed = after.entries.all_changes(before.entries, ((thing, _), was, _) => {
+    was is not none or after.things.get(thing)?.is_withdrawn != true
+  })
+
+  kept_still_listed = tx.keeps_rule("a thing that's taken out gains no entries", still_listed)
+  proved require kept_still_listed
+
+  // So a letter never gains a thing, and all of its entries are its recorder's.
+  whole_letters = after.bulk_letters.all_changes(before.bulk_letters, (_, was, now) => {
+    was is none
+      and now is some(letter)
+      and letter.entries.all(key => after.entries.has(key) and not before.entries.has(key))
+  })
+
+  kept_whole_letters = tx.keeps_rule(
+    "a letter has only entries that were recorded with it, and never changes",
+    whole_letters,
+  )
+  proved require kept_whole_letters
+
+  not_ahead = after.entries.all_new_values(
+    before.entries,
+    entry => entry.exchange.date,
+    date => date <= calendar.today(tx.now),
+  )
+  kept_not_ahead = tx.keeps_rule("nothing is dated after today", not_ahead)
+  proved require kept_not_ahead
+}
+
+// These aren't invariants, so that a release can start on contacts that were saved before them.
+fn contact_rules(before: State, after: State, edit tx: saved_state.Tx) {
+  short_contacts = all_new_contacts(before, after, (_, now) => now.is_short())
+  kept_short_contacts =
+    tx.keeps_rule("no contact is long enough to swamp the directory", short_contacts)
+  proved require kept_short_contacts
+
+  // An earlier number can stay while the rest is corrected.
+  good_phones = all_new_contacts(before, after, (was, now) => {
+    was?.phone == now.phone or may_enter_phone(now.phone)
+  })
+
+  kept_good_phones = tx.keeps_rule("a new phone number follows the rule", good_phones)
+  proved require kept_good_phones
+}
+
+// Tests the contact of each body and acceptance that has a new one, and the clerk's if any of the
+// parish's details changed. `is_allowed` is also given the contact that it replaces.
+inline fn all_new_contacts(
+  before: State,
+  after: State,
+  is_allowed: fn(Contact?, Contact) -> Bool,
+) -> Bool {
+  after.bodies.all_changes(before.bodies, (_, was, now) => {
+    now is not some(body)
+      or was?.details.contact == body.details.contact
+      or is_allowed(was?.details.contact, body.details.contact)
+  })
+    and after.entries.all_new_values(
+      before.entries,
+      entry => entry.exchange.event,
+      event => event is not :accepted(given) or is_allowed(none, given),
+    )
+    and (after.parish == before.parish
+      or is_allowed(before.parish.details.contact(), after.parish.details.contact()))
 }
