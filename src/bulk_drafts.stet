@@ -1,4 +1,4 @@
-// What's on record for a letter to one body about many things. The page puts it into words.
+// What's on record for a draft to one body about many things. The page puts it into words.
 import time
 import server/backend { Now, User }
 import ./bulk_letters

@@ -87,7 +87,7 @@ pub fn keeps_notes_secret(edit db: State, id: ThingId, take other: State) -> Pro
 }
 
 // Nor does it matter who recorded or struck an entry, or when, or with which others, or what has
-// been struck and why. Any other record that has the same letters gives a visitor the same
+// been struck and why. Any other record that has the same exchanges gives a visitor the same
 // directory and the same pages.
 pub fn keeps_record_secret(edit db: State, id: ThingId, take other: State) -> ProofOnly<Bool>
     fails nothing {
@@ -99,12 +99,12 @@ pub fn keeps_record_secret(edit db: State, id: ThingId, take other: State) -> Pr
   db.bulk_letters = other.bulk_letters
   db.names = other.names
   after = (outcome(() => list(none, db)), outcome(() => thing(none, db, id)))
-  prove if public_record.has_same_letters(original, db) { identical(before.0, after.0) } by {
-    public_record.depends_on_letters_alone(original, db)
+  prove if public_record.has_same_exchanges(original, db) { identical(before.0, after.0) } by {
+    public_record.depends_on_exchanges_alone(original, db)
   }
 
-  prove if public_record.has_same_letters(original, db) { identical(before.1, after.1) } by {
-    public_record.depends_on_letters_alone(original, db)
+  prove if public_record.has_same_exchanges(original, db) { identical(before.1, after.1) } by {
+    public_record.depends_on_exchanges_alone(original, db)
     if before.1 is :replied(was) and after.1 is :replied(now) {
       prove identical(was.listing, now.listing)
       prove identical(was.stops, now.stops)
@@ -112,7 +112,7 @@ pub fn keeps_record_secret(edit db: State, id: ThingId, take other: State) -> Pr
     }
   }
 
-  proof_only(not public_record.has_same_letters(original, db) or identical(before, after))
+  proof_only(not public_record.has_same_exchanges(original, db) or identical(before, after))
 }
 
 type Outcome<T, E> = replied(T) | refused(E)

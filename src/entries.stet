@@ -68,7 +68,7 @@ fn is_same_answer(a: Event, b: Event) -> Bool {
   a == b or (a is :accepted(_) and b is :accepted(_))
 }
 
-// Records that one letter went to all of these today.
+// Records that one draft went to all of these today.
 export mutation record_asking(
   user: User,
   edit db: State,

@@ -61,7 +61,7 @@ pub spec fn misses_nothing(entries: [Entry], steps: [Step]) -> Bool {
     }
 }
 
-// No letter tells a body of a circle, a claim, a referral or a wait that the record doesn't bear
+// No draft tells a body of a circle, a claim, a referral or a wait that the record doesn't bear
 // out.
 pub spec fn is_borne_out(entries: [Entry], step: Step) -> Bool {
   match step.purpose {

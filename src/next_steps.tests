@@ -1,4 +1,4 @@
-// The letters that the page drafts for each step.
+// What the page drafts for each step.
 import test_tabs { BrowserTab, css }
 import server/scenarios { anonymous, becomes_true }
 import ../share/contacts { Contact }
@@ -97,7 +97,7 @@ test "a joint letter is recorded for all of its addressees or none" {
   })
 }
 
-// The open letter to rival claimants who have these addresses. They're called Body 0, Body 1 and so
+// The open draft to rival claimants who have these addresses. They're called Body 0, Body 1 and so
 // on.
 fn letter_to(emails: [Str]) -> BrowserTab {
   ann = councillor("Ann")

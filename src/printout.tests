@@ -118,16 +118,17 @@ fn expect_residents_printout(tab: BrowserTab) {
 type Answer = asked | accepted | accepted_with_contact | declined | referred
 type Day = Int where 1 <= it <= 3
 
-data Letter { is_countys: Bool, day: Day, answer: Answer, is_anns: Bool, is_struck: Bool }
+// A reply or an enquiry to record.
+data Sample { is_countys: Bool, day: Day, answer: Answer, is_anns: Bool, is_struck: Bool }
 
-type Letters = List<Letter> where it.size <= 4
+type Samples = List<Sample> where it.size <= 4
 
-fn expect_same_printouts(letters: [Letter], is_clerks: Bool) {
+fn expect_same_printouts(samples: [Sample], is_clerks: Bool) {
   ((ann, bo), clerk) = (mill_lane(), signed_in("clerk"))
   bo.send(Server.notes.add(the_lamp, "Ring Jim at home"))
-  for position, letter in letters {
-    (body, other) = if letter.is_countys { (county, district) } else { (district, county) }
-    event: Event = match letter.answer {
+  for position, sample in samples {
+    (body, other) = if sample.is_countys { (county, district) } else { (district, county) }
+    event: Event = match sample.answer {
       :asked => :asked
       :accepted => ours
       :accepted_with_contact => :accepted(Contact { team: "Jim", website: "https://jim.example" })
@@ -135,9 +136,9 @@ fn expect_same_printouts(letters: [Letter], is_clerks: Bool) {
       :referred => :referred(other)
     }
 
-    author = if letter.is_anns { ann } else { bo }
-    _ = author.send(reply(the_lamp, body, "2027-02-0{letter.day}", event, "Letter {position}"))
-    if letter.is_struck {
+    author = if sample.is_anns { ann } else { bo }
+    _ = author.send(reply(the_lamp, body, "2027-02-0{sample.day}", event, "Letter {position}"))
+    if sample.is_struck {
       clerk.send(Server.entries.strike(the_lamp, position, "A slip"))
     }
   }
@@ -146,16 +147,16 @@ fn expect_same_printouts(letters: [Letter], is_clerks: Bool) {
 }
 
 test "whatever is on record, the council prints what a resident would" (
-  letters: Letters,
+  samples: Samples,
   is_clerks: Bool,
 ) with test_tabs {
   set_time_limit(2m)
-  play(() => expect_same_printouts(letters, is_clerks))
+  play(() => expect_same_printouts(samples, is_clerks))
 }
 
 test "whichever entries are struck, even all of them, a printout has no sign of it" with test_tabs {
   set_time_limit(2m)
-  letters = [Answer.declined, :accepted_with_contact].map(answer => Letter {
+  samples = [Answer.declined, :accepted_with_contact].map(answer => Sample {
     is_countys: true,
     day: 1,
     answer,
@@ -163,7 +164,7 @@ test "whichever entries are struck, even all of them, a printout has no sign of 
     is_struck: each(false, true),
   })
 
-  play(() => expect_same_printouts(letters, is_clerks: false))
+  play(() => expect_same_printouts(samples, is_clerks: false))
 }
 
 // Each is the buttons to press, to open something over the page.

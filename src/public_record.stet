@@ -7,12 +7,12 @@ import ./verdict { counts, is_sole_acceptance }
 
 part proofs/public_record
 
-// The letters that aren't struck, in the order that they were recorded.
-spec fn letters(entries: [Entry]) -> [Exchange] {
+// The replies and enquiries that aren't struck, in the order that they were recorded.
+spec fn exchanges(entries: [Entry]) -> [Exchange] {
   entries.filter(entry => entry.strike is none).map(entry => entry.exchange)
 }
 
-// The entries hold these letters, and nothing else.
+// The entries hold these exchanges, and nothing else.
 spec fn is_just(public: [Entry], kept: [Exchange]) -> Bool {
   public.size == kept.size and every i, entry in public {
     entry.exchange == kept[i]
@@ -22,18 +22,18 @@ spec fn is_just(public: [Entry], kept: [Exchange]) -> Bool {
   }
 }
 
-pub spec fn has_same_letters(one: State, other: State) -> Bool {
+pub spec fn has_same_exchanges(one: State, other: State) -> Bool {
   opaque
 
   every thing: ThingId {
     if one.entries_of(thing) returns ones {
-      if other.entries_of(thing) returns others { letters(ones) == letters(others) }
+      if other.entries_of(thing) returns others { exchanges(ones) == exchanges(others) }
     }
   }
 }
 
-pub proof fn depends_on_letters_alone(one: State, other: State) {
-  require has_same_letters(one, other)
+pub proof fn depends_on_exchanges_alone(one: State, other: State) {
+  require has_same_exchanges(one, other)
   claim every thing: ThingId {
     if of_thing(one, thing) returns ones {
       if of_thing(other, thing) returns others { identical(ones, others) }
@@ -42,13 +42,13 @@ pub proof fn depends_on_letters_alone(one: State, other: State) {
 }
 
 pub fn of_thing(db: State, thing: ThingId) -> List<Entry> {
-  claim is_just(result, letters(db.entries_of(thing)))
+  claim is_just(result, exchanges(db.entries_of(thing)))
 
   from_entries(db.entries_of(thing))
 }
 
 fn from_entries(entries: [Entry]) -> List<Entry> {
-  claim is_just(result, letters(entries))
+  claim is_just(result, exchanges(entries))
 
   // Leaving the rest out makes no difference to whose job it is, or to where the thing stands.
   claim every exchange: Exchange {
@@ -60,7 +60,7 @@ fn from_entries(entries: [Entry]) -> List<Entry> {
   var public = List<Entry>()
   spec var sources: [Int] = []
   for at, entry in entries {
-    invariant is_just(public, letters(entries[..at]))
+    invariant is_just(public, exchanges(entries[..at]))
     invariant is_copy(public, entries[..at], sources)
 
     if entry.strike is not none { continue }

@@ -64,7 +64,7 @@ pub BodyIndexes is store.Indexes<BodyId, Body> {
 // give a closer contact than the address book has.
 pub type Event = asked | accepted(Contact) | declined | referred(BodyId)
 
-// One letter, email or call about a thing, between the parish and a body.
+// A reply or an enquiry about one thing, whether it went by post, by email or by phone.
 pub data Exchange {
   body: BodyId,
   date: time.Date,

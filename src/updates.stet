@@ -1,5 +1,5 @@
-// When a thing was last updated. Residents only get the dates on its letters, since a date that
-// moved for a working note or a strike would tell them of it.
+// When a thing was last updated. Residents only get the dates on its replies and enquiries, since a
+// date that moved for a working note or a strike would tell them of it.
 import time
 import server/backend { User }
 import ./access
@@ -9,7 +9,7 @@ import ./state { State }
 
 // ## For residents
 
-// The latest date on a letter that isn't struck, or none if there's no such letter.
+// The latest date on an entry that isn't struck, or none if there's no such entry.
 pub spec fn is_residents_date(entries: [Entry], date: time.Date?) -> Bool {
   match date {
     some(day) => (any entry in entries { entry.strike is none and entry.exchange.date == day })

@@ -14,7 +14,7 @@ type Pair = Int where 1 <= it <= 2
 type Nth = Int where 0 <= it <= 2
 type Hours = Int where 1 <= it <= 30
 
-// A letter that's -1 days old is dated tomorrow.
+// An entry that's -1 days old is dated tomorrow.
 type Age = Int where -1 <= it <= 3
 
 type Step =
@@ -92,11 +92,11 @@ fn Run.take_step(edit self, step: Step, edit tx: backend.Tx) {
   }
 }
 
-// The ticket's three kinds of day, of which a resident may only know the first, if it isn't struck.
+// The latest day of an entry, a note or a strike. A resident only knows of unstruck entries.
 fn ModelThing.due(self, is_council: Bool) -> time.Date? {
-  letters = @entries.filter(entry => is_council or entry.struck_on is none).map(entry => entry.day)
+  dated = @entries.filter(entry => is_council or entry.struck_on is none).map(entry => entry.day)
   private = @note_days + @entries.filter_map(entry => entry.struck_on)
-  (if is_council { letters + private } else { letters }).max().map(date_of)
+  (if is_council { dated + private } else { dated }).max().map(date_of)
 }
 
 test "each reader's card and page have the latest day that they may know of" (steps: Steps) {

@@ -5,7 +5,7 @@ import ../../src/desk { Casework }
 import ../../src/notes { ShownNote }
 import ../../src/records { ThingId }
 import ./dates
-import ./letter_dialog { Errand, LetterDialog }
+import ./draft_dialog { Errand, DraftDialog }
 import ./step_list { StepList }
 
 pub view CaseworkPanel(casework: Casework) {
@@ -36,7 +36,7 @@ pub view CaseworkPanel(casework: Casework) {
   </aside>
   if @errand is some(errand) {
     // A thing's printout is a resident's, whatever is open over it.
-    <LetterDialog errand={errand} is_printable={false} on.close={@errand = none}/>
+    <DraftDialog errand={errand} is_printable={false} on.close={@errand = none}/>
   }
 }
 

@@ -18,7 +18,7 @@ pub fn day_of(moment: Moment) -> time.Date {
   locale.local_date(moment, zone) else time.date(moment)
 }
 
-// As in 8 December 2026, whatever the browser's language, since dates are also quoted in letters.
+// As in 8 December 2026, whatever the browser's language, since dates are also quoted in drafts.
 pub fn written(date: time.Date) -> Text { "{date.day} {months[date.month - 1]} {date.year}" }
 
 const months: List<Text> = [

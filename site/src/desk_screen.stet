@@ -3,7 +3,7 @@ import ../../src/desk { Case }
 import ../../src/next_steps { Purpose }
 import ../../src/runaround { Status }
 import ./layout { Shell }
-import ./letter_dialog { Errand, LetterDialog }
+import ./draft_dialog { Errand, DraftDialog }
 import ./offers { Offers }
 import ./step_list { StepList }
 import ./wording { KindIcon, status_tone }
@@ -85,7 +85,7 @@ view DeskScreen() at "/desk" in Shell {
     </details>
   }
   if @errand is some(errand) {
-    <LetterDialog errand={errand} on.close={@errand = none}/>
+    <DraftDialog errand={errand} on.close={@errand = none}/>
   }
 }
 

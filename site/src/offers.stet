@@ -16,7 +16,7 @@ fn offers_for(cases: [Case], today: time.Date) -> List<Offer> {
   for case in cases {
     for step in case.steps {
       is_due = match step.purpose {
-        :break_circle | :settle_claims => continue  // These keep their own letters.
+        :break_circle | :settle_claims => continue  // These keep their own drafts.
         :follow_referral(_) | :try_likely(_) => true
         :chase(wait) => is_overdue(wait, today)
       }

@@ -1,14 +1,14 @@
-// While a letter is open, it's printed in place of the whole page.
+// While a draft is open, it's printed in place of the whole page.
 
-var letter: Text? = none
+var draft: Text? = none
 
 // Makes `text` the printout, for as long as this is drawn.
 pub view OnPaper(text: Str) {
   task offer {
     restart on text
 
-    @letter = text
-    on_exit(() => { @letter = none })
+    @draft = text
+    on_exit(() => { @draft = none })
     await until false
   }
 
@@ -17,5 +17,5 @@ pub view OnPaper(text: Str) {
 
 // This goes first in the layout, since style.css prints nothing that follows it.
 pub view Paper() {
-  if @letter is some(text) { <p class="letter print-only">{text.trim_end()}</p> }
+  if @draft is some(text) { <p class="letter print-only">{text.trim_end()}</p> }
 }

@@ -5,7 +5,7 @@ import ../../src/desk { Case }
 import ../../src/next_steps { Step }
 import ../../src/runaround { Wait }
 import ./dates
-import ./letter_dialog { Errand }
+import ./draft_dialog { Errand }
 import ./wording { joined }
 
 // Authorities commonly promise an answer within 20 working days.

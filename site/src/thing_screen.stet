@@ -6,7 +6,7 @@ import ../../src/directory
 import ../../src/listings { Listing }
 import ../../src/records { ThingId }
 import ../../src/things
-import ./answer { Answer }
+import ./contact_panel { ContactPanel }
 import ./casework_panel { CaseworkPanel }
 import ./entry_forms { EnquiryDialog, ReplyDialog }
 import ./history_list { HistoryList }
@@ -32,7 +32,7 @@ view ThingScreen(number: Int) at "/things/{number}" in Shell {
       "The clerk has taken this out of the directory, so residents can't see it."
     </p>
   } else {
-    <Answer listing={@listing}/>
+    <ContactPanel listing={@listing}/>
   }
   if @page.casework is some(casework) { <CaseworkPanel casework={casework}/> }
   <div class="columns top">

@@ -5,19 +5,19 @@ import ../../src/bulk_drafts { Brief }
 import ../../src/desk { Choice }
 import ../../src/records { BodyId }
 import ./bulk_forms { BulkEnquiryDialog, BulkReplyDialog }
-import ./bulk_letter_dialog { AddresseeDialog, BulkLetterDialog }
+import ./bulk_draft_dialog { AddresseeDialog, BulkDraftDialog }
 import ./ticks { letter_ticks }
 
-// A letter keeps its brief, so that nobody else's change can alter its text or what it's about.
-pub type Form = reply | enquiry | addressee | letter(Brief)
+// A draft keeps its brief, so that nobody else's change can alter its text or what it's about.
+pub type Form = reply | enquiry | addressee | draft(Brief)
 
-// `to` is the body, if this is a letter that the desk has offered.
+// `to` is the body, if this is a draft that the desk has offered.
 pub view TickBar(to: BodyId?, choices: List<Choice>, ticks: letter_ticks, edit open: Form?) {
   live is_ready = 1 <= ticks.things.size <= most_things
 
-  fn begin_letter() {
+  fn begin_draft() {
     if to is some(body) {
-      @open = :letter(await Server.bulk_drafts.brief(ticks.things.map(thing => thing.id), body))
+      @open = :draft(await Server.bulk_drafts.brief(ticks.things.map(thing => thing.id), body))
     } else {
       @open = :addressee
     }
@@ -40,7 +40,7 @@ pub view TickBar(to: BodyId?, choices: List<Choice>, ticks: letter_ticks, edit o
       <button
         class.primary={to is not none}
         disabled={not @is_ready}
-        on.click={await begin_letter()}
+        on.click={await begin_draft()}
       >
         "Draft a letter"
       </button>
@@ -64,10 +64,10 @@ pub view TickBar(to: BodyId?, choices: List<Choice>, ticks: letter_ticks, edit o
     />
     some(:addressee) => <AddresseeDialog
       things={ticks.things.map(thing => thing.id)}
-      on.draft={@open = :letter(value)}
+      on.draft={@open = :draft(value)}
       on.close={@open = none}
     />
-    some(:letter(brief)) => <BulkLetterDialog
+    some(:draft(brief)) => <BulkDraftDialog
       brief={brief}
       choices={choices}
       ticks={ticks}

@@ -4,7 +4,7 @@ import ./contact_links { ContactLinks }
 import ./dates
 import ./wording { status_label, status_meaning, status_tone }
 
-pub view Answer(listing: Listing) {
+pub view ContactPanel(listing: Listing) {
   <div class="answer tone-{status_tone(listing.status)}">
     if listing.responsible is some(responsible) {
       <ResponsibleBody responsible={responsible}/>

@@ -1,4 +1,4 @@
-// Drafts the letter that a step calls for, or one about many things, from what's on record.
+// The wording of a draft, for a next step or about many things, from what's on record.
 import ../../share/naming
 import ../../src/bulk_drafts { Brief, Topic }
 import ../../src/next_steps { Addressee, Step }
@@ -54,7 +54,7 @@ fn citation(body: Addressee) -> Text {
   " on {written(date)}{reference}"
 }
 
-// ## One letter about many things
+// ## One draft about many things
 
 pub fn bulk_subject(brief: Brief) -> Text {
   if brief.topics is [only] { return subject(only.details) }

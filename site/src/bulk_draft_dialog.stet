@@ -1,4 +1,4 @@
-// Drafts one letter to a body about the ticked things.
+// One draft to a body about the ticked things.
 import editing { Draft }
 import ../../src/bulk_drafts { Brief }
 import ../../src/bulk_letters
@@ -6,8 +6,8 @@ import ../../src/desk { Choice }
 import ../../src/records { BodyId, ThingId }
 import ./body_select { BodyChoiceDialog, BodySelect }
 import ./fields { FormButtons, FormDialog }
-import ./letter_dialog { Envelope, Letter, Signed }
-import ./letters
+import ./draft_dialog { DraftForm, Envelope, Signed }
+import ./draft_text
 import ./reports
 import ./tick_box { TickBox }
 import ./ticks { letter_ticks }
@@ -32,8 +32,8 @@ pub view AddresseeDialog(things: List<ThingId>, on.draft: Brief, on.close) {
   </BodyChoiceDialog>
 }
 
-// Only a thing that the clerk has taken out since the letter was drafted can be unticked here.
-pub view BulkLetterDialog(
+// Only a thing that the clerk has taken out since the draft was made can be unticked here.
+pub view BulkDraftDialog(
   brief: Brief,
   choices: List<Choice>,
   ticks: letter_ticks,
@@ -44,14 +44,17 @@ pub view BulkLetterDialog(
   live taken_out = choices.filter(thing => thing.is_withdrawn and @drafted.has(thing.id))
   live things =
     @drafted.filter(id => ticks.ids.has(id) or not @taken_out.any(thing => thing.id == id))
-  live envelope = Envelope { to: [(brief.name, brief.email)], subject: letters.bulk_subject(brief) }
+  live envelope = Envelope {
+    to: [(brief.name, brief.email)],
+    subject: draft_text.bulk_subject(brief),
+  }
 
   <FormDialog title="Write to {brief.name}" on.close={on.close()}>
     <Signed>
-      view letter(signature) {
-        <Letter
+      view draft(signature) {
+        <DraftForm
           envelope={@envelope}
-          drafted={letters.bulk_text(brief, signature)}
+          drafted={draft_text.bulk_text(brief, signature)}
           on.sent={
             reports.show(await Server.bulk_letters.record_asking(@things, brief.body))
             on.recorded()
@@ -79,7 +82,7 @@ pub view BulkLetterDialog(
               }
             </ul>
           }
-        </Letter>
+        </DraftForm>
       }
     </Signed>
   </FormDialog>

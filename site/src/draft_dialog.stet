@@ -1,4 +1,4 @@
-// A drafted letter to edit and send from one's own email. The app sends nothing to a body itself.
+// A draft to edit and send from one's own email. The app sends nothing to a body itself.
 import icons { Icon }
 import web
 import widgets/toasts
@@ -8,17 +8,17 @@ import ../../src/listings { Listing }
 import ../../src/next_steps { Step }
 import ../../src/parish
 import ./fields { FormDialog }
-import ./letters
+import ./draft_text
 import ./paper { OnPaper }
 import ./wording { joined }
 
 // A screen keeps its own copy, so that someone else's change can't swap the addressees meanwhile.
 pub data Errand { thing: Listing, step: Step }
 
-pub view LetterDialog(errand: Errand, is_printable: Bool = true, on.close) {
+pub view DraftDialog(errand: Errand, is_printable: Bool = true, on.close) {
   live envelope = Envelope {
     to: errand.step.to.map(body => (body.name, body.email)),
-    subject: letters.subject(errand.thing.details),
+    subject: draft_text.subject(errand.thing.details),
   }
 
   <FormDialog
@@ -26,10 +26,10 @@ pub view LetterDialog(errand: Errand, is_printable: Bool = true, on.close) {
     on.close={on.close()}
   >
     <Signed>
-      view letter(signature) {
-        <Letter
+      view draft(signature) {
+        <DraftForm
           envelope={@envelope}
-          drafted={letters.text(errand.step, errand.thing.details, signature)}
+          drafted={draft_text.text(errand.step, errand.thing.details, signature)}
           is_printable={is_printable}
           on.sent={
             await Server.entries.record_asking(errand.thing.id, errand.step.to.map(body => body.id))
@@ -43,12 +43,12 @@ pub view LetterDialog(errand: Errand, is_printable: Bool = true, on.close) {
   </FormDialog>
 }
 
-// Draws a letter once it's known how the writer signs it.
-pub view Signed(letter: view(Text)) {
+// Draws a draft once it's known how the writer signs it.
+pub view Signed(draft: view(Text)) {
   live me = Server.account.me()
   live parish = Server.parish.details()
 
-  if @me is some(some(me)) and @parish is some(parish) { letter(signature(me, parish.name)) }
+  if @me is some(some(me)) and @parish is some(parish) { draft(signature(me, parish.name)) }
 }
 
 fn signature(me: Me, parish_name: Str) -> Text {
@@ -60,7 +60,7 @@ fn signature(me: Me, parish_name: Str) -> Text {
 // `to` has each addressee's name and email.
 pub data Envelope { to: List<(Text, Text)>, subject: Text }
 
-pub view Letter(
+pub view DraftForm(
   envelope: Envelope,
   drafted: Str,
   is_printable: Bool = true,

@@ -1,4 +1,4 @@
-// What's on paper when a letter is printed. These run in Chromium, with the print styles.
+// What's on paper when a draft is printed. These run in Chromium, with the print styles.
 import test_tabs { BrowserTab, css, in_row }
 import server/scenarios { wait }
 import ./account { signed_in }
@@ -15,7 +15,7 @@ with scenarios
 const sheet_width = 720
 const sheet_height = 1_000
 
-// The printout has the letter's words and no others. What's only hidden would still be in a PDF, so
+// The printout has the draft's words and no others. What's only hidden would still be in a PDF, so
 // nothing else may take up room either. Returns how many sheets it needs.
 fn expect_just_the_letter(tab: BrowserTab) -> Int {
   written = tab.value("Letter")
@@ -73,7 +73,7 @@ test "a letter about many things is printed alone, and runs on to the sheets tha
   })
 }
 
-// ## Whichever letter it is, and whatever else is on the screen
+// ## Whichever draft it is, and whatever else is on the screen
 
 test "each letter that the desk drafts is printed alone" with test_tabs {
   set_time_limit(2m)
