@@ -50,7 +50,8 @@ pub data Remark { key thing: ThingId, name: Text, recorded: Recorded, is_newly_c
 // The remarks are in order of number.
 pub data Report { key letter: LetterId, body: Text, count: Int, remarks: List<Remark> }
 
-// The entry that a thing is due, in the ticket's words.
+// The entry that a thing is due: what the letter says of them all, and the thing's own answer if it
+// has one.
 spec fn is_due(entry: Entry, item: Item, shared: Shared) -> Bool {
   exchange = entry.exchange
   exchange.body == shared.body
@@ -126,7 +127,7 @@ export mutation record(
   }
 
   check(db, user, tx.now, items, shared)
-  remarks = items.filter_map(item => remark_on(db, item.thing, shared.about(item)))
+  remarks = items.filter_map(item => remark_on(db, user, tx.now, item.thing, shared.about(item)))
   keys = items.map(item => (item.thing, db.entries.count_under(item.thing)))
   spec before = db
   for done, item in items {
@@ -243,11 +244,12 @@ fn name_of(db: State, thing: ThingId) -> Text {
   numbered(Int(thing), details.name, details.place)
 }
 
-// What there will be to say about a thing, once the exchange is recorded.
-fn remark_on(db: State, thing: ThingId, exchange: Exchange) -> Remark? {
+// What there will be to say about a thing, once the exchange is recorded. It's tried on a copy of
+// the thing's entries, since a remark compares how things stand before and after.
+fn remark_on(db: State, user: User, now: Moment, thing: ThingId, exchange: Exchange) -> Remark? {
   var record = db.entries_of(thing)
   (recorded, was_contested) = (entries.effect_of(exchange, record), is_contested(record))
-  record.push(Entry { exchange, author_id: "", recorded_at: Moment.epoch() })
+  record.push(Entry { exchange, author_id: user.id, recorded_at: now })
   is_newly_contested = is_contested(record) and not was_contested
   if recorded is :current and not is_newly_contested { return none }
   Remark { thing, name: name_of(db, thing), recorded, is_newly_contested }

@@ -61,7 +61,7 @@ pub data Choice { key id: ThingId, listing: Listing, is_withdrawn: Bool }
 export query choices(_user: User, db: State) -> List<Choice> {
   db.things.all().to_list().map(((id, thing)) => Choice {
     id,
-    listing: listings.listing(db, id, thing.details),
+    listing: listings.listing(db, id, thing.details, reader: none),
     is_withdrawn: thing.is_withdrawn,
   })
 }
@@ -98,7 +98,7 @@ fn case_for(db: State, id: ThingId, details: ThingDetails, known: Precedents) ->
   entries = db.entries_of(id)
   Case {
     id,
-    listing: listings.listing(db, id, details),
+    listing: listings.listing(db, id, details, reader: none),
     steps: next_steps.steps(db, entries, details.kind, known),
     untried: next_steps.untried(db, entries),
   }

@@ -108,8 +108,7 @@ fn Standing.is_working_clerk(self) -> Bool { @role is :clerk and not @is_disable
 
 data Link { code: Text, sender: Deputy? }
 
-// What should be so, if only a working clerk's invitations stay open.
-// `open` has the links that work.
+// Only a working clerk's invitations should stay open. `open` has the links that work.
 data Model {
   deputies: Map<Deputy, Standing>,
   open: Map<Guest, Link> = Map(),

@@ -17,13 +17,13 @@ pub data Listing {
   status: Status,
   responsible: Responsible?,
   updated: time.Date?,
-  updated_for_council: time.Date?,  // none for a visitor
+  updated_for_council: time.Date?,  // none if `listing` was given no reader
 }
 
 // The brief's rule: there's a contact just when one body alone accepts, and all of it comes from
 // the acceptance that counts.
-pub spec fn is_answer(db: State, entries: [Entry], answer: Responsible?) -> Bool {
-  match answer {
+pub spec fn is_due_contact(db: State, entries: [Entry], contact: Responsible?) -> Bool {
+  match contact {
     some(shown) => any acceptance: Exchange {
       is_sole_acceptance(entries, acceptance) and is_drawn_from(db, acceptance, shown)
     }
@@ -47,14 +47,15 @@ pub spec fn has_due_dates(db: State, reader: User?, listing: Listing) -> Bool {
 
 pub spec fn is_true_to_record(db: State, listing: Listing) -> Bool {
   db.things.row(listing.id)?.details == listing.details
-    and is_answer(db, db.entries_of(listing.id), listing.responsible)
+    and is_due_contact(db, db.entries_of(listing.id), listing.responsible)
     and listing.status == runaround.due_status(db.entries_of(listing.id))
 }
 
-// With no `reader`, it's just what a visitor gets.
-pub fn listing(db: State, id: ThingId, details: ThingDetails, reader: User? = none) -> Listing {
+// With no `reader`, it's just what a visitor gets. The desk and the list for ticking give none too,
+// since they don't show the council's date.
+pub fn listing(db: State, id: ThingId, details: ThingDetails, reader: User?) -> Listing {
   claim result.id == id and result.details == details
-  claim is_answer(db, db.entries_of(id), result.responsible)
+  claim is_due_contact(db, db.entries_of(id), result.responsible)
   claim result.status == runaround.due_status(db.entries_of(id))
   claim has_due_dates(db, reader, result)
 
@@ -74,7 +75,7 @@ pub fn listing(db: State, id: ThingId, details: ThingDetails, reader: User? = no
 }
 
 fn responsible(db: State, entries: [Entry]) -> Responsible? {
-  claim is_answer(db, entries, result)
+  claim is_due_contact(db, entries, result)
 
   acceptance = entries[try verdict.sole_acceptance(entries)].exchange
   :accepted(given) = acceptance.event else panic("it's an acceptance")
