@@ -25,7 +25,7 @@
 16. A listed thing is always found by its own name, and by its own place. The directory and the list for ticking find the same things, and "Tick all that match" adds just those.
 17. A thing stays ticked, or unticked, until the writer changes that or records the letter. That holds through a change of search, a reload, Back and Forward, "Cancel" and the thing's being taken out, whether it was done on the screen or in a form. A reload never drops a thing's own answer without saying so.
 18. A thing's card and its page give a reader the same date for when it was last updated. Recording a reply or an enquiry never makes it earlier, and it's never after today.
-19. A printout has nothing that its reader may not see. A thing's page prints just what a resident would get, whoever prints it and whatever is open over it, even a drafted letter. Anywhere else, an open letter is printed in place of the page, as it's been reworded, and its printout or PDF has nothing else, seen or hidden.
+19. A printout has nothing that its reader may not see. A thing's page prints just what a resident would get, whoever prints it and whatever is open over it, even a drafted letter. Anywhere else, an open draft is printed in place of the page, as it's been reworded, and its printout or PDF has nothing else, seen or hidden.
 20. Nobody joins by an invitation whose last sender is no longer a working clerk. That leaves out those from before senders were saved.
 21. A phone number can only be entered, or have a button, if it follows the rule in README.md.
 
@@ -44,7 +44,7 @@
 - The next body to ask is one that a counting reply points to. If there's none, and nobody accepts or is awaited, it's the unasked body that looks after the most listed things of that kind, other than "Something else". Failing that, a thing with no other step lists every unasked body.
 - One acceptance settles a thing even if other bodies still point in a circle. The desk then lists it apart from the open work, and suggests nobody new. Nobody is chased about a settled thing.
 - The desk offers one letter to each body that it says to ask, try or chase about two or more things. Those start ticked, except for waits that aren't overdue.
-- "I've sent it" records an enquiry to each addressee of a drafted letter, dated today. After a reload, a letter that was being reworded is quoted back, as a reply's words are.
+- "I've sent it" records an enquiry to each addressee of a drafted letter, dated today. After a reload, a draft that was being reworded is quoted back, as a reply's words are.
 
 ### One letter about many things
 - Things are ticked singly, or all that match, or all that a body owes a reply about, even if they're settled. Each adds to what's ticked. A thing that's unticked in a form keeps its row until that closes.
@@ -58,7 +58,7 @@
 ### What residents see
 - Residents' date of last update counts a reply that's been replaced, and a strike can move it back or remove the line. Correcting details or taking a thing out isn't an update. The council's date goes by the day in England.
 - A web page's link leaves out the invisible characters that were pasted with it. Its address is spelled out on paper, and wherever it can't be a link.
-- A thing that's been taken out keeps its notice on paper. While a letter that can be printed is open, the tab is titled "Letter", since a PDF keeps the title. Chromium leaves out its own header and footer, but another browser may have to be told to.
+- A thing that's been taken out keeps its notice on paper. While a draft that can be printed is open, the tab is titled "Letter", since a PDF keeps the title. Chromium leaves out its own header and footer, but another browser may have to be told to.
 - A phone number with a "+" after its start has no button. A saved number that breaks the rule doesn't stop other details from being corrected, or its entry from being struck.
 - For a search, a word starts after a space or punctuation, as "Trent" does in "Stoke-on-Trent", but not after an apostrophe inside a word, as in "O'Neill". Punctuation is part of the search, so "St Johns" doesn't find "St John's". If a chosen kind leaves none of the looser matches, the page says only that nothing matches.
 
