@@ -18,7 +18,7 @@ Then find out whose job a lamp is.
 3. Under "Directory", choose "Add a thing". Call it `Lamp 4`, say that it's in `Mill Lane`, and choose "Add". The lamp's page opens, and says "Not asked yet".
 4. Choose "Record a reply". County Council replied on 2 November 2026 with "Ask someone else", and said to ask District Council. Fill that in, and choose "Record". The page now says "Passed on", and tells you to "Ask District Council, as County Council suggested."
 5. Choose "Record a reply" again. District Council replied on 16 November 2026 with "It's their job", and their reference is `SL/14`. Choose "Record".
-6. To be a resident, open the same address in a private window. Search for `mill lane`, and choose "Lamp 4".
+6. To be a resident, open http://127.0.0.1:8081 in a private window. Search for `mill lane`, and choose "Lamp 4".
 
 The resident's page begins with the contact:
 
@@ -34,7 +34,7 @@ For a real parish, go on to name it under "Parish", and to invite the councillor
 Only each body's latest dated reply counts. A reply has a date but no time. So of a body's replies on one day, the last to be recorded counts, even if it came first. Whoever records one in place of a different answer is told, and can put that right by recording the other again.
 
 ### The desk
-The desk shows the council which referrals go in a circle, what's claimed twice, whom nobody has asked yet and who is late. It drafts a letter for each of those, and offers one letter to a body that it has several things for. The app doesn't send a draft, so you send it from your own email or print it.
+The desk shows the council which referrals go in a circle, what's claimed twice, whom nobody has asked yet and who is late. It drafts a letter for each of those, and offers one letter to a body that it has several things for. The app doesn't send a draft, so you send it from your own email.
 
 ### One letter about many things
 One letter can cover up to 500 things. Choose "One letter about many" in the directory, and tick them. Then record a reply or an enquiry, or draft a letter. Each entry from a recorded letter leads to the list of its things, where it can be struck whole.
@@ -45,7 +45,7 @@ There's no limit on ticking. The ticks are kept in the page's address, at six th
 Each thing says when it was last updated, on its card and its page. For residents, and on any printout, that's the date on its latest reply or enquiry. The council's screens also count working notes and strikes, so they may have a later date.
 
 ### Accounts
-People join only when a clerk invites them. A clerk who is disabled or demoted loses the invitations that they have open.
+Councillors join only when a clerk invites them. A clerk who is disabled or demoted loses the invitations that they have open.
 
 ### Searching
 The directory and the list for ticking have one rule.
